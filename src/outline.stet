@@ -1,0 +1,123 @@
+// Splits a course file into declarations. Every line has the same shape, `keyword names: rest`, and
+// an indented line is a detail of the declaration above it.
+import unicode
+
+pub data Place { file: Text, line: Int }
+
+pub Place is Ordered
+
+pub Place is Shown {
+  fn text(self) -> Text { "{@file}:{@line}" }
+}
+
+// Something that keeps a course from being read at all, such as a name that isn't declared.
+pub data Mistake { place: Place, message: Text }
+
+pub data Line {
+  place: Place,
+  keyword: Text,
+  names: List<Text>,
+  rest: Text?,  // what follows the first colon, if there is one
+}
+
+pub data Declaration { name: Text, line: Line, details: List<Line> }
+
+pub table Kind | shape: Str {
+  feature      | "feature NAME: VALUE..."
+  class        | "class NAME"
+  word         | "word NAME: CLASS VALUE..."
+  list         | "list NAME: NAME..."
+  template     | "template NAME: TEXT"
+  lesson       | "lesson NAME"
+}
+
+pub type Outline { declarations: List<(Kind, Declaration)> = [] }
+
+pub fn Outline.new() -> Outline { Outline {} }
+
+pub fn Outline.all(self, kind: Kind) -> List<Declaration> {
+  @declarations.filter_map(((its_kind, declaration)) => {
+    if its_kind == kind { declaration } else { none }
+  })
+}
+
+pub fn Outline.add_file(edit self, file: Str, text: Str) {
+  first_of_file = @declarations.size
+  for index, written in text.trim_prefix("\u{feff}").lines() {
+    (content, _comment) = written.cut('#')
+    line = read_line(Place { file, line: index + 1 }, content) else continue
+    if not is_indented(content) {
+      @declarations.push(read_heading(line))
+    } else if @declarations.size > first_of_file {
+      @declarations[@declarations.size - 1].1.details.push(line)
+    } else {
+      fail line.mistake("this line is indented, but there's no declaration above it")
+    }
+  }
+}
+
+fn is_indented(content: Str) -> Bool { not content.starts_with(unicode.trim(content)) }
+
+// Returns none for a blank line.
+fn read_line(place: Place, content: Str) -> Line? {
+  if content.chars.any(c => c != '\t' and unicode.category(c) is :control) {
+    fail Mistake { place, message: "this line has a control character" }
+  }
+
+  (before, after) = content.cut(':')
+  names = split_names(before)
+  if names.is_empty() and after is none { return none }
+  keyword = names.first()
+    else fail Mistake { place, message: "expected a keyword before the colon" }
+  Line { place, keyword, names: copy names[1..], rest: after.map(rest => copy unicode.trim(rest)) }
+}
+
+fn read_heading(line: Line) -> (Kind, Declaration) {
+  kind = Kind.from_name(line.keyword)
+    else fail line.unknown_keyword("feature, class, word, list, template or lesson")
+  [name] = line.names else fail line.expected(kind.shape)
+  if (line.rest is none) != (kind is :class | :lesson) { fail line.expected(kind.shape) }
+  (kind, Declaration { name, line, details: [] })
+}
+
+// A name is the same whether an accented letter in it was typed as one character or as two.
+pub fn split_names(text: Str) -> List<Text> { unicode.words(text).map(word => unicode.nfc(word)) }
+
+pub fn Line.names_after_colon(self) -> List<Text> { split_names(@rest else "") }
+
+// Returns the names on a line that has to have some, and no colon.
+pub fn Line.only_names(self, shape: Str) -> [Text] {
+  from self
+
+  if @names.is_empty() or @rest is not none { fail @expected(shape) }
+  @names
+}
+
+pub fn Line.mistake(self, message: Str) -> Mistake { Mistake { place: @place, message } }
+
+pub fn Line.expected(self, shape: Str) -> Mistake { @mistake("expected `{shape}`") }
+
+pub fn Line.unknown_keyword(self, choices: Str) -> Mistake {
+  @mistake("expected {choices}, but found `{@keyword}`")
+}
+
+// The names that have been declared for one kind of thing, and what each stands for.
+pub type Names<T> { what: Text, entries: Map<Text, (Place, T)> }
+
+pub fn Names.new<T>(what: Str) -> Names<T> { Names { what, entries: Map() } }
+
+pub fn Names.declare(edit self, line: Line, name: Str, take meaning: T) {
+  if @entries.get(name) is some((first, _)) {
+    fail line.mistake("`{name}` is already declared at {first}")
+  }
+
+  @entries[name] = (line.place, meaning)
+}
+
+// `line` is where the name is used.
+pub fn Names.find(self, line: Line, name: Str) -> read T {
+  from self
+
+  entry = @entries.get(name) else fail line.mistake("there's no {@what} named `{name}`")
+  entry.1
+}

@@ -1,0 +1,41 @@
+import ./helpers { mistake_in, outline_of }
+
+fn refusal(text: Str) -> Text { mistake_in(() => outline_of(text)) }
+
+test "details belong to the declaration above them" {
+  text = "\u{feff}# Nouns\r\nword gato: noun m  # cat\r\n\r\n\tform sg:  el: gato \r\nlesson one"
+  [word] = outline_of(text).all(:word) else panic("there's one word")
+  expect word.name == "gato" and word.line.names_after_colon() == ["noun", "m"]
+  expect word.details == [
+    Line { place: Place { file: "c", line: 4 }, keyword: "form", names: ["sg"], rest: "el: gato" },
+  ]
+}
+
+test "a name is the same however its accent was typed" {
+  expect split_names("aqui\u{301}\u{a0}aquí") == ["aquí", "aquí"]
+}
+
+test "a malformed line is refused" {
+  expect refusal("\nwrod a: b")
+    == "2: expected feature, class, word, list, template or lesson, but found `wrod`"
+  expect refusal("word a b: noun") == "1: expected `word NAME: CLASS VALUE...`"
+  expect refusal("word a") == "1: expected `word NAME: CLASS VALUE...`"
+  expect refusal("lesson a: b") == "1: expected `lesson NAME`"
+  expect refusal(": b") == "1: expected a keyword before the colon"
+  expect refusal("lesson \u{1b}a") == "1: this line has a control character"
+}
+
+test "a declaration doesn't go on into the next file" {
+  var parsed = outline_of("lesson one")
+  expect mistake_in(() => parsed.add_file("d", "  requires one"))
+    == "1: this line is indented, but there's no declaration above it"
+}
+
+test "a name is declared once, and before it's looked up" {
+  line = outline_of("lesson one").all(:lesson)[0].line
+  var names = Names<Int>.new("lesson")
+  names.declare(line, "one", 7)
+  expect names.find(line, "one") == 7
+  expect mistake_in(() => names.declare(line, "one", 8)) == "1: `one` is already declared at c:1"
+  expect mistake_in(() => copy names.find(line, "two")) == "1: there's no lesson named `two`"
+}
