@@ -5,6 +5,7 @@ import cli
 import io
 import printf
 import system
+import ./features { Features }
 import ./outline { Mistake, Outline }
 
 // Checks that a course's sentence exercises agree, and use only what has been taught.
@@ -27,7 +28,7 @@ fn read_outline(files: [cli.File]) -> Outline {
 
 fn main() -> u8 {
   options = cli.read<Options>("concord") catch e { return cli.report(e) }
-  _ = read_outline(options.files) catch e {
+  _ = Features.read(read_outline(options.files).all(:feature)) catch e {
     return match e {
       Mistake(mistake) => io.report(2, system.unquoted_line("{mistake.place}: {mistake.message}"))
       io.Error(error) => io.report(2, "concord: {error}")
