@@ -15,6 +15,10 @@ pub fn Pattern.mentions(self, feature: Feature) -> Bool {
   @values.any(value => value.feature == feature)
 }
 
+pub fn Pattern.features(self) -> List<Feature> {
+  Set.of(@values.map(value => value.feature)).into_list()
+}
+
 pub fn Pattern.allows(self, value: Value) -> Bool {
   claim result == (@values.has(value) or every other in @values { other.feature != value.feature })
 
@@ -123,11 +127,7 @@ pub fn Features.combinations(self, features: [Feature], pattern: Pattern) -> Lis
   combinations
 }
 
-// Refuses a pattern that mentions a feature that isn't `available` to its owner.
-pub fn Features.check_about(self, line: Line, pattern: Pattern, available: [Feature], owner: Str) {
-  @check_available(line, pattern.values.map(value => value.feature), available, owner)
-}
-
+// Refuses a line that names a feature that `owner` doesn't have.
 pub fn Features.check_available(
   self,
   line: Line,
