@@ -1,0 +1,23 @@
+fn routes_of(lessons: [List<List<Size>>]) -> Routes {
+  Routes.new(lessons.map(requirements => Prerequisites { requirements }))
+}
+
+test "a choice of prerequisites only guarantees what all the choices teach" {
+  routes = routes_of([[], [[0]], [[0]], [[1, 2]], [[1], [2]]])
+  expect routes.where_taught([1]) == [false, true, false, false, true]
+  expect routes.where_taught([1, 2]) == [false, true, true, true, true]
+  expect routes.where_taught([0]) == [true, true, true, true, true]
+  expect routes.where_taught([]) == [false, false, false, false, false]
+}
+
+test "lessons may be taken in either order, and declared in any" {
+  routes = routes_of([[[2, 1]], [[2, 0]], []])
+  expect routes.can_reach(0) and routes.can_reach(1)
+  expect routes.where_taught([0]) == [true, false, false]
+}
+
+test "lessons that only require each other can't be reached, and are no way around a teacher" {
+  routes = routes_of([[[1]], [[0]], [], [[0, 2]]])
+  expect not routes.can_reach(0) and not routes.can_reach(1) and routes.can_reach(3)
+  expect routes.where_taught([2])[3]
+}
