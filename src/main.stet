@@ -5,8 +5,7 @@ import cli
 import io
 import printf
 import system
-import ./features { Features }
-import ./lexicon { Lexicon }
+import ./grammar { Grammar }
 import ./outline { Mistake, Outline }
 
 // Checks that a course's sentence exercises agree, and use only what has been taught.
@@ -18,18 +17,18 @@ type Files = List<cli.File> where it.size > 0
 
 Options is cli.Cli { files as "FILE" }
 
-fn read_lexicon(files: [cli.File]) -> Lexicon {
+fn read_grammar(files: [cli.File]) -> Grammar {
   var parsed = Outline.new()
   for file in files {
     parsed.add_file(printf.replace_control_chars(file.text()), io.read_text(file.path()))
   }
 
-  Lexicon.read(Features.read(parsed.all(:feature)), parsed.all(:class), parsed.all(:word))
+  Grammar.read(parsed)
 }
 
 fn main() -> u8 {
   options = cli.read<Options>("concord") catch e { return cli.report(e) }
-  _ = read_lexicon(options.files) catch e {
+  _ = read_grammar(options.files) catch e {
     return match e {
       Mistake(mistake) => io.report(2, system.unquoted_line("{mistake.place}: {mistake.message}"))
       io.Error(error) => io.report(2, "concord: {error}")

@@ -1,0 +1,105 @@
+// Everything that a course says about its language: features, words, lists and templates.
+import graph
+import ./features { Features }
+import ./lexicon { Lexicon, WordId }
+import ./outline { Declaration, Kind, Line, Names, Outline }
+import ./templates { Template }
+import ./wording { Wording }
+
+pub type TemplateId = index of Grammar.templates
+
+pub type Filler = word(WordId) | template(TemplateId)
+
+pub type Grammar {
+  pub readonly features: Features,
+  pub readonly lexicon: Lexicon,
+  pub readonly templates: List<Template> = [],  // each after those that it contains
+  sources: Names<List<Filler>>,
+}
+
+pub fn Grammar.read(parsed: Outline) -> Grammar {
+  features = Features.read(parsed.all(:feature))
+  words = parsed.all(:word)
+  lexicon = Lexicon.read(features, parsed.all(:class), words)
+  var grammar = Grammar {
+    features,
+    lexicon,
+    sources: Names<List<Filler>>.new("word, list or template"),
+  }
+
+  for at, word in words {
+    grammar.sources.declare(word.line, word.name, [:word(WordId.at(grammar.lexicon.words, at))])
+  }
+
+  for declaration in innermost_first(parsed.all(:list) + parsed.all(:template)) {
+    fillers = if is_list(declaration) {
+      grammar.read_list(declaration)
+    } else {
+      grammar.templates.push(Template.read(grammar, declaration))
+      [Filler.template(TemplateId.at(grammar.templates, grammar.templates.size - 1))]
+    }
+
+    grammar.sources.declare(declaration.line, declaration.name, fillers)
+  }
+
+  grammar
+}
+
+fn is_list(declaration: Declaration) -> Bool { declaration.line.keyword == Kind.list.name }
+
+// Sorts lists and templates so that each comes after those that it draws from.
+fn innermost_first(declarations: [Declaration]) -> List<Declaration> {
+  var by_name = Names<Declaration>.new("list or template")
+  for declaration in declarations {
+    by_name.declare(declaration.line, declaration.name, declaration)
+  }
+
+  positions = Map.of(List.filled_by(declarations.size, at => at), at => (declarations[at].name, at))
+  var inner = List<List<Int>>()
+  for declaration in declarations {
+    names = if is_list(declaration) {
+      list_lines(declaration).flat_map(((_, members)) => members)
+    } else {
+      Wording.read(declaration.line).slots.flat_map(slot => slot.sources)
+    }
+
+    inner.push(names.filter_map(name => positions.get(name)))
+  }
+
+  order = graph.Graph.of_lists(inner).reverse_toposort() catch cycle {
+    first = declarations[cycle.nodes[0]]
+    names = cycle.nodes.map(at => declarations[at].name).join(" > ")
+    fail first.line.mistake("`{first.name}` contains itself: {names} > {first.name}")
+  }
+
+  order.map(at => declarations[at])
+}
+
+// A list's members are on its first line, and on any lines below it.
+fn list_lines(list: Declaration) -> List<(Line, List<Text>)> {
+  var lines: List<(Line, List<Text>)> = [(list.line, list.line.names_after_colon())]
+  for line in list.details {
+    if line.rest is not none { fail line.expected("NAME...") }
+    lines.push((line, [line.keyword] + line.names))
+  }
+
+  lines
+}
+
+fn Grammar.read_list(self, list: Declaration) -> List<Filler> {
+  Set.of(list_lines(list).flat_map(((line, names)) => @fillers(line, names))).into_list()
+}
+
+// Returns the words and templates that these names stand for, with no repeats.
+pub fn Grammar.fillers(self, line: Line, names: [Text]) -> List<Filler> {
+  var fillers = Set<Filler>()
+  for name in names { fillers.extend(@sources.find(line, name)) }
+  fillers.into_list()
+}
+
+pub fn Grammar.name_of(self, filler: Filler) -> Str {
+  match filler {
+    :word(word) => @lexicon.words[word].name
+    :template(template) => @templates[template].name
+  }
+}

@@ -1,0 +1,31 @@
+import ./helpers { mistake_in, outline_of }
+
+fn wording(text: Str) -> Wording {
+  Wording.read(outline_of("template t: {text}").all(:template)[0].line)
+}
+
+fn refusal(text: Str) -> Text { mistake_in(() => wording(text)) }
+
+test "slots are set between punctuation" {
+  expect wording(`¿{el}{noun: animals foods}: 3?`) == Wording {
+    parts: [:text("¿"), :slot(0), :slot(1), :text(": 3?")],
+    slots: [
+      SlotText { name: "el", sources: ["el"] },
+      SlotText { name: "noun", sources: ["animals", "foods"] },
+    ],
+  }
+}
+
+test "a word outside a slot is refused" {
+  expect refusal(`{a} 和 {b}`)
+    == "1: `和` can't be checked outside a slot; declare the word, and put it in braces"
+}
+
+test "a malformed slot is refused" {
+  expect refusal(`{a {b}`) == "1: a `\{` has no `}`"
+  expect refusal(`{a}}`) == "1: a `}` has no `\{`"
+  expect refusal(each(`{}`, `{a b}`, `{a:}`, `{:a}`))
+    == "1: expected `\{NAME}` or `\{SLOT: NAME...}`"
+  expect refusal(`{y} {y}`) == "1: two slots are named `y`; rename one, as in `\{other: y}`"
+  expect refusal("?") == "1: a template needs at least one slot"
+}
