@@ -92,6 +92,10 @@ pub fn Features.read(declarations: [Declaration]) -> Features {
   features
 }
 
+pub fn Features.all(self) -> List<Feature> {
+  List.filled_by(@declared.size, at => Feature.at(@declared, at))
+}
+
 pub fn Features.find_all(self, line: Line, names: [Text]) -> List<Feature> {
   Set.of(names.map(name => copy @by_name.find(line, name))).into_list()
 }

@@ -1,6 +1,6 @@
 // Everything that a course says about its language: features, words, lists and templates.
 import graph
-import ./features { Features }
+import ./features { Feature, Features }
 import ./lexicon { Lexicon, WordId }
 import ./outline { Declaration, Kind, Line, Names, Outline }
 import ./templates { Template }
@@ -101,5 +101,31 @@ pub fn Grammar.name_of(self, filler: Filler) -> Str {
   match filler {
     :word(word) => @lexicon.words[word].name
     :template(template) => @templates[template].name
+  }
+}
+
+fn Grammar.features_of(self, filler: Filler) -> List<Feature> {
+  match filler {
+    :word(word) => @lexicon.words[word].features
+    :template(template) => @templates[template].features()
+  }
+}
+
+// Returns the features in which a filler has to follow another slot.
+pub fn Grammar.agrees_in(self, filler: Filler) -> [Feature] {
+  match filler {
+    :word(word) => @lexicon.words[word].agrees
+    :template(template) => @templates[template].agrees
+  }
+}
+
+pub fn Grammar.shared_features(self, fillers: [Filler]) -> List<Feature> {
+  @features.all().filter(feature => fillers.all(filler => @features_of(filler).has(feature)))
+}
+
+// A constraint says nothing about a filler that lacks its feature, so such a filler is refused.
+pub fn Grammar.check_all_have(self, line: Line, fillers: [Filler], wanted: [Feature]) {
+  for filler in fillers {
+    @features.check_available(line, wanted, @features_of(filler), "`{@name_of(filler)}`")
   }
 }

@@ -1,20 +1,219 @@
-// Templates, and what their slots draw from.
+// Templates, and the constraints on their slots.
+//
+// Agreement has a direction: a slot follows its leader in some features. Going from leader to
+// leader ends at the feature's *origin*, the slot that chooses its value for all of them. Every
+// constraint on the feature is moved there, so that the origin never chooses a value that a
+// follower is denied.
+import graph
+import ./features { Feature, Pattern, Value }
 import ./grammar { Filler, Grammar }
-import ./outline { Declaration, Place }
+import ./outline { Declaration, Line, Place }
 import ./wording { Part, Wording }
 
-pub data Slot { name: Text, fillers: List<Filler> }
+// A feature's value comes from the slot at this position.
+pub data Link { feature: Feature, origin: Size }
 
-pub data Template { name: Text, place: Place, parts: List<Part>, slots: List<Slot> }
+pub data Slot {
+  name: Text,
+  fillers: List<Filler>,
+  follows: List<Link> = [],
+  pattern: Pattern = Pattern {},  // only about features that this slot is the origin of
+  unlinked: List<Feature> = [],   // those that it has to agree in, though nothing makes it
+}
+
+pub data Template {
+  name: Text,
+  place: Place,
+  parts: List<Part>,
+  slots: List<Slot>,
+  order: List<Size> = [],  // the order to fill the slots in
+  // When the template fills another's slot, its features are its own values and its heads'.
+  own: List<Value> = [],
+  exports: List<Link> = [],
+  agrees: List<Feature> = [],  // the exports that an outer template has to link to a leader
+}
+
+pub fn Template.features(self) -> List<Feature> {
+  @own.map(value => value.feature) + @exports.map(link => link.feature)
+}
+
+// Returns each slot's pattern when the whole template has to match `demand`, or none if that
+// contradicts the template.
+pub fn Template.slot_patterns(self, demand: Pattern) -> List<Pattern>? {
+  if not demand.allows_all(@own) { return none }
+  var patterns = @slots.map(slot => slot.pattern)
+  for link in @exports {
+    patterns[link.origin] = try patterns[link.origin].intersect(demand.about([link.feature]))
+  }
+
+  patterns
+}
 
 // The grammar has to have all that the template draws from already.
 pub fn Template.read(grammar: Grammar, declaration: Declaration) -> Template {
-  line = declaration.line
-  wording = Wording.read(line)
+  wording = Wording.read(declaration.line)
   slots = wording.slots.map(slot => Slot {
     name: slot.name,
-    fillers: grammar.fillers(line, slot.sources),
+    fillers: grammar.fillers(declaration.line, slot.sources),
   })
 
-  Template { name: declaration.name, place: line.place, parts: wording.parts, slots }
+  var template = Template {
+    name: declaration.name,
+    place: declaration.line.place,
+    parts: wording.parts,
+    slots,
+  }
+
+  // The other lines need to know each feature's origin.
+  for line in declaration.details {
+    if line.keyword == "agree" { template.read_agreement(grammar, line) }
+  }
+
+  template.resolve_origins(declaration.line)
+
+  var heads = List<Size>(), alone = List<Size>()
+  for line in declaration.details {
+    match line.keyword {
+      "agree" => {}
+      "only" => template.read_restriction(grammar, line)
+      "is" => template.read_own_values(grammar, line)
+      "head" => heads += template.find_slots(line, line.only_names("head SLOT..."))
+      "alone" => alone += template.find_slots(line, line.only_names("alone SLOT..."))
+      else => fail line.unknown_keyword("agree, only, head, is or alone")
+    }
+  }
+
+  for head in heads { template.export_features(grammar, head) }
+  for slot in 0..template.slots.size {
+    if not alone.has(slot) { template.note_unlinked(grammar, slot) }
+  }
+
+  template
+}
+
+fn Template.find_slot(self, line: Line, name: Str) -> Size {
+  @slots.find_where(slot => slot.name == name)
+    else fail line.mistake("`{@name}` has no slot named `{name}`")
+}
+
+fn Template.find_slots(self, line: Line, names: [Text]) -> List<Size> {
+  names.map(name => @find_slot(line, name))
+}
+
+// Until `resolve_origins` has run, each link names the slot's direct leader.
+fn Template.read_agreement(edit self, grammar: Grammar, line: Line) {
+  count = line.names.size
+  if count < 3 or line.names[count - 2] != "with" or line.rest == "" {
+    fail line.expected("agree SLOT... with SLOT` or `agree SLOT... with SLOT: FEATURE...")
+  }
+
+  leader = @find_slot(line, line.names[count - 1])
+  named = grammar.features.find_all(line, line.names_after_colon())
+  for follower in @find_slots(line, line.names[..count - 2]) {
+    name = @slots[follower].name
+    features = if named.is_empty() { @slots[follower].agrees(grammar) } else { copy named }
+    if features.is_empty() and not @slots[follower].fillers.is_empty() {
+      fail line.mistake("name the features that `{name}` agrees in, since its words' class doesn't")
+    }
+
+    grammar.check_all_have(line, @slots[follower].fillers + @slots[leader].fillers, features)
+    for feature in features {
+      if @leader(follower, feature) is not none {
+        fail line.mistake("`{name}` already follows a slot in {grammar.features.name(feature)}")
+      }
+
+      @slots[follower].follows.push(Link { feature, origin: leader })
+    }
+  }
+}
+
+fn Slot.agrees(self, grammar: Grammar) -> List<Feature> {
+  Set.of(@fillers.flat_map(filler => grammar.agrees_in(filler))).into_list()
+}
+
+fn Template.leader(self, slot: Size, feature: Feature) -> Size? {
+  @slots[slot].follows.first_where(link => link.feature == feature)?.origin
+}
+
+fn Template.origin(self, slot: Size, feature: Feature) -> Size { @leader(slot, feature) else slot }
+
+fn Template.leaders(self) -> List<List<Int>> {
+  @slots.map(slot => slot.follows.map(link => Int(link.origin)))
+}
+
+fn Template.resolve_origins(edit self, line: Line) {
+  leaders_first = graph.Graph.of_lists(@leaders()).reverse_toposort() catch cycle {
+    names = cycle.nodes.map(slot => @slots[slot].name).join(", ")
+    fail line.mistake("these slots follow each other in a circle: {names}")
+  }
+
+  for slot in leaders_first {
+    @slots[slot].follows = @slots[slot].follows.map(link => {
+      Link { ..link, origin: @origin(link.origin, link.feature) }
+    })
+  }
+
+  @order = filling_order(@leaders())
+}
+
+// Puts each slot after its origins, and keeps linked slots together. An origin's values have to be
+// remembered until its last follower is filled, so filling all the origins first would try every
+// combination of them.
+fn filling_order(origins: [List<Int>]) -> List<Size> {
+  var neighbors = copy origins
+  for slot, its_origins in origins {
+    for origin in its_origins { neighbors[origin].push(slot) }
+  }
+
+  depth_first =
+    graph.Graph.of_lists(neighbors).postorder(List.filled_by(origins.size, slot => slot))
+  starts = depth_first.reversed().map(slot => Int(slot))
+  graph.Graph.of_lists(origins).postorder(starts).map(slot => Size(slot))
+}
+
+fn Template.read_restriction(edit self, grammar: Grammar, line: Line) {
+  pattern = grammar.features.pattern(line, line.names_after_colon())
+  if line.names.is_empty() or pattern.values.is_empty() {
+    fail line.expected("only SLOT...: VALUE...")
+  }
+
+  for slot in @find_slots(line, line.names) {
+    grammar.check_all_have(line, @slots[slot].fillers, pattern.features())
+    for feature in pattern.features() {
+      edit origin = @slots[@origin(slot, feature)]
+      origin.pattern = origin.pattern.intersect(pattern.about([feature])) else fail line.mistake(
+        "this leaves `{origin.name}` with no {grammar.features.name(feature)}"
+      )
+    }
+  }
+}
+
+fn Template.read_own_values(edit self, grammar: Grammar, line: Line) {
+  for value in grammar.features.pattern(line, line.only_names("is VALUE...")).values {
+    if @features().has(value.feature) {
+      fail line.mistake("`{@name}` is given {grammar.features.name(value.feature)} twice")
+    }
+
+    @own.push(value)
+  }
+}
+
+// A feature that the template has already, of its own or from an earlier head, is left as it is.
+fn Template.export_features(edit self, grammar: Grammar, head: Size) {
+  for feature in grammar.shared_features(@slots[head].fillers) {
+    if not @features().has(feature) {
+      @exports.push(Link { feature, origin: @origin(head, feature) })
+    }
+  }
+}
+
+fn Template.note_unlinked(edit self, grammar: Grammar, slot: Size) {
+  for feature in @slots[slot].agrees(grammar) {
+    if @leader(slot, feature) is not none { continue }
+    if @exports.has(Link { feature, origin: slot }) {
+      @agrees.push(feature)
+    } else {
+      @slots[slot].unlinked.push(feature)
+    }
+  }
 }
