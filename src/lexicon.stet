@@ -117,6 +117,11 @@ fn check_inflects(
   }
 }
 
+// Refuses a line that picks out forms by a feature that they don't differ in.
+pub fn Word.check_inflects(self, features: Features, line: Line, pattern: Pattern) {
+  check_inflects(features, line, pattern, @inflects, @name)
+}
+
 fn read_word(features: Features, classes: Names<Class>, declaration: Declaration) -> Word {
   line = declaration.line
   names = line.names_after_colon()

@@ -1,0 +1,120 @@
+// A whole course: its grammar, and its lessons with what they require, teach and practice.
+import ./features { Pattern }
+import ./grammar { Grammar, TemplateId }
+import ./lexicon { WordId }
+import ./outline { Line, Names, Outline, Place }
+import ./routes { Prerequisites, Routes }
+
+// A template as a lesson uses it, perhaps narrowed down to some values.
+pub data Exercise { template: TemplateId, demand: Pattern }
+
+pub data Assignment { exercise: Exercise, place: Place }
+
+pub data Lesson { name: Text, place: Place, assignments: List<Assignment> = [] }
+
+// Something that can be taught. A form is its position among its word's forms.
+pub type Material = word(WordId) | form(WordId, Size)
+
+// A lesson introduces the forms of a word that the pattern allows.
+data Teaching { lesson: Size, pattern: Pattern }
+
+pub type Course {
+  pub readonly grammar: Grammar,
+  pub readonly lessons: List<Lesson>,
+  pub readonly routes: Routes,
+  teachings: Map<WordId, List<Teaching>>,
+}
+
+pub fn Course.read(parsed: Outline) -> Course {
+  grammar = Grammar.read(parsed)
+  declarations = parsed.all(:lesson)
+  var by_name = Names<Size>.new("lesson")
+  for at, declaration in declarations { by_name.declare(declaration.line, declaration.name, at) }
+
+  var lessons = List<Lesson>(), prerequisites = List<Prerequisites>()
+  var teachings = Map<WordId, List<Teaching>>()
+  for at, declaration in declarations {
+    var lesson = Lesson { name: declaration.name, place: declaration.line.place }
+    var requirements = List<List<Size>>()
+    for line in declaration.details {
+      match line.keyword {
+        "requires" => requirements.push(read_requirement(by_name, line))
+        "teaches" => for (word, pattern) in read_teachings(grammar, line) {
+          teachings.get_or_insert(word, []).push(Teaching { lesson: at, pattern })
+        }
+        "exercise" => lesson.assignments += read_assignments(grammar, line)
+        else => fail line.unknown_keyword("requires, teaches or exercise")
+      }
+    }
+
+    lessons.push(lesson)
+    prerequisites.push(Prerequisites { requirements })
+  }
+
+  Course { grammar, lessons, routes: Routes.new(prerequisites), teachings }
+}
+
+fn read_requirement(lessons: Names<Size>, line: Line) -> List<Size> {
+  shape = "requires LESSON` or `requires LESSON or LESSON..."
+  names = line.only_names(shape)
+  if names.size % 2 == 0 { fail line.expected(shape) }
+  var options = List<Size>()
+  for at, name in names {
+    if at % 2 == 0 {
+      options.push(lessons.find(line, name))
+    } else if name != "or" {
+      fail line.expected(shape)
+    }
+  }
+
+  options
+}
+
+// Reads the values of a line such as `teaches gato perro: sg`, where they're optional.
+fn read_narrowing(grammar: Grammar, line: Line) -> Pattern {
+  if line.names.is_empty() or line.rest == "" {
+    fail line.expected("{line.keyword} NAME...` or `{line.keyword} NAME...: VALUE...")
+  }
+
+  grammar.features.pattern(line, line.names_after_colon())
+}
+
+fn read_teachings(grammar: Grammar, line: Line) -> List<(WordId, Pattern)> {
+  pattern = read_narrowing(grammar, line)
+  grammar.fillers(line, line.names).map(filler => {
+    :word(word) = filler
+      else fail line.mistake("`{grammar.name_of(filler)}` is a template, and only words are taught")
+    grammar.lexicon.words[word].check_inflects(grammar.features, line, pattern)
+    (word, pattern)
+  })
+}
+
+fn read_assignments(grammar: Grammar, line: Line) -> List<Assignment> {
+  demand = read_narrowing(grammar, line)
+  grammar.fillers(line, line.names).map(filler => {
+    name = grammar.name_of(filler)
+    :template(template) = filler else fail line.mistake("`{name}` is a word, and not a template")
+    grammar.check_all_have(line, [filler], demand.features())
+    if grammar.templates[template].slot_patterns(demand) is none {
+      fail line.mistake("`{name}` is never {grammar.features.describe(demand.values)}")
+    }
+
+    Assignment { exercise: Exercise { template, demand }, place: line.place }
+  })
+}
+
+// Returns the lessons that introduce the material, in order. Any form introduces its word.
+pub fn Course.teachers(self, material: Material) -> List<Size> {
+  (word, forms) = match material {
+    :word(id) => (id, @grammar.lexicon.words[id].forms[..])
+    :form(id, at) => (id, @grammar.lexicon.words[id].forms[at..at + 1])
+  }
+
+  teachings = @teachings.get(word) else return []
+  var teachers = teachings.filter_map(teaching => {
+    if forms.any(form => teaching.pattern.allows_all(form.values)) { teaching.lesson } else { none }
+  })
+
+  teachers.dedup()
+  teachers
+}

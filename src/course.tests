@@ -1,0 +1,63 @@
+import ./helpers { mistake_in, with_spanish }
+
+fn refusal(detail: Str) -> Text {
+  mistake_in(() => {
+    Course.read(with_spanish([
+      "lesson a",
+      detail,
+      `template t: {gato}`,
+      "  head gato",
+      "  only gato: sg",
+    ]))
+  })
+}
+
+fn word_named(course: Course, name: Str) -> WordId {
+  for id: WordId, word in course.grammar.lexicon.words {
+    if word.name == name { return id }
+  }
+
+  panic("it's in the sample")
+}
+
+test "a lesson teaches all of a word's forms, or those that it names" {
+  course = Course.read(with_spanish([
+    "list words: gato un",
+    "lesson a",
+    "  teaches words: pl",
+    "lesson b",
+    "  teaches gato",
+    "  teaches gato: sg",
+  ]))
+  gato = word_named(course, "gato")
+  expect course.teachers(:word(gato)) == [0, 1]
+  expect course.teachers(:form(gato, 0)) == [1] and course.teachers(:form(gato, 1)) == [0, 1]
+
+  // "un" has no plural, so the first lesson teaches nothing of it.
+  expect course.teachers(:word(word_named(course, each("un", "casa")))).is_empty()
+}
+
+test "each `requires` line has to be met, by any of its lessons" {
+  course = Course.read(with_spanish([
+    "lesson last",
+    "  requires a",
+    "  requires b or c",
+    "lesson a",
+    "lesson b",
+    "lesson c",
+  ]))
+  expect course.routes.where_taught([1])[0] and course.routes.where_taught([2, 3])[0]
+  expect not course.routes.where_taught([2])[0]
+}
+
+test "a malformed lesson is refused" {
+  expect refusal(each("  requires a a", "  requires a and a", "  requires a or", "  requires"))
+    == "2: expected `requires LESSON` or `requires LESSON or LESSON...`"
+  expect refusal("  requires b") == "2: there's no lesson named `b`"
+  expect refusal("  teaches gato:")
+    == "2: expected `teaches NAME...` or `teaches NAME...: VALUE...`"
+  expect refusal("  teaches t") == "2: `t` is a template, and only words are taught"
+  expect refusal("  teaches gato: f") == "2: `gato` doesn't inflect for gender"
+  expect refusal("  exercise gato") == "2: `gato` is a word, and not a template"
+  expect refusal("  exercise t: pl") == "2: `t` is never pl"
+}
