@@ -55,6 +55,8 @@ pub type Word {
   pub readonly readings: List<Reading>,
 }
 
+pub fn Word.form_of(self, reading: Size) -> read Form { @forms[@readings[reading].form] }
+
 // A `form` line, which gives the spelling of every cell that its pattern allows.
 data FormLine { pattern: Pattern, spelling: Text }
 

@@ -1,0 +1,93 @@
+// One way to fill a template, and how it's shown. This module checks a draft by itself, and shares
+// nothing with the search that proposes it.
+import ./course { Exercise }
+import ./features { Value }
+import ./grammar { Grammar, TemplateId }
+import ./lexicon { WordId }
+
+pub type Fill =
+  | word(WordId, reading: Size)
+  | phrase(Draft)
+  | blank  // No word fits here, or in a slot that this one follows.
+
+// There's a fill for each of the template's slots.
+pub data Draft { template: TemplateId, fills: List<Fill> }
+
+// A sketch has gaps in brackets, so it isn't a sentence that a learner could be shown.
+pub type Example = sentence(Text) | sketch(Text)
+
+pub fn Draft.example(self, grammar: Grammar, exercise: Exercise) -> Example {
+  claim @comes_from(grammar, exercise)
+  claim (result is :sketch(_)) == @has_gap(grammar)
+
+  if not @comes_from(grammar, exercise) { panic("an example doesn't come from its template") }
+  var text = ""
+  @write(grammar, edit text)
+  if @has_gap(grammar) { :sketch(text) } else { :sentence(text) }
+}
+
+fn Draft.comes_from(self, grammar: Grammar, exercise: Exercise) -> Bool {
+  @template == exercise.template
+    and @checked_values(grammar) is some(values)
+    and exercise.demand.allows_all(values)
+}
+
+// Returns the values that the draft has as a whole, or none if it breaks any of its constraints.
+fn Draft.checked_values(self, grammar: Grammar) -> List<Value>? {
+  template = grammar.templates[@template]
+  if @fills.size != template.slots.size { return none }
+
+  var values = List<List<Value>>()
+  for at, slot in template.slots {
+    values.push(match @fills[at] {
+      :word(word, reading) if slot.fillers.has(:word(word)) =>
+        grammar.lexicon.words[word].readings[reading].values
+      :phrase(inner) if slot.fillers.has(:template(inner.template)) =>
+        try inner.checked_values(grammar)
+      :blank => []
+      else => return none
+    })
+  }
+
+  for at, slot in template.slots {
+    if not slot.pattern.allows_all(values[at]) { return none }
+    for link in slot.follows {
+      followed = values[at].first_where(value => value.feature == link.feature) else continue
+      if not values[link.origin].has(followed) { return none }
+    }
+  }
+
+  template.own + template.exports.flat_map(
+    link => values[link.origin].filter(it => it.feature == link.feature)
+  )
+}
+
+fn Draft.has_gap(self, grammar: Grammar) -> Bool {
+  @fills.any(fill => match fill {
+    :word(word, reading) => grammar.lexicon.words[word].form_of(reading).spelling is none
+    :phrase(inner) => inner.has_gap(grammar)
+    :blank => true
+  })
+}
+
+fn Draft.write(self, grammar: Grammar, edit text: Text) {
+  template = grammar.templates[@template]
+  for part in template.parts {
+    match part {
+      :text(fixed) => text.add(fixed)
+      :slot(at) => match @fills[at] {
+        :word(word, reading) => text.add(word_text(grammar, word, reading))
+        :phrase(inner) => inner.write(grammar, edit text)
+        :blank => text.add("[{template.slots[at].name}?]")
+      }
+    }
+  }
+}
+
+fn word_text(grammar: Grammar, id: WordId, reading: Size) -> Text {
+  word = grammar.lexicon.words[id]
+  form = word.form_of(reading)
+  if form.spelling is some(spelling) { return spelling }
+  if form.values.is_empty() { return "[{word.name}]" }
+  "[{word.name}: {grammar.features.describe(form.values)}]"
+}
