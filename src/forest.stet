@@ -1,0 +1,184 @@
+// All the ways to fill one exercise, packed into a graph in which they share their common parts.
+// Its size goes with the sum of the word lists, where the number of ways goes with their product.
+import ./drafts { Draft, Fill }
+import ./features { Pattern }
+import ./grammar { TemplateId }
+import ./lexicon { WordId }
+
+// Templates that each hold the next one twice can describe a sentence that no memory would hold.
+const max_example_words = 10_000
+
+pub data Site { template: TemplateId, slot: Size }
+
+pub type Leaf =
+  | word(WordId, reading: Size)
+  | no_fit(Site, needed: Pattern)
+  | skipped  // The slot follows one that has no word, so what it needs isn't known.
+
+// The best example has the fewest gaps, and then the fewest words. A cost only ranks examples, so
+// its sums may saturate.
+pub data Cost { gaps: Int = 0, words: Int = 0 }
+
+pub Cost is Ordered
+
+fn Cost.plus(self, other: Cost) -> Cost {
+  Cost { gaps: @gaps.saturating_add(other.gaps), words: @words.saturating_add(other.words) }
+}
+
+pub type NodeId = index of Forest.nodes
+
+type Shape =
+  | leaf(Leaf)
+  | either(List<NodeId>)                             // any one of these, with the cheapest first
+  | step(before: NodeId?, slot: Size, fill: NodeId)  // some of a template's slots, and one more
+  | phrase(TemplateId, steps: NodeId)
+
+type Node {
+  shape: Shape,
+  cost: Cost,  // of its cheapest way
+  ways: Int?,  // none if there are more than an Int holds
+}
+
+// A node comes after all of its children.
+pub type Forest { nodes: List<Node> = [], leaves: Map<Leaf, NodeId> = Map() }
+
+pub fn Forest.new() -> Forest { Forest {} }
+
+fn Forest.add(edit self, take node: Node) -> NodeId {
+  @nodes.push(node)
+  NodeId.at(@nodes, @nodes.size - 1)
+}
+
+pub fn Forest.leaf(edit self, leaf: Leaf, is_gap: Bool) -> NodeId {
+  if @leaves.get(leaf) is some(known) { return known }
+  cost = Cost { gaps: if is_gap { 1 } else { 0 }, words: 1 }
+  id = @add(Node { shape: :leaf(leaf), cost, ways: 1 })
+  @leaves[leaf] = id
+  id
+}
+
+pub fn Forest.either(edit self, take choices: List<NodeId>) -> NodeId {
+  cheapest = choices.find_min_by(id => @nodes[id].cost) else panic("there's at least one choice")
+  if choices.size == 1 { return choices[0] }
+  choices.swap(0, cheapest)
+  cost = @nodes[choices[0]].cost
+  ways = @total_ways(choices)
+  @add(Node { shape: :either(choices), cost, ways })
+}
+
+fn Forest.total_ways(self, choices: [NodeId]) -> Int? {
+  var total = 0
+  for id in choices { total = try total.checked_add(try @nodes[id].ways) }
+  total
+}
+
+pub fn Forest.step(edit self, before: NodeId?, slot: Size, fill: NodeId) -> NodeId {
+  var cost = @nodes[fill].cost, ways = @nodes[fill].ways
+  if before is some(earlier) {
+    cost = cost.plus(@nodes[earlier].cost)
+    ways = product(ways, @nodes[earlier].ways)
+  }
+
+  @add(Node { shape: :step(before, slot, fill), cost, ways })
+}
+
+fn product(a: Int?, b: Int?) -> Int? { (try a).checked_mul(try b) }
+
+// `steps` has to fill each of the template's slots once.
+pub fn Forest.phrase(edit self, template: TemplateId, steps: NodeId) -> NodeId {
+  @add(Node { shape: :phrase(template, steps), cost: @nodes[steps].cost, ways: @nodes[steps].ways })
+}
+
+// The cheapest way to complete a node into a whole exercise: what that adds, and its next node up.
+data Context { cost: Cost, parent: NodeId? }
+
+// A finished forest, which knows the best example for each of its leaves.
+pub type Expansion { forest: Forest, root: NodeId, contexts: SideTable<NodeId, Context?> }
+
+// The root has to be a choice among phrases.
+pub fn Forest.finish(take self, root: NodeId) -> Expansion {
+  var contexts = SideTable<NodeId, Context?>.filled(@nodes, none)
+  contexts[root] = Context { cost: Cost {}, parent: none }
+  for at in reverse 0..@nodes.size {
+    parent = NodeId.at(@nodes, at)
+    cost = contexts[parent]?.cost else continue
+    match @nodes[parent].shape {
+      :leaf(_) => {}
+      :either(choices) => for id in choices { offer(edit contexts[id], parent, cost) }
+      :step(none, _, fill) => offer(edit contexts[fill], parent, cost)
+      :step(some(before), _, fill) => {
+        offer(edit contexts[before], parent, cost.plus(@nodes[fill].cost))
+        offer(edit contexts[fill], parent, cost.plus(@nodes[before].cost))
+      }
+      :phrase(_, steps) => offer(edit contexts[steps], parent, cost)
+    }
+  }
+
+  Expansion { forest: self, root, contexts }
+}
+
+fn offer(edit best: Context?, parent: NodeId, cost: Cost) {
+  if best is some(known) and known.cost < cost { return }
+  best = Context { cost, parent }
+}
+
+// Returns how many ways there are to fill the exercise, or none if that's more than an Int holds.
+pub fn Expansion.ways(self) -> Int? { @forest.nodes[@root].ways }
+
+// Returns each leaf that some way of filling the exercise has, with the cost of its best example.
+pub fn Expansion.leaves(self) -> List<(Leaf, Cost)> {
+  @forest.leaves.filter_map((leaf, id) => (leaf, (try @cost_with(id))))
+}
+
+fn Expansion.cost_with(self, id: NodeId) -> Cost? {
+  (try @contexts[id]).cost.plus(@forest.nodes[id].cost)
+}
+
+// Returns the best way to fill the exercise that has this leaf, or none if it's too long to show.
+pub fn Expansion.draft_with(self, leaf: Leaf) -> Draft? {
+  id = @forest.leaves[leaf]
+  cost = @cost_with(id) else panic("the leaf is one of `leaves`")
+  if cost.words > max_example_words { return none }
+
+  var path: List<NodeId> = [id]
+  while @contexts[path[path.size - 1]]?.parent is some(parent) { path.push(parent) }
+  path.reverse()
+  :phrase(draft) = @forest.fill(@root, path) else panic("the root is a choice among phrases")
+  draft
+}
+
+// Returns the rest of a path that starts at this node, and nothing of a path that doesn't.
+fn below(id: NodeId, path: [NodeId]) -> [NodeId] {
+  if path.first() == id { path[1..] } else { path[..0] }
+}
+
+// This and `add_fills` follow the path as far as it goes, and take the cheapest way elsewhere.
+fn Forest.fill(self, id: NodeId, path: [NodeId]) -> Fill {
+  rest = below(id, path)
+  match @nodes[id].shape {
+    :leaf(:word(word, reading)) => :word(word, reading)
+    :leaf(:no_fit(_, _) | :skipped) => :blank
+    :either(choices) => @fill(rest.first() else choices[0], rest)
+    :phrase(template, steps) => {
+      var fills = List<(Size, Fill)>()
+      @add_fills(steps, rest, edit fills)
+      fills.sort_by(((slot, _)) => slot)
+      var draft = Draft { template, fills: [] }
+      for (_, fill) in take fills { draft.fills.push(fill) }
+      :phrase(draft)
+    }
+    :step(_, _, _) => panic("a step is only found below a phrase")
+  }
+}
+
+fn Forest.add_fills(self, id: NodeId, path: [NodeId], edit fills: List<(Size, Fill)>) {
+  rest = below(id, path)
+  match @nodes[id].shape {
+    :either(choices) => @add_fills(rest.first() else choices[0], rest, edit fills)
+    :step(before, slot, fill) => {
+      if before is some(earlier) { @add_fills(earlier, rest, edit fills) }
+      fills.push((slot, @fill(fill, rest)))
+    }
+    :leaf(_) | :phrase(_, _) => panic("a phrase is made of steps")
+  }
+}
