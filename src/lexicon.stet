@@ -57,6 +57,23 @@ pub type Word {
 
 pub fn Word.form_of(self, reading: Size) -> read Form { @forms[@readings[reading].form] }
 
+pub fn Word.readings_that_fit(self, pattern: Pattern) -> List<Size> {
+  claim every at in result { at < @readings.size }
+  claim every at, reading in @readings { result.has(at) == pattern.allows_all(reading.values) }
+
+  var fitting = List<Size>()
+  for at, reading in @readings {
+    invariant every done in fitting { done < at }
+    invariant every done in 0..at {
+      fitting.has(done) == pattern.allows_all(@readings[done].values)
+    }
+
+    if pattern.allows_all(reading.values) { fitting.push(at) }
+  }
+
+  fitting
+}
+
 // A `form` line, which gives the spelling of every cell that its pattern allows.
 data FormLine { pattern: Pattern, spelling: Text }
 

@@ -1,0 +1,68 @@
+import ./course { Course }
+import ./helpers { with_spanish }
+
+fn expansion_of(course: Course) -> Expansion {
+  var reached = Set<TemplateId>()
+  expand(course.grammar, course.lessons[0].assignments[0].exercise, edit reached)
+}
+
+fn course_of(lines: [Str]) -> Course {
+  Course.read(with_spanish([lines.join("\n"), "lesson one", "  exercise t"]))
+}
+
+// Returns the distinct best examples of all the leaves of template t.
+fn examples(lines: [Str]) -> List<Text> {
+  course = course_of(lines)
+  expansion = expansion_of(course)
+  texts = expansion.leaves().map(((leaf, _)) => {
+    draft = expansion.draft_with(leaf) else panic("it's short")
+    match draft.example(course.grammar, course.lessons[0].assignments[0].exercise) {
+      :sentence(text) | :sketch(text) => text
+    }
+  })
+
+  Set.of(texts).into_list().sorted()
+}
+
+const noun_phrase = `template np: {el} {noun: gato casa}` + "\n  agree el with noun\n  head noun"
+
+test "values come up out of a nested template" {
+  expect examples([noun_phrase, `template t: {np} {ser} {rojo}`, "  agree ser rojo with np"])
+    == ["el gato es rojo", "la casa es roja", "las casas son rojas", "los gatos son rojos"]
+}
+
+test "demands go down into a nested template" {
+  expect examples([
+    noun_phrase,
+    `template t: {np} {rojo}`,
+    "  agree rojo with np",
+    "  only rojo: f pl",
+  ]) == ["las casas rojas"]
+}
+
+test "a leader with no partner leaves a blank, and a spare follower doesn't" {
+  expect examples([`template t: {un} {noun: gato casa}`, "  agree un with noun", "  only noun: sg"])
+    == ["[un?] casa", "un gato"]
+  expect examples([`template t: {x: un el} {casa}`, "  agree x with casa", "  only casa: sg"])
+    == ["la casa"]
+}
+
+test "a slot that follows a blank is left blank" {
+  expect examples([`template t: {el} {gato} {y}`, "  agree el with gato", "  only gato: f"])
+    == ["[el?] [gato?] y"]
+}
+
+test "a template that can't meet a demand is passed over" {
+  both = `template both: {gato} {y} {pez}` + "\n  only gato pez: sg\n  head gato\n  is pl"
+  expect examples([both, `template t: {x: both casa}`, "  only x: sg"]) == ["casa"]
+  expect examples([both, `template t: {x: both casa}`, "  only x: f pl"]) == ["casas"]
+  expect examples([both, `template t: {x: both} {ser}`, "  agree ser with x"]) == ["gato y pez son"]
+}
+
+test "independent choices multiply the ways, but not the work" {
+  // Filling the 30 nouns before the articles would take 4^30 states.
+  nouns = List.filled_by(30, n => "\{n{n}: gato casa}").join(" ")
+  articles = List.filled_by(30, n => "\{a{n}: el}").join(" ")
+  links = List.filled_by(30, n => "  agree a{n} with n{n}").join("\n")
+  expect expansion_of(course_of(["template t: {nouns} {articles}", links])).ways() == 1 << 60
+}
