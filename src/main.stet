@@ -1,12 +1,15 @@
 // concord FILE...
 //
-// Reads a course from its files, and reports what's wrong with its exercises.
+// Reads a course from its files, and reports what's wrong with its exercises. It exits with
+// 0 if nothing is, 1 if something is, 2 if the course can't be read, and 3 if output was lost.
 import cli
 import io
 import printf
 import system
 import ./course { Course }
+import ./findings
 import ./outline { Mistake, Outline }
+import ./report
 
 // Checks that a course's sentence exercises agree, and use only what has been taught.
 data Options {
@@ -28,12 +31,17 @@ fn read_course(files: [cli.File]) -> Course {
 
 fn main() -> u8 {
   options = cli.read<Options>("concord") catch e { return cli.report(e) }
-  _ = read_course(options.files) catch e {
+  course = read_course(options.files) catch e {
     return match e {
       Mistake(mistake) => io.report(2, system.unquoted_line("{mistake.place}: {mistake.message}"))
       io.Error(error) => io.report(2, "concord: {error}")
     }
   }
 
-  0
+  found = findings.check(course)
+  io.write_stdout(report.render(course, found)) catch e {
+    return io.report(3, "concord: the report is incomplete: {e}")
+  }
+
+  if found.by_fault.is_empty() { 0 } else { 1 }
 }

@@ -14,3 +14,17 @@ test "a course that can't be read exits with 2" with scenarios {
     expect run_command("--help").stdout.contains("usage")
   })
 }
+
+test "a course may be spread over files, and exits with 1 if it has problems" with scenarios {
+  with_tool(() => {
+    write_file("lessons", "lesson one\n  teaches hi\n  exercise t\ntemplate t: \{hi}!\nclass c")
+    write_file("good", "word hi: c\n  form: hi")
+    write_file("bad", "word hi: c")
+    expect run_command("lessons good")
+      == CommandResult { stdout: "No problems in 1 lesson, with 1 way to fill the exercises.\n" }
+    expect run_command("lessons bad") == CommandResult {
+      exit_code: 1,
+      stdout: "bad:1: missing form: `hi` has no form\n  incomplete sentence from `t`: [hi]!\n1 problem.\n",
+    }
+  })
+}

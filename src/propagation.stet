@@ -60,7 +60,7 @@ fn Search.fill_template(
 
       needed = needed_pattern(template.slots[at], patterns[at], chosen)
       for outcome in @fill_slot(grammar, site, needed, supplies) {
-        after = Chosen { values: kept + outcome.values.map(value => (at, value)) }
+        after = Chosen { values: copy kept + outcome.values.map(value => (at, value)) }
         next.get_or_insert(after, []).push(@forest.step(before, at, outcome.node))
       }
     }

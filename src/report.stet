@@ -1,0 +1,71 @@
+// Words the findings for the person who wrote the course.
+import ./course { Course }
+import ./features { Feature }
+import ./findings { Fault, Findings, Witness }
+import ./forest { Site }
+import ./grammar { Grammar }
+
+// Lists the findings in the order of their files and lines, and then sums them up.
+pub fn render(course: Course, found: Findings) -> Text {
+  var text = ""
+  for entry in found.by_fault.entry_list().sorted_by(entry => entry.value.place) {
+    text.add("{entry.value.place}: {headline(course, entry.key)}\n")
+    if entry.value.witness is some(witness) {
+      text.add("  {witness_line(course.grammar, witness)}\n")
+    }
+  }
+
+  text + summary(course, found)
+}
+
+fn headline(course: Course, fault: Fault) -> Text {
+  grammar = course.grammar
+  match fault {
+    :unlinked_slot(site, features) => "no agreement: nothing makes {slot_name(grammar, site)} agree in {feature_names(grammar, features)}"
+    :unlinked_exercise(id) => {
+      template = grammar.templates[id]
+      features = feature_names(grammar, template.agrees)
+      "no agreement: `{template.name}` is an exercise, so nothing makes its head agree in {features}"
+    }
+    :no_fit(site, needed) if needed.values.is_empty() =>
+      "no fitting word: {slot_name(grammar, site)} draws from an empty list"
+    :no_fit(site, needed) => "no fitting word: {slot_name(grammar, site)} has nothing that is {grammar.features.describe(needed.values)}"
+    :missing_form(id, form) => {
+      word = grammar.lexicon.words[id]
+      values = grammar.features.describe(word.forms[form].values)
+      "missing form: `{word.name}` has no form{if values.is_empty() { "" } else { " for {values}" }}"
+    }
+  }
+}
+
+fn slot_name(grammar: Grammar, site: Site) -> Text {
+  template = grammar.templates[site.template]
+  "slot `{template.slots[site.slot].name}` of `{template.name}`"
+}
+
+fn feature_names(grammar: Grammar, features: [Feature]) -> Text {
+  features.map(feature => grammar.features.name(feature)).join(" and ")
+}
+
+fn witness_line(grammar: Grammar, witness: Witness) -> Text {
+  name = grammar.templates[witness.template].name
+  match witness.example {
+    some(:sentence(text)) => "sentence from `{name}`: {text}"
+    some(:sketch(text)) => "incomplete sentence from `{name}`: {text}"
+    none => "the sentence from `{name}` is too long to show"
+  }
+}
+
+fn summary(course: Course, found: Findings) -> Text {
+  if not found.by_fault.is_empty() {
+    return "{found.by_fault.size.with_noun("problem", "problems")}.\n"
+  }
+
+  ways = match found.ways {
+    some(1) => "1 way"
+    some(count) => "{count.with_commas()} ways"
+    none => "more than {Int.max_value().with_commas()} ways"
+  }
+
+  "No problems in {course.lessons.size.with_noun("lesson", "lessons")}, with {ways} to fill the exercises.\n"
+}

@@ -1,0 +1,75 @@
+import ./findings { check }
+import ./helpers { with_spanish }
+
+fn report_on(lines: [Str]) -> List<Text> {
+  course = Course.read(with_spanish(lines))
+  render(course, check(course)).lines().map(line => copy line)
+}
+
+test "a slot with no fitting word is shown with what it should have agreed with" {
+  expect report_on([
+    `template t: {un} {noun: gato casa}`,
+    "  agree un with noun",
+    "  only noun: sg",
+  ])
+    == [
+      "c:1: no fitting word: slot `un` of `t` has nothing that is f sg",
+      "  incomplete sentence from `t`: [un?] casa",
+      "1 problem.",
+    ]
+}
+
+test "an empty list leaves its slot with no word" {
+  expect report_on([`template t: {el} {nouns}`, "  agree el with nouns", "list nouns:"]) == [
+    "c:1: no fitting word: slot `nouns` of `t` draws from an empty list",
+    "  incomplete sentence from `t`: [el?] [nouns?]",
+    "1 problem.",
+  ]
+}
+
+test "a missing form is reported once, with its best example" {
+  expect report_on([
+    `template long: {el} {pez} {y}`,
+    "  agree el with pez",
+    `template short: {el} {pez}`,
+    "  agree el with pez",
+    `template broken: {un} {pez}`,
+    "  agree un with pez",
+  ])
+    == [
+      "c:5: no fitting word: slot `un` of `broken` has nothing that is m pl",
+      "  incomplete sentence from `broken`: [un?] [pez: pl]",
+      "c:25: missing form: `pez` has no form for pl",
+      "  incomplete sentence from `short`: los [pez: pl]",
+      "2 problems.",
+    ]
+}
+
+test "a form that no use of a template needs isn't missed" {
+  expect report_on([`template np: {pez}`, "  head pez", `template t: {np}`, "  only np: sg"])
+    == ["No problems in 0 lessons, with 0 ways to fill the exercises."]
+}
+
+test "a nested template that nothing can use is still checked" {
+  expect report_on([
+    `template np: {pez}`,
+    "  head pez",
+    `template t: {x: np casa}`,
+    "  only x: f",
+  ])[0] == "c:23: missing form: `pez` has no form for pl"
+}
+
+test "a forgotten agreement is reported" {
+  expect report_on([
+    `template t: {gato} {rojo} {ser}`,
+    "  head ser",
+    "lesson a",
+    "  exercise t",
+    "  teaches gato rojo ser",
+  ])
+    == [
+      "c:1: no agreement: nothing makes slot `rojo` of `t` agree in gender and number",
+      "c:1: no agreement: `t` is an exercise, so nothing makes its head agree in number",
+      "2 problems.",
+    ]
+}
