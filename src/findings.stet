@@ -1,5 +1,5 @@
 // Checks a course, and gives each fault that it finds the best example that can be built.
-import ./course { Course, Exercise }
+import ./course { Course, Exercise, Material }
 import ./drafts { Example }
 import ./features { Feature, Pattern }
 import ./forest { Cost, Expansion, Leaf, Site }
@@ -7,6 +7,7 @@ import ./grammar { Grammar, TemplateId }
 import ./lexicon { WordId }
 import ./outline { Place }
 import ./propagation { expand }
+import ./syllabus { Syllabus }
 
 pub type Fault =
   | unlinked_slot(Site, List<Feature>)
@@ -14,6 +15,8 @@ pub type Fault =
   | unlinked_exercise(TemplateId)
   | no_fit(Site, needed: Pattern)
   | missing_form(WordId, form: Size)
+  | no_route(lesson: Size)
+  | untaught(lesson: Size, Material)
 
 // The example is none if it's too long to show.
 pub data Witness { template: TemplateId, cost: Cost, example: Example? }
@@ -32,8 +35,13 @@ pub fn check(course: Course) -> Findings {
   var findings = Findings {}
   findings.check_links(grammar)
 
-  var reached = Set<TemplateId>()
-  for exercise, _ in uses_by_exercise(course) {
+  // All material is taught on every route to such a lesson, but only because there are none.
+  for at, lesson in course.lessons {
+    if not course.routes.can_reach(at) { findings.add(:no_route(at), lesson.place) }
+  }
+
+  var reached = Set<TemplateId>(), syllabus = Syllabus.new()
+  for exercise, users in uses_by_exercise(course) {
     template = grammar.templates[exercise.template]
     if not template.agrees.is_empty() {
       findings.add(:unlinked_exercise(exercise.template), template.place)
@@ -42,6 +50,7 @@ pub fn check(course: Course) -> Findings {
     expansion = expand(grammar, exercise, edit reached)
     findings.ways = sum(findings.ways, expansion.ways())
     findings.check_fillers(grammar, exercise, expansion)
+    findings.check_taught(course, edit syllabus, exercise, expansion, users)
   }
 
   // A template that no lesson reaches is checked by itself. The outermost go first, so that a
@@ -94,6 +103,26 @@ fn grammar_fault(grammar: Grammar, leaf: Leaf) -> (Fault, Place)? {
       (:missing_form(id, word.readings[reading].form), word.place)
     }
     :skipped => none  // The slot that it follows is reported.
+  }
+}
+
+fn Findings.check_taught(
+  edit self,
+  course: Course,
+  edit syllabus: Syllabus,
+  exercise: Exercise,
+  expansion: Expansion,
+  users: [(Size, Place)],
+) {
+  for (leaf, cost) in expansion.leaves() {
+    :word(word, reading) = leaf else continue
+    form = course.grammar.lexicon.words[word].readings[reading].form
+    for (lesson, place) in users {
+      material = syllabus.untaught(course, lesson, word, form) else continue
+      @offer(:untaught(lesson, material), place, cost, () => {
+        witness(course.grammar, exercise, expansion, leaf, cost)
+      })
+    }
   }
 }
 

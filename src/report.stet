@@ -1,5 +1,5 @@
 // Words the findings for the person who wrote the course.
-import ./course { Course }
+import ./course { Course, Material }
 import ./features { Feature }
 import ./findings { Fault, Findings, Witness }
 import ./forest { Site }
@@ -12,6 +12,10 @@ pub fn render(course: Course, found: Findings) -> Text {
     text.add("{entry.value.place}: {headline(course, entry.key)}\n")
     if entry.value.witness is some(witness) {
       text.add("  {witness_line(course.grammar, witness)}\n")
+    }
+
+    if entry.key is :untaught(lesson, material) {
+      text.add("  {why_untaught(course, lesson, material)}\n")
     }
   }
 
@@ -35,7 +39,30 @@ fn headline(course: Course, fault: Fault) -> Text {
       values = grammar.features.describe(word.forms[form].values)
       "missing form: `{word.name}` has no form{if values.is_empty() { "" } else { " for {values}" }}"
     }
+    :no_route(lesson) =>
+      "no route: the prerequisites of lesson `{course.lessons[lesson].name}` can never be met"
+    :untaught(lesson, :word(id)) => "untaught word: lesson `{course.lessons[lesson].name}` uses `{grammar.lexicon.words[id].name}`"
+    :untaught(lesson, :form(id, form)) => {
+      word = grammar.lexicon.words[id]
+      values = grammar.features.describe(word.forms[form].values)
+      "untaught form: lesson `{course.lessons[lesson].name}` uses `{word.name}` as {values}"
+    }
   }
+}
+
+// A route is only worth showing if there's a teacher among the prerequisites for it to go around.
+fn why_untaught(course: Course, lesson: Size, material: Material) -> Text {
+  teachers = course.teachers(material)
+  if teachers.is_empty() { return "no lesson teaches it" }
+
+  taught_in = "taught in {teachers.map(at => "`{course.lessons[at].name}`").join(", ")}"
+  ancestors = course.routes.ancestors(lesson)
+  if not teachers.any(teacher => ancestors.has(teacher)) {
+    return "{taught_in}, which this lesson doesn't require"
+  }
+
+  route = course.routes.route_around(teachers, lesson).map(at => course.lessons[at].name)
+  "{taught_in}, but not on the route {route.join(" > ")}"
 }
 
 fn slot_name(grammar: Grammar, site: Site) -> Text {

@@ -73,3 +73,48 @@ test "a forgotten agreement is reported" {
       "2 problems.",
     ]
 }
+
+test "untaught material is shown with a sentence, and with why it doesn't count" {
+  expect report_on([
+    `template t: {el} {noun: gato casa}`,
+    "  agree el with noun",
+    "  head noun",
+    "lesson start",
+    "  teaches el: m",
+    "lesson left",
+    "  requires start",
+    "  teaches gato",
+    "lesson right",
+    "  requires start",
+    "  teaches gato: sg",
+    "lesson goal",
+    "  requires left or right",
+    "  exercise t: m",
+    "  exercise t: f sg",
+    "lesson later",
+    "  requires goal",
+    "  teaches casa",
+  ])
+    == [
+      "c:14: untaught form: lesson `goal` uses `gato` as pl",
+      "  sentence from `t`: los gatos",
+      "  taught in `left`, but not on the route start > right > goal",
+      "c:15: untaught word: lesson `goal` uses `casa`",
+      "  sentence from `t`: la casa",
+      "  taught in `later`, which this lesson doesn't require",
+      "c:15: untaught form: lesson `goal` uses `el` as f sg",
+      "  sentence from `t`: la casa",
+      "  no lesson teaches it",
+      "3 problems.",
+    ]
+}
+
+test "an untaught word's example avoids a missing form if it can" {
+  expect report_on([`template t: {x: pez} {y}`, "lesson a", "  teaches pez", "  exercise t"])[..2]
+    == ["c:4: untaught word: lesson `a` uses `y`", "  sentence from `t`: pez y"]
+}
+
+test "a lesson that no route reaches doesn't pass" {
+  expect report_on([`template t: {y}`, "lesson a", "  requires a", "  exercise t"])
+    == ["c:2: no route: the prerequisites of lesson `a` can never be met", "1 problem."]
+}

@@ -1,4 +1,5 @@
 // The routes that prerequisites permit through a course. A lesson is its position in the course.
+import graph
 
 // Each requirement lists alternatives, of which a learner has to have taken at least one.
 pub data Prerequisites { requirements: List<List<Size>> }
@@ -157,4 +158,31 @@ pub fn Routes.where_taught(self, teachers: [Size]) -> List<Bool> {
 
   prove every at in 0..detour.size { leads_to(@lessons, detour[..at + 1], detour[at]) }
   is_taught
+}
+
+// Returns a route to the lesson that meets no teacher, with few lessons that it doesn't need. There
+// has to be one, as `where_taught` says.
+pub fn Routes.route_around(self, teachers: [Size], lesson: Size) -> List<Size> {
+  claim leads_to(@lessons, result, lesson)
+  claim every step in result { not teachers.has(step) }
+
+  detour = @avoiding(teachers)
+  needed = @needed_for(lesson, detour)
+  route = longest_route(@lessons, detour.filter(step => needed.has(step)))
+  at = route.find(lesson) else panic("a route avoids the teachers")
+  route[..at + 1]
+}
+
+// Meets each requirement with its earliest alternative on the route, which can't lead in a circle.
+fn Routes.needed_for(self, lesson: Size, route: [Size]) -> Set<Size> {
+  var positions = List.filled(@lessons.size, route.size)
+  for at, step in route { positions[step] = at }
+  graph.reachable([lesson], step => @lessons[step].requirements.map(options => {
+    options.min_by(option => positions[option]) else panic("a requirement names a lesson")
+  }))
+}
+
+// Returns the lesson and all that its prerequisites mention, directly or not.
+pub fn Routes.ancestors(self, lesson: Size) -> Set<Size> {
+  graph.reachable([lesson], step => @lessons[step].requirements.flat_map(options => options))
 }

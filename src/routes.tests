@@ -21,3 +21,9 @@ test "lessons that only require each other can't be reached, and are no way arou
   expect not routes.can_reach(0) and not routes.can_reach(1) and routes.can_reach(3)
   expect routes.where_taught([2])[3]
 }
+
+test "a route around a teacher leaves out the lessons that it doesn't need" {
+  routes = routes_of([[], [], [[0]], [[0, 4]], [[2, 3]], [[4], [0]]])
+  expect routes.route_around([2], 5) == [0, 3, 4, 5]
+  expect routes.route_around([], 1) == [1]
+}
