@@ -1,4 +1,7 @@
-import ./helpers { mistake_in, with_spanish }
+import ./findings
+import ./helpers { mistake_in, outline_of, with_spanish }
+import ./report
+import ./samples { Sample }
 
 fn refusal(detail: Str) -> Text {
   mistake_in(() => {
@@ -60,4 +63,22 @@ test "a malformed lesson is refused" {
   expect refusal("  teaches gato: f") == "2: `gato` doesn't inflect for gender"
   expect refusal("  exercise gato") == "2: `gato` is a word, and not a template"
   expect refusal("  exercise t: pl") == "2: `t` is never pl"
+}
+
+test "a generated course can be read" (seed: u64) {
+  sample = Sample(seed)
+  expect Course.read(outline_of(sample.text)).lessons.size == sample.lessons.size
+}
+
+// Each run of the test changes one byte of a valid course, or cuts the course off there.
+test "a damaged course is refused or checked, and never panics" (
+  seed: u64,
+  position: u16,
+  new_byte: u8?,
+) {
+  var bytes = Sample(seed).text.into_bytes()
+  at = Int(position) % bytes.size
+  if new_byte is some(byte) { bytes[at] = byte } else { bytes.truncate(at) }
+  course = Course.read(outline_of(bytes.utf8_lossy())) catch _ { return }
+  expect report.render(course, findings.check(course)).ends_with(".\n")
 }
