@@ -66,3 +66,14 @@ test "independent choices multiply the ways, but not the work" {
   links = List.filled_by(30, n => "  agree a{n} with n{n}").join("\n")
   expect expansion_of(course_of(["template t: {nouns} {articles}", links])).ways() == 1 << 60
 }
+
+test "a long chain of leaders with a follower each is no more work, in either order" {
+  // Each link of the chain takes one feature from the link before it, and chooses the other.
+  nouns = List.filled_by(30, n => "\{n{n}: rojo}").join(" ")
+  articles = List.filled_by(30, n => "\{a{n}: el}").join(" ")
+  followers = List.filled_by(30, n => "  agree a{n} with n{n}").join("\n")
+  chain =
+    List.filled_by(29, n => "  agree n{n + 1} with n{n}: {["gender", "number"][n % 2]}").join("\n")
+  slots = each("{nouns} {articles}", "{articles} {nouns}")
+  expect expansion_of(course_of(["template t: {slots}", followers, chain])).ways() == 1 << 31
+}
