@@ -39,7 +39,7 @@ fn main() -> u8 {
   }
 
   found = findings.check(course)
-  io.write_stdout(report.render(course, found)) catch e {
+  io.with_stdout(print => print(report.render(course, found))) catch e {
     return io.report(3, "concord: the report is incomplete: {e}")
   }
 

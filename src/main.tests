@@ -1,5 +1,5 @@
 // These tests run the real main on a simulated machine.
-import server/scenarios { CommandResult, run_command, write_file }
+import server/scenarios { CommandResult, run_command, start_command, write_file }
 
 fn with_tool(scene: fn()) { scenarios.run(main, autostart: false, scene) }
 
@@ -26,5 +26,14 @@ test "a course may be spread over files, and exits with 1 if it has problems" wi
       exit_code: 1,
       stdout: "bad:1: missing form: `hi` has no form\n  incomplete sentence from `t`: [hi]!\n1 problem.\n",
     }
+  })
+}
+
+test "a reader that goes away ends the tool quietly" with scenarios {
+  with_tool(() => {
+    write_file("course", "lesson one")
+    process = start_command("course")
+    process.close_output()
+    expect process.wait_for_exit(1m) == 141
   })
 }
