@@ -18,8 +18,17 @@ expect_text() {
   grep -qF -- "$2" "$1" || { echo "expected '$2' in $1, but got: $(cat "$1")"; exit 1; }
 }
 
-printf 'lesson one\n' > in
-expect_exit 0 "$PROGRAM" in
+cp -R "$(dirname "$0")/../examples" .
+
+expect_exit 0 "$PROGRAM" examples/spanish.course
+expect_text out 'No problems in 4 lessons, with 30 ways to fill the exercises.'
+
+expect_exit 1 "$PROGRAM" examples/spanish.course examples/faulty-lesson.course
+diff examples/faulty-lesson.report out
+
+printf 'list sizes: pequeño\n' > unknown
+expect_exit 2 "$PROGRAM" unknown
+expect_text err "unknown:1: there's no word, list or template named \`pequeño\`"
 
 expect_exit 2 "$PROGRAM" missing
 expect_text err 'no such file or folder'
