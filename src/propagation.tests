@@ -77,3 +77,13 @@ test "a long chain of leaders with a follower each is no more work, in either or
   slots = each("{nouns} {articles}", "{articles} {nouns}")
   expect expansion_of(course_of(["template t: {slots}", followers, chain])).ways() == 1 << 31
 }
+
+test "a template with two heads has the features of both" {
+  expect examples([
+    `template predicate: {ser} {rojo}`,
+    "  agree rojo with ser: number",
+    "  head ser rojo",
+    `template t: {casa} {predicate}`,
+    "  agree predicate with casa",
+  ]) == ["casa es roja", "casas son rojas"]
+}
