@@ -20,3 +20,20 @@
    down and taught.
 5. Nothing is reported that no way of filling a template runs into.
 6. Checking doesn't generate every sentence, so a template that yields billions is still quick.
+
+## Other rules
+- Reading stops at the first mistake in a course, and nothing is checked until it's mended.
+- Words, lists and templates share one set of names. Names match by case, but not by how an accent was typed.
+- A word's name is never used as its spelling, and spellings are shown as written, with no capitals added.
+- `#` can't appear in a spelling or a template, and a control character other than a tab is refused.
+- An `agree` or `only` line is refused if any of its slots' fillers lacks the feature.
+- A slot follows at most one slot in each feature, and slots can't follow each other in a circle.
+- A form is one combination of values, even where one `form` line covers several. Teaching `grande: m` doesn't teach its feminine.
+- Teaching any form introduces the word. An untaught word is reported once for a lesson, in place of its forms.
+- A form is only reported as missing if some way of filling a template needs it.
+- A slot with no fitting word is left blank, with the slots that follow it. The rest of that sentence is still checked.
+- A template that no lesson reaches is checked by itself, for all but untaught material.
+- A lesson with no route isn't checked for untaught material, and is no route to other lessons.
+- Each problem is reported once, in order of file name and line. Its example has the fewest gaps, and then the fewest words.
+- An example of more than 10,000 words isn't shown, but its problem is reported.
+- The count of ways tells apart fillings that are spelled alike, such as "yo" as masculine and as feminine.
