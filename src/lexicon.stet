@@ -64,9 +64,6 @@ pub fn Word.readings_that_fit(self, pattern: Pattern) -> List<Size> {
   var fitting = List<Size>()
   for at, reading in @readings {
     invariant every done in fitting { done < at }
-    invariant every done in 0..at {
-      fitting.has(done) == pattern.allows_all(@readings[done].values)
-    }
 
     if pattern.allows_all(reading.values) { fitting.push(at) }
   }

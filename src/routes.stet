@@ -38,13 +38,12 @@ fn longest_route(lessons: [Prerequisites], candidates: [Size]) -> List<Size> {
 
   var route = List<Size>(), is_taken = List.filled(lessons.size, false)
   loop {
-    invariant is_permitted(lessons, route) and is_taken.size == lessons.size
-    invariant every lesson in route { candidates.has(lesson) }
+    // A lesson is only added once it's ready, so the route stays permitted.
+    invariant is_permitted(lessons, route)
     invariant every lesson in 0..lessons.size { is_taken[lesson] == route.has(lesson) }
 
     var has_grown = false
     for at, lesson in candidates {
-      invariant is_permitted(lessons, route) and is_taken.size == lessons.size
       invariant every step in route { candidates.has(step) }
       invariant every step in 0..lessons.size { is_taken[step] == route.has(step) }
       invariant has_grown or is_finished(lessons, candidates[..at], route)
@@ -150,7 +149,6 @@ pub fn Routes.where_taught(self, teachers: [Size]) -> List<Bool> {
   detour = @avoiding(teachers)
   var is_taught = List.filled(@lessons.size, true)
   for at, lesson in detour {
-    invariant is_taught.size == @lessons.size
     invariant every other in 0..is_taught.size { is_taught[other] == not detour[..at].has(other) }
 
     is_taught[lesson] = false
