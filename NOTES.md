@@ -10,6 +10,10 @@
 - **What is a "permitted route"?** Any order of lessons in which each one's prerequisites come before
   it. A lesson with no route is reported, and isn't treated as knowing everything.
 - **Can a template contain itself?** No. That's refused as a mistake in the course.
+- **Do two heads have to agree with each other?** Only where one of them leaves its agreement to an
+  outer template. Then `head el noun` is reported unless the two are linked or one is `alone`. With just
+  `head el`, the noun is taken to be free on purpose, as in "pequeño como una vaca", so a forgotten link
+  to a slot that's neither a head nor has to agree can't be found.
 
 ## Rules that must always hold
 1. A word or form counts as taught only if every permitted route to the lesson introduces it, or the

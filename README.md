@@ -76,7 +76,7 @@ Wherever values are listed, two of the same feature mean either, and a feature t
 | `agree SLOT... with SLOT` | The first slots follow the last, in the features that their class `agrees` in. Add `: FEATURE...` to name the features yourself. |
 | `only SLOT...: VALUE...` | Narrows the slots, and all that are linked to them. |
 | `alone SLOT...` | Lets these slots follow nothing, as a verb with no subject does. |
-| `head SLOT...` | The template has its heads' features, for an outer template or a lesson to use. If two have a feature, the first gives it. An outer template may link what a head has to agree in. |
+| `head SLOT...` | The template has its heads' features, for an outer template or a lesson to use. If two have a feature, the first gives it. An outer template may link what a head has to agree in, but any other head with that feature has to be linked to it, or be `alone`. |
 | `is VALUE...` | The template has these values whatever its heads have, as "A and B" is plural. |
 | **`lesson NAME`** | |
 | `requires LESSON or LESSON...` | A learner has taken at least one of these. Every `requires` line has to be met. |

@@ -123,6 +123,10 @@ pub fn Grammar.shared_features(self, fillers: [Filler]) -> List<Feature> {
   @features.all().filter(feature => fillers.all(filler => @features_of(filler).has(feature)))
 }
 
+pub fn Grammar.any_has(self, fillers: [Filler], feature: Feature) -> Bool {
+  fillers.any(filler => @features_of(filler).has(feature))
+}
+
 // A constraint says nothing about a filler that lacks its feature, so such a filler is refused.
 pub fn Grammar.check_all_have(self, line: Line, fillers: [Filler], wanted: [Feature]) {
   for filler in fillers {

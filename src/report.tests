@@ -74,6 +74,38 @@ test "a forgotten agreement is reported" {
     ]
 }
 
+// Links a phrase with these lines to a subject. Left unlinked inside, it yields "gato es el casa".
+fn report_on_heads(nouns: Str, details: Str) -> List<Text> {
+  report_on([
+    "template t: \{el} \{n: {nouns}}\n{details}",
+    `template u: {gato} {ser} {t}`,
+    "  agree ser with gato",
+    "  agree t with gato: gender number",
+    "lesson a",
+    "  teaches gato casa ser el muy",
+    "  exercise u",
+  ])
+}
+
+test "a head that has to agree is reported if another head goes its own way" {
+  expect report_on_heads(each("gato casa", "casa muy"), "  head el n") == [
+    "c:1: no agreement: nothing makes slot `el` of `t` agree in gender and number",
+    "1 problem.",
+  ]
+  expect report_on_heads("gato casa", "  head n el") == [
+    "c:1: no agreement: nothing makes slot `el` of `t` agree in gender and number",
+    "1 problem.",
+  ]
+  expect report_on_heads("gato casa", "  head el n\n  agree n with el: number")
+    == ["c:1: no agreement: nothing makes slot `el` of `t` agree in gender", "1 problem."]
+}
+
+test "two heads pass if they're linked, share no feature, or one stands alone" {
+  link = each("agree el with n", "agree n with el: gender number", "alone el", "alone n")
+  expect report_on_heads("gato casa", "  head el n\n  {link}")[0].starts_with("No problems")
+  expect report_on_heads("muy", "  head el n")[0].starts_with("No problems")
+}
+
 test "untaught material is shown with a sentence, and with why it doesn't count" {
   expect report_on([
     `template t: {el} {noun: gato casa}`,

@@ -84,8 +84,9 @@ pub fn Template.read(grammar: Grammar, declaration: Declaration) -> Template {
   }
 
   for head in heads { template.export_features(grammar, head) }
+  linked_heads = heads.filter(head => not alone.has(head))
   for slot in 0..template.slots.size {
-    if not alone.has(slot) { template.note_unlinked(grammar, slot) }
+    if not alone.has(slot) { template.note_unlinked(grammar, slot, linked_heads) }
   }
 
   template
@@ -207,13 +208,17 @@ fn Template.export_features(edit self, grammar: Grammar, head: Size) {
   }
 }
 
-fn Template.note_unlinked(edit self, grammar: Grammar, slot: Size) {
+// An outer template only reaches the slot that gives the feature. If another head chooses its own
+// value, the two can still disagree, as in "el vaca".
+fn Template.note_unlinked(edit self, grammar: Grammar, slot: Size, heads: [Size]) {
   for feature in @slots[slot].agrees(grammar) {
     if @leader(slot, feature) is not none { continue }
-    if @exports.has(Link { feature, origin: slot }) {
-      @agrees.push(feature)
-    } else {
-      @slots[slot].unlinked.push(feature)
-    }
+    is_exported = @exports.has(Link { feature, origin: slot })
+    has_rival = heads.any(head => {
+      @origin(head, feature) != slot and grammar.any_has(@slots[head].fillers, feature)
+    })
+
+    if is_exported { @agrees.push(feature) }
+    if not is_exported or has_rival { @slots[slot].unlinked.push(feature) }
   }
 }

@@ -26,6 +26,20 @@ expect_text out 'No problems in 4 lessons, with 30 ways to fill the exercises.'
 expect_exit 1 "$PROGRAM" examples/spanish.course examples/faulty-lesson.course
 diff examples/faulty-lesson.report out
 
+# The second head is free, so this would yield "el gato es el vaca".
+cat > two-heads <<'END'
+template t: {el} {n: animals}
+  head el n
+template u: {s: the_animal} {ser} {t}
+  agree ser t with s
+lesson z
+  requires plurals
+  teaches ser
+  exercise u
+END
+expect_exit 1 "$PROGRAM" examples/spanish.course two-heads
+expect_text out 'two-heads:1: no agreement: nothing makes slot `el` of `t` agree in gender and number'
+
 printf 'list sizes: pequeño\n' > unknown
 expect_exit 2 "$PROGRAM" unknown
 expect_text err "unknown:1: there's no word, list or template named \`pequeño\`"
