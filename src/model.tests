@@ -4,7 +4,7 @@ import ./course { Course }
 import ./findings
 import ./helpers { outline_of }
 import ./report
-import ./samples { Filler, Reading, Sample, Template, feature_names }
+import ./samples { Filler, Reading, Sample, Template, about, feature_names }
 
 // A filled slot or template. `blanks` has the headline of each slot that nothing fits.
 data Filling {
@@ -14,38 +14,35 @@ data Filling {
   blanks: List<Text> = [],
 }
 
-fn about(values: [Text], feature: Str) -> List<Text> {
-  values.filter(it => it.starts_with(feature))
-}
-
 fn allows(pattern: [Text], values: [Text]) -> Bool {
   values.all(value => pattern.has(value) or about(pattern, value[..1]).is_empty())
 }
 
 fn word_fillings(sample: Sample, word: Size) -> List<Filling> {
   sample.words[word].map(it => Filling {
-    text: it.spelling else "[{it.word}: {it.form}]",
+    text: it.spelling else if it.form == "" { "[{it.word}]" } else { "[{it.word}: {it.form}]" },
     values: it.values,
     words: [it],
   })
 }
 
-// `source` says which slot a feature of the whole template is read from.
-fn joined(template: Template, slots: [Filling], source: fn(Str) -> Size) -> Filling {
+// `source` says which slot a head's feature is read from.
+fn joined(
+  sample: Sample,
+  template: Template,
+  slots: [Filling],
+  source: fn(Size, Str) -> Size,
+) -> Filling {
   Filling {
     text: template.shown.map(at => slots[at].text).join(" "),
     values: feature_names.flat_map(feature => {
-      about(
-        if is_own(template, feature) { template.own } else { slots[source(feature)].values },
-        feature,
-      )
+      head = sample.head(template, feature) else return about(template.own, feature)
+      about(slots[source(head, feature)].values, feature)
     }),
     words: slots.flat_map(slot => slot.words),
     blanks: slots.flat_map(slot => slot.blanks),
   }
 }
-
-fn is_own(template: Template, feature: Str) -> Bool { not about(template.own, feature).is_empty() }
 
 // The first model tries every combination of fillers, and keeps those that meet each line as
 // written.
@@ -68,7 +65,7 @@ fn agreeing(sample: Sample, filler: Filler) -> List<Filling> {
     }
   }
 
-  rows.map(row => joined(template, row, _ => template.head))
+  rows.map(row => joined(sample, template, row, (head, _) => head))
 }
 
 // The second model fills the slots one by one, leaders first, so it also meets those that nothing
@@ -83,7 +80,7 @@ fn attempts(sample: Sample, id: Size, demand: [Text], edit reached: Set<Size>) -
     })
   }
 
-  rows.map(row => joined(template, row, feature => origin(template, template.head, feature)))
+  rows.map(row => joined(sample, template, row, (head, feature) => template.origin(head, feature)))
 }
 
 fn slot_attempts(
@@ -95,9 +92,9 @@ fn slot_attempts(
   edit reached: Set<Size>,
 ) -> List<Filling> {
   template = sample.templates[id]
-  var needed = restrictions(template, at, demand) else panic("the demand was checked")
+  var needed = restrictions(sample, template, at, demand) else panic("the demand was checked")
   for feature, _ in template.slots[at].leaders {
-    value = about(row[origin(template, at, feature)].values, feature)
+    value = about(row[template.origin(at, feature)].values, feature)
     if value.is_empty() { return [Filling { text: "[s{at}?]" }] }
     needed += value
   }
@@ -120,30 +117,31 @@ fn slot_attempts(
   ]
 }
 
-fn origin(template: Template, slot: Size, feature: Str) -> Size {
-  origin(template, template.slots[slot].leaders.get(feature) else return slot, feature)
-}
-
-fn is_demanded(template: Template, slot: Size, demand: [Text], feature: Str) -> Bool {
-  origin(template, template.head, feature) == slot
-    and not is_own(template, feature)
+fn is_demanded(
+  sample: Sample,
+  template: Template,
+  slot: Size,
+  demand: [Text],
+  feature: Str,
+) -> Bool {
+  sample.head(template, feature) is some(head)
+    and template.origin(head, feature) == slot
     and not about(demand, feature).is_empty()
 }
 
 // Returns the values that a slot may choose from, or none if a feature has none left.
-fn restrictions(template: Template, slot: Size, demand: [Text]) -> List<Text>? {
+fn restrictions(sample: Sample, template: Template, slot: Size, demand: [Text]) -> List<Text>? {
   var allowed = List<Text>()
   for feature in feature_names {
-    var values = List<Text>()
+    var limits = List<List<Text>>()
     for at, other in template.slots {
-      if origin(template, at, feature) == slot { values += about(other.only, feature) }
+      if template.origin(at, feature) == slot { limits.push(about(other.only, feature)) }
     }
 
-    if is_demanded(template, slot, demand, feature) {
-      values = about(demand, feature).filter(value => allows(values, [value]))
-      if values.is_empty() { return none }
-    }
-
+    if is_demanded(sample, template, slot, demand, feature) { limits.push(about(demand, feature)) }
+    first = limits.first_where(limit => not limit.is_empty()) else continue
+    values = first.filter(value => limits.all(limit => allows(limit, [value])))
+    if values.is_empty() { return none }
     allowed += values
   }
 
@@ -157,8 +155,11 @@ fn fits(sample: Sample, filler: Filler, demand: [Text]) -> Bool {
   }
 
   for at, slot in template.slots {
-    if not feature_names.any(feature => is_demanded(template, at, demand, feature)) { continue }
-    needed = restrictions(template, at, demand) else return false
+    if not feature_names.any(feature => is_demanded(sample, template, at, demand, feature)) {
+      continue
+    }
+
+    needed = restrictions(sample, template, at, demand) else return false
     if not slot.fillers.any(inner => fits(sample, inner, needed)) { return false }
   }
 
@@ -200,9 +201,9 @@ fn Expected.add_gaps(edit self, template: Size, fillings: [Filling]) {
   for filling in fillings {
     for headline in filling.blanks { @add(headline, template, filling) }
     for it in filling.words {
-      if it.spelling is none {
-        @add("missing form: `{it.word}` has no form for {it.form}", template, filling)
-      }
+      if it.spelling is not none { continue }
+      which = if it.form == "" { "" } else { " for {it.form}" }
+      @add("missing form: `{it.word}` has no form{which}", template, filling)
     }
   }
 }
@@ -228,6 +229,22 @@ fn Expected.add_untaught(edit self, sample: Sample, lesson: Size, fillings: [Fil
   }
 }
 
+// A slot may leave a feature to the outer template if it gives the value of every head.
+fn speaks_for_heads(sample: Sample, template: Template, slot: Size, feature: Str) -> Bool {
+  sample.head(template, feature) is some(first)
+    and template.origin(first, feature) == slot
+    and template.heads.all(head => {
+      template.origin(head, feature) == slot
+        or template.slots[head].is_alone
+        or template.slots[head].fillers.all(filler => not sample.all_have([filler], feature))
+    })
+}
+
+fn Expected.add_unlinked(edit self, what: Str, features: [Text]) {
+  if features.is_empty() { return }
+  @examples["no agreement: {what} agree in {features.join(" and ")}"] = Set()
+}
+
 // Also returns the number of ways to fill the lessons' exercises.
 fn expected_for(sample: Sample) -> (Expected, Int) {
   var expected = Expected {}, reached = Set<Size>(), ways = Map<(Size, List<Text>), Int>()
@@ -236,6 +253,21 @@ fn expected_for(sample: Sample) -> (Expected, Int) {
     expected.add_gaps(lesson.template, fillings)
     expected.add_untaught(sample, at, fillings)
     ways[(lesson.template, lesson.demand)] = fillings.size
+    expected.add_unlinked(
+      "`t{lesson.template}` is an exercise, so nothing makes its head",
+      feature_names.filter(feature => sample.agrees_in(:template(lesson.template), feature)),
+    )
+  }
+
+  for id, template in sample.templates {
+    for at, slot in template.slots {
+      expected.add_unlinked(
+        "nothing makes slot `s{at}` of `t{id}`",
+        feature_names.filter(feature => {
+          sample.is_loose(slot, feature) and not speaks_for_heads(sample, template, at, feature)
+        }),
+      )
+    }
   }
 
   for at in reverse 0..sample.templates.size {
@@ -245,6 +277,11 @@ fn expected_for(sample: Sample) -> (Expected, Int) {
   }
 
   (expected, ways.values().sum())
+}
+
+// Returns an example's gaps and words. Each word has one "w", and each blank has one "?".
+fn cost(example: Str) -> (Int, Int) {
+  (example.count("["), example.count("w") + example.count("?"))
 }
 
 test "the attempts with no blank are exactly the combinations that agree" (seed: u64) {
@@ -271,12 +308,14 @@ test "the report has just the model's problems, each with one of its best exampl
   var headlines = List<Text>()
   for at, line in lines {
     if not line.starts_with("c:") { continue }
-    headline = try line.cut(' ').1
+
+    // Features are named in the order that the slot's fillers have them.
+    headline = (try line.cut(' ').1).replace("in b and a", "in a and b")
     headlines.push(headline)
     examples = expected.examples.get(headline) else continue
     if examples.is_empty() { continue }
     example = lines[at + 1]
-    expect examples.has(example) and examples.all(other => other.count("[") >= example.count("["))
+    expect examples.has(example) and examples.all(other => cost(other) >= cost(example))
 
     // A route that's shown is permitted, leads to the lesson and misses the material.
     (_, some(shown)) = lines[at + 2].cut_text("but not on the route ") else continue

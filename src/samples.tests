@@ -8,19 +8,54 @@ fn values_of(feature: Str) -> List<Text> {
   if feature == "a" { ["a0", "a1", "a2"] } else { ["b0", "b1"] }
 }
 
+// Each column lists features, apart from `fixed`, which is the class's `is` line.
+table Class | has: Str | inflects: Str | agrees: Str | fixed: Str {
+  noun      | "a"      | "b"           | ""          | ""
+  modifier  | ""       | "a b"         | ""          | ""
+  article   | ""       | "a b"         | "a b"       | ""
+  verb      | ""       | "b"           | "b"         | ""
+  name      | ""       | "b"           | ""          | "a0 a1"
+  pronoun   | "a b"    | ""            | "a"         | ""
+  particle  | ""       | ""            | ""          | ""
+}
+
+// Most words have both features, so that most slots can be linked.
+const class_odds: List<Class> = Class.all + [:noun, :noun, :article, :article, :modifier]
+
+fn Class.text(self) -> Text {
+  var text = "class {@name}\n"
+  for (keyword, names) in [
+    ("has", @has),
+    ("inflects", @inflects),
+    ("agrees", @agrees),
+    ("is", @fixed),
+  ] {
+    if not names.is_empty() { text += "  {keyword} {names}\n" }
+  }
+
+  text
+}
+
 // `form` is the values that the word inflects for, and the spelling is none if it's missing.
-pub data Reading { word: Text, values: List<Text>, form: Text, spelling: Text? }
+pub data Reading { word: Text, values: List<Text>, form: Text, spelling: Text?, agrees: List<Text> }
 
 pub type Filler = word(Size) | template(Size)
 
 pub data Slot {
   fillers: List<Filler>,
-  leaders: Map<Text, Size>,  // by feature, and always an earlier slot
-  only: List<Text>,
+  leaders: Map<Text, Size> = Map(),  // by feature, and always an earlier slot
+  only: List<Text> = [],
+  is_alone: Bool = false,
 }
 
-// Every filler has both features. `shown` is the order of the slots in the text.
-pub data Template { slots: List<Slot>, shown: List<Size>, head: Size, own: List<Text> }
+// `shown` is the order of the slots in the text.
+pub data Template {
+  slots: List<Slot> = [],
+  shown: List<Size> = [],
+  heads: List<Size> = [],
+  own: List<Text> = [],
+  safe: List<Text>,  // a value of each feature that every line allows, so that no two contradict
+}
 
 pub data Lesson {
   requirements: List<List<Size>>,
@@ -33,7 +68,46 @@ pub data Sample {
   words: List<List<Reading>> = [],
   templates: List<Template> = [],
   lessons: List<Lesson> = [],
-  text: Text = "feature a: a0 a1 a2\nfeature b: b0 b1\nclass noun\n  has a\n  inflects b\nclass modifier\n  inflects a b\n",
+  text: Text = "feature a: a0 a1 a2\nfeature b: b0 b1\n",
+}
+
+pub fn about(values: [Text], feature: Str) -> List<Text> {
+  values.filter(it => it.starts_with(feature))
+}
+
+pub fn Template.origin(self, slot: Size, feature: Str) -> Size {
+  @origin(@slots[slot].leaders.get(feature) else return slot, feature)
+}
+
+// Returns the head that gives the template this feature.
+pub fn Sample.head(self, template: Template, feature: Str) -> Size? {
+  if not about(template.own, feature).is_empty() { return none }
+  template.heads.first_where(head => @all_have(template.slots[head].fillers, feature))
+}
+
+pub fn Sample.all_have(self, fillers: [Filler], feature: Str) -> Bool {
+  fillers.all(filler => match filler {
+    :word(word) => not about(@words[word][0].values, feature).is_empty()
+    :template(at) => not about(@templates[at].own, feature).is_empty()
+      or @head(@templates[at], feature) is not none
+  })
+}
+
+// Says whether the slot has to agree in the feature, and its own template doesn't see to that.
+pub fn Sample.is_loose(self, slot: Slot, feature: Str) -> Bool {
+  not slot.is_alone
+    and not slot.leaders.has(feature)
+    and slot.fillers.any(filler => @agrees_in(filler, feature))
+}
+
+pub fn Sample.agrees_in(self, filler: Filler, feature: Str) -> Bool {
+  template = match filler {
+    :word(word) => return @words[word][0].agrees.has(feature)
+    :template(at) => @templates[at]
+  }
+
+  head = @head(template, feature) else return false
+  @is_loose(template.slots[template.origin(head, feature)], feature)
 }
 
 // The model lists every combination of fillers, so a template may only have this many.
@@ -41,6 +115,7 @@ const max_combinations = 600
 
 pub fn Sample.new(seed: u64) -> Sample {
   var rng = random.new(seed), sample = Sample {}
+  for class in Class.all { sample.text += class.text() }
   for _ in 0..5 { sample.add_word(edit rng) }
   for _ in 0..=rng.below(3) { sample.add_template(edit rng) }
   count = 1 + rng.below(4)
@@ -55,29 +130,46 @@ fn some_values(edit rng: Rng, feature: Str) -> List<Text> {
   values.sorted()
 }
 
+// Returns some of the feature's values, always with the one that's in `safe`.
+fn safe_values(edit rng: Rng, feature: Str, safe: [Text]) -> List<Text> {
+  chosen = some_values(edit rng, feature)
+  values_of(feature).filter(value => safe.has(value) or chosen[1..].has(value))
+}
+
 fn Sample.add_word(edit self, edit rng: Rng) {
   word = "w{@words.size}"
-  is_noun = rng.below(2) == 0
-  a_values = if not is_noun and rng.below(2) == 0 {
-    values_of("a")
-  } else {
-    some_values(edit rng, "a")
+  class = class_odds[rng.below(class_odds.size)]
+  var stated = List<Text>(), rows: List<List<Text>> = [[]]
+  for feature in feature_names {
+    var values = about(class.fixed.words().map(it => copy it), feature)
+    if not values.is_empty() {
+      if rng.below(2) == 0 {
+        stated += ["a1", "a2"]
+        values = ["a1"]
+      }
+    } else if class.inflects.contains(feature) and rng.below(2) == 0 {
+      values = values_of(feature)
+    } else if class.inflects.contains(feature) or class.has.contains(feature) {
+      values = some_values(edit rng, feature)
+      stated += values
+    } else {
+      continue
+    }
+
+    rows = rows.flat_map(row => values.map(value => row + [value]))
   }
 
-  b_values = if rng.below(2) == 0 { values_of("b") } else { some_values(edit rng, "b") }
-  @text += "word {word}: {if is_noun { "noun" } else { "modifier" }} {(a_values + b_values).join(" ")}\n"
-
+  @text += "word {word}: {class.name} {stated.join(" ")}\n"
   var readings = List<Reading>(), spellings = Map<Text, Text?>()
-  for a in a_values {
-    for b in b_values {
-      form = if is_noun { copy b } else { "{a} {b}" }
-      if not spellings.has(form) {
-        spellings[form] = if rng.below(8) == 0 { none } else { "{word}{form.replace(" ", "")}" }
-        if spellings[form] is some(spelling) { @text += "  form {form}: {spelling}\n" }
-      }
-
-      readings.push(Reading { word, values: [a, b], form, spelling: spellings[form] })
+  for values in rows {
+    form = values.filter(value => class.inflects.contains(value[..1])).join(" ")
+    if not spellings.has(form) {
+      spellings[form] = if rng.below(8) == 0 { none } else { "{word}_{form.replace(" ", "")}" }
+      if spellings[form] is some(spelling) { @text += "  form {form}: {spelling}\n" }
     }
+
+    agrees = feature_names.filter(feature => class.agrees.contains(feature))
+    readings.push(Reading { word, values, form, spelling: spellings[form], agrees })
   }
 
   @words.push(readings)
@@ -107,37 +199,45 @@ fn Sample.random_fillers(self, edit rng: Rng) -> List<Filler> {
 }
 
 fn Sample.add_template(edit self, edit rng: Rng) {
-  var slots = List<Slot>(), combinations = 1
+  var template = Template { safe: feature_names.map(it => some_values(edit rng, it)[0]) }
+  var combinations = 1
   for _ in 0..=rng.below(5) {
-    var slot = Slot { fillers: @random_fillers(edit rng), leaders: Map(), only: [] }
+    var slot = Slot { fillers: @random_fillers(edit rng), is_alone: rng.below(6) == 0 }
     if combinations * @combinations(slot.fillers) > max_combinations { continue }
     combinations *= @combinations(slot.fillers)
-    for feature in feature_names {
-      if not slots.is_empty() and rng.below(3) > 0 { slot.leaders[feature] = rng.below(slots.size) }
-    }
-
-    slots.push(slot)
+    @constrain(edit rng, template, edit slot)
+    template.slots.push(slot)
   }
 
-  if slots.is_empty() { return }
+  if template.slots.is_empty() { return }
+  template.own = template.safe.filter(_ => rng.below(8) == 0)
+  template.shown = List.filled_by(template.slots.size, at => at)
+  rng.shuffle(edit template.shown)
+  head_count = [0, 1, 1, 1, 2, 2, 2, 3][rng.below(8)]
+  template.heads = copy template.shown.first_items(head_count)
+  rng.shuffle(edit template.shown)
 
-  // With one restriction for each feature, they can't contradict each other.
-  var own = List<Text>()
-  for feature in feature_names {
-    at = rng.below(slots.size)
-    if rng.below(4) == 0 { slots[at].only += some_values(edit rng, feature) }
-    if rng.below(8) == 0 { own.push(some_values(edit rng, feature)[0]) }
-  }
-
-  var shown: List<Size> = List.filled_by(slots.size, at => at)
-  rng.shuffle(edit shown)
-  template = Template { head: rng.below(slots.size), slots, shown, own }
-  @text += "template t{@templates.size}: {template.text()}"
+  var details = @details(edit rng, template)
+  rng.shuffle(edit details)
+  @text += "template t{@templates.size}: {template.wording()}\n"
+  for line in details { @text += "  {line}\n" }
   @templates.push(template)
 }
 
-fn Template.text(self) -> Text {
-  var text = @shown
+// Narrows the template's next slot, and links it to earlier ones.
+fn Sample.constrain(self, edit rng: Rng, template: Template, edit slot: Slot) {
+  var leader = rng.below(max(template.slots.size, 1))
+  for feature in feature_names {
+    if not @all_have(slot.fillers, feature) { continue }
+    if rng.below(8) == 0 { slot.only += safe_values(edit rng, feature, template.safe) }
+    if template.slots.is_empty() or rng.below(3) == 0 { continue }
+    if rng.below(2) == 0 { leader = rng.below(template.slots.size) }
+    if @all_have(template.slots[leader].fillers, feature) { slot.leaders[feature] = leader }
+  }
+}
+
+fn Template.wording(self) -> Text {
+  @shown
     .map(at => {
       names = @slots[at].fillers.map(filler => match filler {
         :word(n) => "w{n}"
@@ -147,14 +247,37 @@ fn Template.text(self) -> Text {
       "\{s{at}: {names.join(" ")}}"
     })
     .join(" ")
-  text += "\n  head s{@head}\n"
-  if not @own.is_empty() { text += "  is {@own.join(" ")}\n" }
-  for at, slot in @slots {
-    if not slot.only.is_empty() { text += "  only s{at}: {slot.only.join(" ")}\n" }
-    for feature, leader in slot.leaders { text += "  agree s{at} with s{leader}: {feature}\n" }
+}
+
+// Returns the lines below a template. Slots share a line where they can.
+fn Sample.details(self, edit rng: Rng, template: Template) -> List<Text> {
+  var lines = Map<(Text, Text), List<Size>>()
+  for head in template.heads { lines.get_or_insert(("head", ""), []).push(head) }
+  for at, slot in template.slots {
+    if slot.is_alone { lines.get_or_insert(("alone", ""), []).push(at) }
+    if not slot.only.is_empty() {
+      lines.get_or_insert(("only", ": {slot.only.join(" ")}"), []).push(at)
+    }
+
+    by_class = feature_names.filter(feature => slot.fillers.any(it => @agrees_in(it, feature)))
+    for leader in Set.of(slot.leaders.values()) {
+      features = feature_names.filter(feature => slot.leaders.get(feature) == leader)
+      named = if features == by_class and rng.below(4) > 0 { "" } else { ": {features.join(" ")}" }
+      lines.get_or_insert(("agree", " with s{leader}{named}"), []).push(at)
+    }
   }
 
-  text
+  var details = lines.map(((keyword, ending), slots) => {
+    "{keyword} {slots.map(at => "s{at}").join(" ")}{ending}"
+  })
+
+  if not template.own.is_empty() { details.push("is {template.own.join(" ")}") }
+  details
+}
+
+// Returns what follows the names on a line, such as ": a0 b1".
+fn narrowing(values: [Text]) -> Text {
+  if values.is_empty() { "" } else { ": {values.join(" ")}" }
 }
 
 fn Sample.add_lesson(edit self, edit rng: Rng, lesson_count: Size) {
@@ -174,20 +297,23 @@ fn Sample.add_lesson(edit self, edit rng: Rng, lesson_count: Size) {
 
   for word in 0..@words.size {
     if rng.below(3) == 0 { continue }
-    values = some_values(edit rng, "b")
-    @text += "  teaches w{word}: {values.join(" ")}\n"
+    var values = List<Text>()
+    for feature in feature_names {
+      if @words[word][0].form.contains(feature) and rng.below(2) == 0 {
+        values += some_values(edit rng, feature)
+      }
+    }
+
+    @text += "  teaches w{word}{narrowing(values)}\n"
     lesson.teaches.push(("w{word}", values))
   }
 
-  // A demand that contradicts the template would be refused.
-  template = @templates[lesson.template]
-  if template.own.is_empty()
-      and template.slots.all(slot => slot.only.is_empty())
-      and rng.below(2) == 0 {
-    lesson.demand = some_values(edit rng, feature_names[rng.below(2)])
+  for feature in feature_names {
+    if @all_have([:template(lesson.template)], feature) and rng.below(3) == 0 {
+      lesson.demand += safe_values(edit rng, feature, @templates[lesson.template].safe)
+    }
   }
 
-  narrowing = if lesson.demand.is_empty() { "" } else { ": {lesson.demand.join(" ")}" }
-  @text += "  exercise t{lesson.template}{narrowing}\n"
+  @text += "  exercise t{lesson.template}{narrowing(lesson.demand)}\n"
   @lessons.push(lesson)
 }
