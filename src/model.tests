@@ -4,7 +4,7 @@ import ./course { Course }
 import ./findings
 import ./helpers { outline_of }
 import ./report
-import ./samples { Filler, Reading, Sample, Template, about, feature_names }
+import ./samples { Exercise, Filler, Reading, Sample, Template, about, feature_names }
 
 // A filled slot or template. `blanks` has the headline of each slot that nothing fits.
 data Filling {
@@ -109,12 +109,13 @@ fn slot_attempts(
   if not choices.is_empty() { return choices }
 
   wanted = feature_names.map(feature => about(needed, feature).join("/")).join(" ")
-  [
-    Filling {
-      text: "[s{at}?]",
-      blanks: ["no fitting word: slot `s{at}` of `t{id}` has nothing that is {wanted.trim()}"],
-    },
-  ]
+  why = if needed.is_empty() {
+    "draws from an empty list"
+  } else {
+    "has nothing that is {wanted.trim()}"
+  }
+
+  [Filling { text: "[s{at}?]", blanks: ["no fitting word: slot `s{at}` of `t{id}` {why}"] }]
 }
 
 fn is_demanded(
@@ -208,12 +209,18 @@ fn Expected.add_gaps(edit self, template: Size, fillings: [Filling]) {
   }
 }
 
-fn Expected.add_untaught(edit self, sample: Sample, lesson: Size, fillings: [Filling]) {
-  routes = routes_from(sample, []).filter(route => route.last() == lesson)
-  if routes.is_empty() {
-    @examples["no route: the prerequisites of lesson `l{lesson}` can never be met"] = Set()
-  }
+fn routes_to(sample: Sample, lesson: Size) -> List<List<Size>> {
+  routes_from(sample, []).filter(route => route.last() == lesson)
+}
 
+fn Expected.add_untaught(
+  edit self,
+  sample: Sample,
+  lesson: Size,
+  template: Size,
+  fillings: [Filling],
+) {
+  routes = routes_to(sample, lesson)
   for it in sample.words.flat_map(readings => readings) {
     headline = if not routes.all(route => introduces(sample, route, it.word, "")) {
       "untaught word: lesson `l{lesson}` uses `{it.word}`"
@@ -224,7 +231,7 @@ fn Expected.add_untaught(edit self, sample: Sample, lesson: Size, fillings: [Fil
     }
 
     for filling in fillings {
-      if filling.words.has(it) { @add(headline, sample.lessons[lesson].template, filling) }
+      if filling.words.has(it) { @add(headline, template, filling) }
     }
   }
 }
@@ -247,16 +254,23 @@ fn Expected.add_unlinked(edit self, what: Str, features: [Text]) {
 
 // Also returns the number of ways to fill the lessons' exercises.
 fn expected_for(sample: Sample) -> (Expected, Int) {
-  var expected = Expected {}, reached = Set<Size>(), ways = Map<(Size, List<Text>), Int>()
+  var expected = Expected {}, reached = Set<Size>(), ways = Map<Exercise, Int>()
   for at, lesson in sample.lessons {
-    fillings = attempts(sample, lesson.template, lesson.demand, edit reached)
-    expected.add_gaps(lesson.template, fillings)
-    expected.add_untaught(sample, at, fillings)
-    ways[(lesson.template, lesson.demand)] = fillings.size
-    expected.add_unlinked(
-      "`t{lesson.template}` is an exercise, so nothing makes its head",
-      feature_names.filter(feature => sample.agrees_in(:template(lesson.template), feature)),
-    )
+    if routes_to(sample, at).is_empty() {
+      expected.examples["no route: the prerequisites of lesson `l{at}` can never be met"] = Set()
+    }
+
+    for exercise in lesson.exercises {
+      template = exercise.template
+      fillings = attempts(sample, template, exercise.demand, edit reached)
+      expected.add_gaps(template, fillings)
+      expected.add_untaught(sample, at, template, fillings)
+      ways[exercise] = fillings.size
+      expected.add_unlinked(
+        "`t{template}` is an exercise, so nothing makes its head",
+        feature_names.filter(feature => sample.agrees_in(:template(template), feature)),
+      )
+    }
   }
 
   for id, template in sample.templates {
@@ -287,11 +301,11 @@ fn cost(example: Str) -> (Int, Int) {
 test "the attempts with no blank are exactly the combinations that agree" (seed: u64) {
   sample = Sample(seed)
   var reached = Set<Size>()
-  for lesson in sample.lessons {
-    whole = attempts(sample, lesson.template, lesson.demand, edit reached)
+  for exercise in sample.lessons.flat_map(lesson => lesson.exercises) {
+    whole = attempts(sample, exercise.template, exercise.demand, edit reached)
       .filter(it => it.blanks.is_empty())
-    all = agreeing(sample, :template(lesson.template))
-      .filter(it => allows(lesson.demand, it.values))
+    all = agreeing(sample, :template(exercise.template))
+      .filter(it => allows(exercise.demand, it.values))
     expect whole == all
   }
 }

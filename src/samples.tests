@@ -42,6 +42,7 @@ pub data Reading { word: Text, values: List<Text>, form: Text, spelling: Text?, 
 pub type Filler = word(Size) | template(Size)
 
 pub data Slot {
+  sources: Text,  // the names that it draws from
   fillers: List<Filler>,
   leaders: Map<Text, Size> = Map(),  // by feature, and always an earlier slot
   only: List<Text> = [],
@@ -57,15 +58,17 @@ pub data Template {
   safe: List<Text>,  // a value of each feature that every line allows, so that no two contradict
 }
 
+pub data Exercise { template: Size, demand: List<Text> }
+
 pub data Lesson {
   requirements: List<List<Size>>,
   teaches: List<(Text, List<Text>)>,
-  template: Size,
-  demand: List<Text>,
+  exercises: List<Exercise>,
 }
 
 pub data Sample {
   words: List<List<Reading>> = [],
+  lists: List<List<Filler>> = [],
   templates: List<Template> = [],
   lessons: List<Lesson> = [],
   text: Text = "feature a: a0 a1 a2\nfeature b: b0 b1\n",
@@ -117,7 +120,11 @@ pub fn Sample.new(seed: u64) -> Sample {
   var rng = random.new(seed), sample = Sample {}
   for class in Class.all { sample.text += class.text() }
   for _ in 0..5 { sample.add_word(edit rng) }
-  for _ in 0..=rng.below(3) { sample.add_template(edit rng) }
+  for _ in 0..=rng.below(3) {
+    for _ in 0..rng.below(3) { sample.add_list(edit rng) }
+    sample.add_template(edit rng)
+  }
+
   count = 1 + rng.below(4)
   for _ in 0..count { sample.add_lesson(edit rng, count) }
   sample
@@ -176,6 +183,7 @@ fn Sample.add_word(edit self, edit rng: Rng) {
 }
 
 fn Sample.combinations(self, fillers: [Filler]) -> Int {
+  if fillers.is_empty() { return 1 }  // The slot is left blank.
   fillers.sum(filler => match filler {
     :word(word) => Int(@words[word].size)
     :template(template) => {
@@ -186,25 +194,53 @@ fn Sample.combinations(self, fillers: [Filler]) -> Int {
   })
 }
 
-fn Sample.random_fillers(self, edit rng: Rng) -> List<Filler> {
-  var fillers = List<Filler>()
-  for _ in 0..=rng.below(2) {
-    is_nested = not @templates.is_empty() and rng.below(2) == 0
-    fillers.push_unique(
-      if is_nested { :template(rng.below(@templates.size)) } else { :word(rng.below(@words.size)) }
-    )
+// Returns the names of some words, templates and lists, and all that they stand for.
+fn Sample.draw(self, edit rng: Rng, count: Int) -> (List<Text>, List<Filler>) {
+  var names = List<Text>(), fillers = Set<Filler>()
+  for _ in 0..count {
+    if not @lists.is_empty() and rng.below(4) == 0 {
+      list = rng.below(@lists.size)
+      names.push("g{list}")
+      fillers.extend(@lists[list])
+    } else if not @templates.is_empty() and rng.below(2) == 0 {
+      template = rng.below(@templates.size)
+      names.push("t{template}")
+      fillers.add(:template(template))
+    } else {
+      word = rng.below(@words.size)
+      names.push("w{word}")
+      fillers.add(:word(word))
+    }
   }
 
-  fillers
+  (names, fillers.into_list())
+}
+
+fn Sample.add_list(edit self, edit rng: Rng) {
+  count = [0, 1, 1, 2, 2, 2, 3, 3][rng.below(8)]
+  (names, fillers) = @draw(edit rng, count)
+  @text += "list g{@lists.size}: {names.join(if rng.below(4) == 0 { "\n  " } else { " " })}\n"
+  @lists.push(fillers)
+}
+
+// Returns each word, template and list by its name, with what it stands for.
+fn Sample.sources(self) -> List<(Text, List<Filler>)> {
+  var sources = List<(Text, List<Filler>)>()
+  for at in 0..@words.size { sources.push(("w{at}", [:word(at)])) }
+  for at in 0..@templates.size { sources.push(("t{at}", [:template(at)])) }
+  for at, list in @lists { sources.push(("g{at}", list)) }
+  sources
 }
 
 fn Sample.add_template(edit self, edit rng: Rng) {
   var template = Template { safe: feature_names.map(it => some_values(edit rng, it)[0]) }
   var combinations = 1
   for _ in 0..=rng.below(5) {
-    var slot = Slot { fillers: @random_fillers(edit rng), is_alone: rng.below(6) == 0 }
-    if combinations * @combinations(slot.fillers) > max_combinations { continue }
-    combinations *= @combinations(slot.fillers)
+    count = 1 + rng.below(2)
+    (names, fillers) = @draw(edit rng, count)
+    if combinations * @combinations(fillers) > max_combinations { continue }
+    combinations *= @combinations(fillers)
+    var slot = Slot { sources: names.join(" "), fillers, is_alone: rng.below(6) == 0 }
     @constrain(edit rng, template, edit slot)
     template.slots.push(slot)
   }
@@ -236,18 +272,7 @@ fn Sample.constrain(self, edit rng: Rng, template: Template, edit slot: Slot) {
   }
 }
 
-fn Template.wording(self) -> Text {
-  @shown
-    .map(at => {
-      names = @slots[at].fillers.map(filler => match filler {
-        :word(n) => "w{n}"
-        :template(n) => "t{n}"
-      })
-
-      "\{s{at}: {names.join(" ")}}"
-    })
-    .join(" ")
-}
+fn Template.wording(self) -> Text { @shown.map(at => "\{s{at}: {@slots[at].sources}}").join(" ") }
 
 // Returns the lines below a template. Slots share a line where they can.
 fn Sample.details(self, edit rng: Rng, template: Template) -> List<Text> {
@@ -282,38 +307,42 @@ fn narrowing(values: [Text]) -> Text {
 
 fn Sample.add_lesson(edit self, edit rng: Rng, lesson_count: Size) {
   @text += "lesson l{@lessons.size}\n"
-  var lesson = Lesson {
-    requirements: [],
-    teaches: [],
-    template: rng.below(@templates.size),
-    demand: [],
-  }
-
+  var lesson = Lesson { requirements: [], teaches: [], exercises: [] }
   for _ in 0..rng.below(@lessons.size + 1) {
     options: List<Size> = List.filled_by(1 + rng.below(3), _ => rng.below(lesson_count))
     @text += "  requires {options.map(option => "l{option}").join(" or ")}\n"
     lesson.requirements.push(options)
   }
 
-  for word in 0..@words.size {
-    if rng.below(3) == 0 { continue }
+  for (name, fillers) in @sources() {
+    words = fillers.filter_map(filler => if filler is :word(at) { at } else { none })
+    if words.size < fillers.size or rng.below(3) == 0 { continue }
     var values = List<Text>()
     for feature in feature_names {
-      if @words[word][0].form.contains(feature) and rng.below(2) == 0 {
+      if words.all(word => @words[word][0].form.contains(feature)) and rng.below(2) == 0 {
         values += some_values(edit rng, feature)
       }
     }
 
-    @text += "  teaches w{word}{narrowing(values)}\n"
-    lesson.teaches.push(("w{word}", values))
+    @text += "  teaches {name}{narrowing(values)}\n"
+    for word in words { lesson.teaches.push(("w{word}", values)) }
   }
 
+  for _ in 0..=rng.below(2) { lesson.exercises += @add_exercise_line(edit rng) }
+  @lessons.push(lesson)
+}
+
+fn Sample.add_exercise_line(edit self, edit rng: Rng) -> List<Exercise> {
+  choices = @sources().filter(((_, fillers)) => fillers.all(filler => filler is :template(_)))
+  (name, fillers) = choices[rng.below(choices.size)]
+  templates = fillers.filter_map(filler => if filler is :template(at) { at } else { none })
+  var demand = List<Text>()
   for feature in feature_names {
-    if @all_have([:template(lesson.template)], feature) and rng.below(3) == 0 {
-      lesson.demand += safe_values(edit rng, feature, @templates[lesson.template].safe)
+    if @all_have(fillers, feature) and rng.below(3) == 0 {
+      demand += safe_values(edit rng, feature, templates.flat_map(at => @templates[at].safe))
     }
   }
 
-  @text += "  exercise t{lesson.template}{narrowing(lesson.demand)}\n"
-  @lessons.push(lesson)
+  @text += "  exercise {name}{narrowing(demand)}\n"
+  templates.map(template => Exercise { template, demand })
 }
