@@ -12,6 +12,8 @@ data Filling {
   values: List<Text> = [],
   words: List<Reading> = [],
   blanks: List<Text> = [],
+  loose: List<Text> = [],   // the values that its words still have to find a match for
+  has_clash: Bool = false,  // among its own slots, and not inside them
 }
 
 fn allows(pattern: [Text], values: [Text]) -> Bool {
@@ -23,6 +25,7 @@ fn word_fillings(sample: Sample, word: Size) -> List<Filling> {
     text: it.spelling else if it.form == "" { "[{it.word}]" } else { "[{it.word}: {it.form}]" },
     values: it.values,
     words: [it],
+    loose: it.agrees.flat_map(feature => about(it.values, feature)),
   })
 }
 
@@ -65,7 +68,27 @@ fn agreeing(sample: Sample, filler: Filler) -> List<Filling> {
     }
   }
 
-  rows.map(row => joined(sample, template, row, (head, _) => head))
+  rows.map(row => judged(template, row, joined(sample, template, row, (head, _) => head)))
+}
+
+// Notes whether a reader would see a word disagree. This only compares the values in one filling,
+// and knows nothing of how the program decides that an agreement was forgotten.
+fn judged(template: Template, row: [Filling], take whole: Filling) -> Filling {
+  heads = template.heads.filter(head => not template.slots[head].is_alone)
+  for at, slot in template.slots {
+    if slot.is_alone { continue }
+    for value in row[at].loose {
+      if slot.leaders.get(value[..1]) is some(leader) {
+        if not row[leader].values.has(value) { whole.has_clash = true }
+      } else if whole.values.has(value) and heads.all(head => allows([value], row[head].values)) {
+        whole.loose.push(value)
+      } else {
+        whole.has_clash = true
+      }
+    }
+  }
+
+  whole
 }
 
 // The second model fills the slots one by one, leaders first, so it also meets those that nothing
@@ -298,20 +321,24 @@ fn cost(example: Str) -> (Int, Int) {
   (example.count("["), example.count("w") + example.count("?"))
 }
 
+// Some mixes of lines are rare, so each seed gives several courses.
+fn each_sample(seed: u64) -> Sample { Sample(seed +% u64(each(0..8))) }
+
 test "the attempts with no blank are exactly the combinations that agree" (seed: u64) {
-  sample = Sample(seed)
+  set_time_limit(120s)
+  sample = each_sample(seed)
   var reached = Set<Size>()
   for exercise in sample.lessons.flat_map(lesson => lesson.exercises) {
     whole = attempts(sample, exercise.template, exercise.demand, edit reached)
       .filter(it => it.blanks.is_empty())
-    all = agreeing(sample, :template(exercise.template))
-      .filter(it => allows(exercise.demand, it.values))
-    expect whole == all
+    expect whole
+      == sentences_of(sample, exercise).map(it => Filling { ..it, loose: [], has_clash: false })
   }
 }
 
 test "the report has just the model's problems, each with one of its best examples" (seed: u64) {
-  sample = Sample(seed)
+  set_time_limit(120s)
+  sample = each_sample(seed)
   (expected, ways) = expected_for(sample)
   course = Course.read(outline_of(sample.text))
   found = findings.check(course)
@@ -341,4 +368,103 @@ test "the report has just the model's problems, each with one of its best exampl
   }
 
   expect headlines.sorted() == expected.examples.keys().sorted()
+}
+
+fn report_on(sample: Sample) -> Text {
+  course = Course.read(outline_of(sample.text))
+  report.render(course, findings.check(course))
+}
+
+fn sentences_of(sample: Sample, exercise: Exercise) -> List<Filling> {
+  agreeing(sample, :template(exercise.template)).filter(it => allows(exercise.demand, it.values))
+}
+
+// An unlinked word may match its own template by chance, and only clash further out. So it's enough
+// that the report blames a slot of the template, or of one inside it.
+fn is_blamed(sample: Sample, text: Str, id: Size) -> Bool {
+  text.contains("of `t{id}` agree in") or sample.templates[id].slots.any(slot => {
+    slot.fillers.any(filler => filler is :template(inner) and is_blamed(sample, text, inner))
+  })
+}
+
+test "no sentence disagrees unless the report says that an agreement is forgotten" (seed: u64) {
+  sample = each_sample(seed)
+  text = report_on(sample)
+  for id in 0..sample.templates.size {
+    if agreeing(sample, :template(id)).any(it => it.has_clash) {
+      expect is_blamed(sample, text, id)
+    }
+  }
+
+  for exercise in sample.lessons.flat_map(lesson => lesson.exercises) {
+    if sentences_of(sample, exercise).any(it => not it.loose.is_empty()) {
+      expect text.contains("no agreement: `t{exercise.template}` is an exercise")
+        or is_blamed(sample, text, exercise.template)
+    }
+  }
+}
+
+test "a course that passes has sentences, and shows no learner a gap or a new form" (seed: u64) {
+  sample = each_sample(seed)
+  if not report_on(sample).starts_with("No problems") { return }
+  for at, lesson in sample.lessons {
+    routes = routes_to(sample, at)
+    for exercise in lesson.exercises {
+      sentences = sentences_of(sample, exercise)
+      expect not routes.is_empty() and not sentences.is_empty()
+      for it in Set.of(sentences.flat_map(sentence => sentence.words)) {
+        expect it.spelling is not none
+        expect routes.all(route => introduces(sample, route, it.word, it.form))
+      }
+    }
+  }
+}
+
+// The tests above would pass on courses that never use a rule, so this one watches the generator.
+test "random courses have every kind of problem, and pass with every kind of line" {
+  set_time_limit(120s)
+  var seen = Map<Text, Int>()
+  for seed in 0..1000 {
+    sample = Sample(u64(seed))
+    text = report_on(sample)
+    for kind in problem_kinds {
+      if text.contains(kind) { seen.increment(kind) }
+    }
+
+    if not text.starts_with("No problems") { continue }
+    for (kind, is_used) in uses_of_lines(sample) {
+      if is_used { seen.increment(kind) }
+    }
+  }
+
+  kinds = problem_kinds + uses_of_lines(Sample(0)).map(((kind, _)) => kind)
+  expect kinds.filter(kind => (seen.get(kind) else 0) < 5) == []
+}
+
+const problem_kinds: List<Text> = [
+  "nothing makes slot",
+  "is an exercise",
+  "has nothing that is",
+  "an empty list",
+  "missing form",
+  "no route",
+  "untaught word",
+  "untaught form",
+  "not on the route",
+]
+
+fn uses_of_lines(sample: Sample) -> List<(Text, Bool)> {
+  slots = sample.templates.flat_map(template => template.slots)
+  agreeing_slots = slots.filter(slot => slot.fillers.any(it => sample.agrees_in(it, "a")))
+  [
+    ("a class's agreement", agreeing_slots.any(slot => slot.leaders.has("a"))),
+    ("alone", agreeing_slots.any(slot => slot.is_alone)),
+    ("only on a follower", slots.any(slot => not slot.only.is_empty() and slot.leaders.size > 0)),
+    ("a list", slots.any(slot => slot.sources.has('g'))),
+    ("a nested template", slots.any(slot => slot.sources.has('t'))),
+    ("a filler without a feature", slots.any(slot => not sample.all_have(slot.fillers, "a"))),
+    ("two heads", sample.templates.any(template => template.heads.size > 1)),
+    ("own values", sample.templates.any(template => not template.own.is_empty())),
+    ("two exercises", sample.lessons.any(lesson => Set.of(lesson.exercises).size > 1)),
+  ]
 }

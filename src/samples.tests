@@ -67,6 +67,7 @@ pub data Lesson {
 }
 
 pub data Sample {
+  is_careful: Bool,  // Its author seldom slips, so it may well pass.
   words: List<List<Reading>> = [],
   lists: List<List<Filler>> = [],
   templates: List<Template> = [],
@@ -117,7 +118,8 @@ pub fn Sample.agrees_in(self, filler: Filler, feature: Str) -> Bool {
 const max_combinations = 600
 
 pub fn Sample.new(seed: u64) -> Sample {
-  var rng = random.new(seed), sample = Sample {}
+  var rng = random.new(seed)
+  var sample = Sample { is_careful: rng.below(2) == 0 }
   for class in Class.all { sample.text += class.text() }
   for _ in 0..5 { sample.add_word(edit rng) }
   for _ in 0..=rng.below(3) {
@@ -128,6 +130,11 @@ pub fn Sample.new(seed: u64) -> Sample {
   count = 1 + rng.below(4)
   for _ in 0..count { sample.add_lesson(edit rng, count) }
   sample
+}
+
+// Decides whether the author slips, which a careless one does one time in `odds`.
+fn Sample.slips(self, edit rng: Rng, odds: Int) -> Bool {
+  rng.below(if @is_careful { odds * 20 } else { odds }) == 0
 }
 
 fn some_values(edit rng: Rng, feature: Str) -> List<Text> {
@@ -154,7 +161,7 @@ fn Sample.add_word(edit self, edit rng: Rng) {
         stated += ["a1", "a2"]
         values = ["a1"]
       }
-    } else if class.inflects.contains(feature) and rng.below(2) == 0 {
+    } else if class.inflects.contains(feature) and not @slips(edit rng, 2) {
       values = values_of(feature)
     } else if class.inflects.contains(feature) or class.has.contains(feature) {
       values = some_values(edit rng, feature)
@@ -171,7 +178,7 @@ fn Sample.add_word(edit self, edit rng: Rng) {
   for values in rows {
     form = values.filter(value => class.inflects.contains(value[..1])).join(" ")
     if not spellings.has(form) {
-      spellings[form] = if rng.below(8) == 0 { none } else { "{word}_{form.replace(" ", "")}" }
+      spellings[form] = if @slips(edit rng, 8) { none } else { "{word}_{form.replace(" ", "")}" }
       if spellings[form] is some(spelling) { @text += "  form {form}: {spelling}\n" }
     }
 
@@ -253,6 +260,13 @@ fn Sample.add_template(edit self, edit rng: Rng) {
   template.heads = copy template.shown.first_items(head_count)
   rng.shuffle(edit template.shown)
 
+  for at in 0..template.slots.size {
+    is_loose = feature_names.any(feature => @is_loose(template.slots[at], feature))
+    if is_loose and not template.heads.has(at) and not @slips(edit rng, 1) {
+      template.slots[at].is_alone = true
+    }
+  }
+
   var details = @details(edit rng, template)
   rng.shuffle(edit details)
   @text += "template t{@templates.size}: {template.wording()}\n"
@@ -309,17 +323,18 @@ fn Sample.add_lesson(edit self, edit rng: Rng, lesson_count: Size) {
   @text += "lesson l{@lessons.size}\n"
   var lesson = Lesson { requirements: [], teaches: [], exercises: [] }
   for _ in 0..rng.below(@lessons.size + 1) {
-    options: List<Size> = List.filled_by(1 + rng.below(3), _ => rng.below(lesson_count))
+    known = if @slips(edit rng, 1) { lesson_count } else { @lessons.size }
+    options: List<Size> = List.filled_by(1 + rng.below(3), _ => rng.below(known))
     @text += "  requires {options.map(option => "l{option}").join(" or ")}\n"
     lesson.requirements.push(options)
   }
 
   for (name, fillers) in @sources() {
     words = fillers.filter_map(filler => if filler is :word(at) { at } else { none })
-    if words.size < fillers.size or rng.below(3) == 0 { continue }
+    if words.size < fillers.size or @slips(edit rng, 3) { continue }
     var values = List<Text>()
     for feature in feature_names {
-      if words.all(word => @words[word][0].form.contains(feature)) and rng.below(2) == 0 {
+      if words.all(word => @words[word][0].form.contains(feature)) and @slips(edit rng, 2) {
         values += some_values(edit rng, feature)
       }
     }
