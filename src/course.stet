@@ -103,8 +103,35 @@ fn read_assignments(grammar: Grammar, line: Line) -> List<Assignment> {
   })
 }
 
+spec fn Course.teaches_form(self, lesson: Size, id: WordId, form: Int) -> Bool {
+  @grammar.lexicon.words.get(Int(id)) is some(word)
+    and 0 <= form < word.forms.size
+    and @teachings.get(id) is some(teachings)
+    and any teaching in teachings {
+      teaching.lesson == lesson and teaching.pattern.allows_all(word.forms[form].values)
+    }
+}
+
+pub spec fn Course.introduces(self, lesson: Size, material: Material) -> Bool {
+  match material {
+    :word(id) => any form: Size { @teaches_form(lesson, id, form) }
+    :form(id, form) => @teaches_form(lesson, id, form)
+  }
+}
+
+// Material is taught if every permitted route introduces it. A route includes the lesson itself.
+pub spec fn Course.is_taught(self, lesson: Int, material: Material) -> Bool {
+  every route: List<Size> {
+    if @routes.permits(route, lesson) {
+      any step in route { @introduces(step, material) }
+    }
+  }
+}
+
 // Returns the lessons that introduce the material, in order. Any form introduces its word.
 pub fn Course.teachers(self, material: Material) -> List<Size> {
+  claim every lesson: Size { result.has(lesson) == @introduces(lesson, material) }
+
   (word, forms) = match material {
     :word(id) => (id, @grammar.lexicon.words[id].forms[..])
     :form(id, at) => (id, @grammar.lexicon.words[id].forms[at..at + 1])

@@ -40,7 +40,7 @@ pub fn check(course: Course) -> Findings {
     if not course.routes.can_reach(at) { findings.add(:no_route(at), lesson.place) }
   }
 
-  var reached = Set<TemplateId>(), syllabus = Syllabus.new()
+  var reached = Set<TemplateId>(), syllabus = Syllabus.new(course)
   for exercise, users in uses_by_exercise(course) {
     template = grammar.templates[exercise.template]
     if not template.agrees.is_empty() {
@@ -118,7 +118,7 @@ fn Findings.check_taught(
     :word(word, reading) = leaf else continue
     form = course.grammar.lexicon.words[word].readings[reading].form
     for (lesson, place) in users {
-      material = syllabus.untaught(course, lesson, word, form) else continue
+      material = syllabus.untaught(lesson, word, form) else continue
       @offer(:untaught(lesson, material), place, cost, () => {
         witness(course.grammar, exercise, expansion, leaf, cost)
       })

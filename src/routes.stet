@@ -85,6 +85,11 @@ pub type Routes {
     }
   }
 
+// Says that a learner may take these lessons in this order, and so end at `lesson`.
+pub spec fn Routes.permits(self, route: [Size], lesson: Int) -> Bool {
+  leads_to(@lessons, route, lesson)
+}
+
 pub fn Routes.new(lessons: [Prerequisites]) -> Routes {
   claim result.lessons == lessons
 
@@ -133,18 +138,23 @@ fn Routes.avoiding(self, teachers: [Size]) -> List<Size> {
   longest
 }
 
+// Says that each lesson's answer is whether all the routes to it have one of the teachers.
+pub spec fn Routes.are_answers_for(self, teachers: [Size], answers: [Bool]) -> Bool {
+  every lesson, answer in answers {
+    answer == every route: List<Size> {
+      if @permits(route, lesson) {
+        any step in route { teachers.has(step) }
+      }
+    }
+  }
+}
+
 // Says for each lesson whether it can count on something that the `teachers` introduce.
 pub fn Routes.where_taught(self, teachers: [Size]) -> List<Bool> {
   claim result.size == @lessons.size
 
   // It's taught just if every route to the lesson, which includes the lesson itself, has a teacher.
-  claim every lesson in 0..result.size {
-    result[lesson] == every route: List<Size> {
-      if leads_to(@lessons, route, lesson) {
-        any step in route { teachers.has(step) }
-      }
-    }
-  }
+  claim @are_answers_for(teachers, result)
 
   detour = @avoiding(teachers)
   var is_taught = List.filled(@lessons.size, true)
