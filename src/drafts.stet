@@ -1,5 +1,5 @@
-// One way to fill a template, and how it's shown. This module checks a draft by itself, and shares
-// nothing with the search that proposes it.
+// One way to fill a template, and how it's shown. This module checks a draft against the template's
+// lines as they were written, and shares nothing with the search that proposes it.
 import ./course { Exercise }
 import ./features { Value }
 import ./grammar { Grammar, TemplateId }
@@ -28,38 +28,32 @@ pub fn Draft.example(self, grammar: Grammar, exercise: Exercise) -> Example {
 
 fn Draft.comes_from(self, grammar: Grammar, exercise: Exercise) -> Bool {
   @template == exercise.template
-    and @checked_values(grammar) is some(values)
+    and @checked_values(grammar, @has_blank()) is some(values)
     and exercise.demand.allows_all(values)
 }
 
-// Returns the values that the draft has as a whole, or none if it breaks any of its constraints.
-fn Draft.checked_values(self, grammar: Grammar) -> List<Value>? {
+// Returns the values that the draft has as a whole, or none if it breaks any of its lines.
+fn Draft.checked_values(self, grammar: Grammar, may_have_blanks: Bool) -> List<Value>? {
   template = grammar.templates[@template]
   if @fills.size != template.slots.size { return none }
 
-  var values = List<List<Value>>()
+  var rows = List<List<Value>>()
   for at, slot in template.slots {
-    values.push(match @fills[at] {
+    rows.push(match @fills[at] {
       :word(word, reading) if slot.fillers.has(:word(word)) =>
         grammar.lexicon.words[word].readings[reading].values
       :phrase(inner) if slot.fillers.has(:template(inner.template)) =>
-        try inner.checked_values(grammar)
-      :blank => []
+        try inner.checked_values(grammar, may_have_blanks)
+      :blank if may_have_blanks => []
       else => return none
     })
   }
 
-  for at, slot in template.slots {
-    if not slot.pattern.allows_all(values[at]) { return none }
-    for link in slot.follows {
-      followed = values[at].first_where(value => value.feature == link.feature) else continue
-      if not values[link.origin].has(followed) { return none }
-    }
-  }
+  if may_have_blanks { template.rules.check_with_blanks(rows) } else { template.rules.check(rows) }
+}
 
-  template.own + template.exports.flat_map(
-    link => values[link.origin].filter(it => it.feature == link.feature)
-  )
+fn Draft.has_blank(self) -> Bool {
+  @fills.any(fill => fill is :blank or (fill is :phrase(inner) and inner.has_blank()))
 }
 
 fn Draft.has_gap(self, grammar: Grammar) -> Bool {

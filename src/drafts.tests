@@ -58,3 +58,32 @@ test "a draft that can't come from its template is rejected" {
   expect example("f pl", "casa", "f pl", "f pl") is none  // The exercise is only masculine.
   expect example("m pl", "rojo", "m pl", "m pl") is none  // The slot doesn't draw from "rojo".
 }
+
+// Says whether the words can fill a chain in which only the middle slot is narrowed, to `f`.
+fn fills_chain(adjective: Str, article: Str, noun: Str, noun_values: Str) -> Bool {
+  course = Course.read(with_spanish([
+    `template t: {rojo} {el} {noun: gato casa}`,
+    "  agree rojo with el",
+    "  agree el with noun",
+    "  only el: f",
+    "  head el",
+    "lesson one",
+    "  exercise t: sg",
+  ]))
+  exercise = course.lessons[0].assignments[0].exercise
+  fills: List<Fill> = [
+    word(course, "rojo", adjective),
+    word(course, "el", article),
+    word(course, noun, noun_values),
+  ]
+  Draft { template: exercise.template, fills }.comes_from(course.grammar, exercise)
+}
+
+test "a line holds through a blank in the middle of a chain" {
+  article = each("f sg", "")
+  expect fills_chain("f sg", article, "casa", "f sg") and fills_chain("", "", "", "")
+  expect not fills_chain("f pl", article, "casa", "f sg")  // The two ends disagree.
+  expect not fills_chain("m sg", "", "gato", "m sg")       // The blank is only feminine.
+  expect not fills_chain("f pl", "", "casa", "f pl")       // The blank is the exercise's head.
+  expect not fills_chain("f sg", article, "", "")          // There's nothing to follow.
+}

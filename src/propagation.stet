@@ -71,7 +71,7 @@ fn Search.fill_template(
 
   var outcomes = List<Outcome>()
   for (chosen, steps) in states {
-    values = template.own + template.exports.filter_map(link => chosen.get(link))
+    values = template.rules.own + template.exports.filter_map(link => chosen.get(link))
     node = @forest.phrase(id, steps else panic("a template has a slot"))
     outcomes.push(Outcome { values, node })
   }

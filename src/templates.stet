@@ -5,9 +5,10 @@
 // constraint on the feature is moved there, so that the origin never chooses a value that a
 // follower is denied.
 import graph
-import ./features { Feature, Pattern, Value }
+import ./features { Feature, Pattern }
 import ./grammar { Filler, Grammar }
 import ./outline { Declaration, Line, Place }
+import ./rules { Agreement, Gift, Restriction, Rules }
 import ./wording { Part, Wording }
 
 // A feature's value comes from the slot at this position.
@@ -26,21 +27,21 @@ pub data Template {
   place: Place,
   parts: List<Part>,
   slots: List<Slot>,
+  rules: Rules = Rules {},
   order: List<Size> = [],  // the order to fill the slots in
   // When the template fills another's slot, its features are its own values and its heads'.
-  own: List<Value> = [],
   exports: List<Link> = [],
   agrees: List<Feature> = [],  // the exports that an outer template has to link to a leader
 }
 
 pub fn Template.features(self) -> List<Feature> {
-  @own.map(value => value.feature) + @exports.map(link => link.feature)
+  @rules.own.map(value => value.feature) + @exports.map(link => link.feature)
 }
 
 // Returns each slot's pattern when the whole template has to match `demand`, or none if that
 // contradicts the template.
 pub fn Template.slot_patterns(self, demand: Pattern) -> List<Pattern>? {
-  if not demand.allows_all(@own) { return none }
+  if not demand.allows_all(@rules.own) { return none }
   var patterns = @slots.map(slot => slot.pattern)
   for link in @exports {
     patterns[link.origin] = try patterns[link.origin].intersect(demand.about([link.feature]))
@@ -123,6 +124,7 @@ fn Template.read_agreement(edit self, grammar: Grammar, line: Line) {
         fail line.mistake("`{name}` already follows a slot in {grammar.features.name(feature)}")
       }
 
+      @rules.agreements.push(Agreement { follower, leader, feature })
       @slots[follower].follows.push(Link { feature, origin: leader })
     }
   }
@@ -180,6 +182,7 @@ fn Template.read_restriction(edit self, grammar: Grammar, line: Line) {
 
   for slot in @find_slots(line, line.names) {
     grammar.check_all_have(line, @slots[slot].fillers, pattern.features())
+    @rules.restrictions.push(Restriction { slot, pattern })
     for feature in pattern.features() {
       edit origin = @slots[@origin(slot, feature)]
       origin.pattern = origin.pattern.intersect(pattern.about([feature])) else fail line.mistake(
@@ -195,7 +198,7 @@ fn Template.read_own_values(edit self, grammar: Grammar, line: Line) {
       fail line.mistake("`{@name}` is given {grammar.features.name(value.feature)} twice")
     }
 
-    @own.push(value)
+    @rules.own.push(value)
   }
 }
 
@@ -203,6 +206,7 @@ fn Template.read_own_values(edit self, grammar: Grammar, line: Line) {
 fn Template.export_features(edit self, grammar: Grammar, head: Size) {
   for feature in grammar.shared_features(@slots[head].fillers) {
     if not @features().has(feature) {
+      @rules.gifts.push(Gift { head, feature })
       @exports.push(Link { feature, origin: @origin(head, feature) })
     }
   }
