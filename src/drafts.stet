@@ -2,6 +2,7 @@
 // lines as they were written, and shares nothing with the search that proposes it.
 import ./course { Exercise }
 import ./features { Value }
+import ./fillings { is_filling, is_spelled, is_valid, spelling_of, text_of, values_of }
 import ./grammar { Grammar, TemplateId }
 import ./lexicon { WordId }
 
@@ -18,7 +19,12 @@ pub type Example = sentence(Text) | sketch(Text)
 
 pub fn Draft.example(self, grammar: Grammar, exercise: Exercise) -> Example {
   claim @comes_from(grammar, exercise)
-  claim (result is :sketch(_)) == @has_gap(grammar)
+  claim (result is :sketch(_)) == not is_spelled(grammar, :phrase(self))
+
+  // A sentence is a way to fill the exercise, in the spellings that were written for its forms.
+  claim if result is :sentence(text) {
+    is_filling(grammar, exercise, :phrase(self)) and text.bytes == text_of(grammar, :phrase(self))
+  }
 
   if not @comes_from(grammar, exercise) { panic("an example doesn't come from its template") }
   var text = ""
@@ -34,6 +40,11 @@ fn Draft.comes_from(self, grammar: Grammar, exercise: Exercise) -> Bool {
 
 // Returns the values that the draft has as a whole, or none if it breaks any of its lines.
 fn Draft.checked_values(self, grammar: Grammar, may_have_blanks: Bool) -> List<Value>? {
+  claim if not may_have_blanks {
+    (result is not none) == is_valid(grammar, :phrase(self))
+      and if result is some(values) { values == values_of(grammar, :phrase(self)) }
+  }
+
   template = grammar.templates[@template]
   if @fills.size != template.slots.size { return none }
 
@@ -53,10 +64,16 @@ fn Draft.checked_values(self, grammar: Grammar, may_have_blanks: Bool) -> List<V
 }
 
 fn Draft.has_blank(self) -> Bool {
+  claim if result {
+    every grammar: Grammar { not is_spelled(grammar, :phrase(self)) }
+  }
+
   @fills.any(fill => fill is :blank or (fill is :phrase(inner) and inner.has_blank()))
 }
 
 fn Draft.has_gap(self, grammar: Grammar) -> Bool {
+  claim result == not is_spelled(grammar, :phrase(self))
+
   @fills.any(fill => match fill {
     :word(word, reading) => grammar.lexicon.words[word].form_of(reading).spelling is none
     :phrase(inner) => inner.has_gap(grammar)
@@ -65,6 +82,10 @@ fn Draft.has_gap(self, grammar: Grammar) -> Bool {
 }
 
 fn Draft.write(self, grammar: Grammar, edit text: Text) {
+  claim if is_spelled(grammar, :phrase(self)) {
+    text.bytes == (old text).bytes + text_of(grammar, :phrase(self))
+  }
+
   template = grammar.templates[@template]
   for part in template.parts {
     match part {
@@ -79,6 +100,12 @@ fn Draft.write(self, grammar: Grammar, edit text: Text) {
 }
 
 fn word_text(grammar: Grammar, id: WordId, reading: Size) -> Text {
+  // A missing form is only ever shown in brackets.
+  claim match spelling_of(grammar, id, reading) {
+    some(spelling) => result == spelling
+    none => result.starts_with("[") and result.ends_with("]")
+  }
+
   word = grammar.lexicon.words[id]
   form = word.form_of(reading)
   if form.spelling is some(spelling) { return spelling }

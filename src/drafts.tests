@@ -1,5 +1,7 @@
 import ./course { Course }
-import ./helpers { with_spanish }
+import ./helpers { outline_of, with_spanish }
+import ./model
+import ./samples { Sample }
 
 fn sample() -> Course {
   Course.read(with_spanish([
@@ -86,4 +88,40 @@ test "a line holds through a blank in the middle of a chain" {
   expect not fills_chain("m sg", "", "gato", "m sg")       // The blank is only feminine.
   expect not fills_chain("f pl", "", "casa", "f pl")       // The blank is the exercise's head.
   expect not fills_chain("f sg", article, "", "")          // There's nothing to follow.
+}
+
+// Returns every draft with no blank, whether or not it meets the template's lines.
+fn all_drafts(grammar: Grammar, template: TemplateId) -> List<Draft> {
+  var rows: List<List<Fill>> = [[]]
+  for slot in grammar.templates[template].slots {
+    choices = slot.fillers.flat_map(filler => match filler {
+      :word(id) => List.filled_by(grammar.lexicon.words[id].readings.size, at => Fill.word(id, at))
+      :template(inner) => all_drafts(grammar, inner).map(draft => Fill.phrase(draft))
+    })
+
+    rows = rows.flat_map(row => choices.map(choice => row + [choice]))
+  }
+
+  rows.map(fills => Draft { template, fills })
+}
+
+// The check is proved to accept just what fillings.stet calls valid. So this tests that the proofs
+// are about the right sentences, and that a template's lines are read as they were written.
+test "the drafts that pass the check are exactly the model's sentences" (seed: u64) {
+  generated = Sample(seed)
+  course = Course.read(outline_of(generated.text))
+  for at, lesson in course.lessons {
+    var texts = List<Text>()
+    for assignment in lesson.assignments {
+      for draft in all_drafts(course.grammar, assignment.exercise.template) {
+        if not draft.comes_from(course.grammar, assignment.exercise) { continue }
+        texts.push(match draft.example(course.grammar, assignment.exercise) {
+          :sentence(text) | :sketch(text) => text
+        })
+      }
+    }
+
+    expected = generated.lessons[at].exercises.flat_map(it => model.sentences_of(generated, it))
+    expect texts.sorted() == expected.map(it => it.text).sorted()
+  }
 }

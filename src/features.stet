@@ -121,6 +121,10 @@ pub fn Features.describe(self, values: [Value]) -> Text {
 
 // Returns every way to give each of these features one value that the pattern allows.
 pub fn Features.combinations(self, features: [Feature], pattern: Pattern) -> List<List<Value>> {
+  claim every values in result {
+    every value in values { features.has(value.feature) }
+  }
+
   var combinations: List<List<Value>> = [[]]
   for feature in features {
     all_values = List.filled_by(@declared[feature].values.size, index => Value { feature, index })

@@ -54,6 +54,14 @@ pub type Word {
   pub readonly forms: List<Form>,
   pub readonly readings: List<Reading>,
 }
+  // A reading is never spelled by a form with a value that it doesn't have.
+  claim every reading in @readings {
+    reading.form < @forms.size
+      and (every value in @forms[reading.form].values { reading.values.has(value) })
+  }
+  claim every reading in @readings {
+    every value in reading.values { @features.has(value.feature) }
+  }
 
 pub fn Word.form_of(self, reading: Size) -> read Form { @forms[@readings[reading].form] }
 

@@ -7,7 +7,7 @@ import ./report
 import ./samples { Exercise, Filler, Reading, Sample, Template, about, feature_names }
 
 // A filled slot or template. `blanks` has the headline of each slot that nothing fits.
-data Filling {
+pub data Filling {
   text: Text,
   values: List<Text> = [],
   words: List<Reading> = [],
@@ -375,7 +375,7 @@ fn report_on(sample: Sample) -> Text {
   report.render(course, findings.check(course))
 }
 
-fn sentences_of(sample: Sample, exercise: Exercise) -> List<Filling> {
+pub fn sentences_of(sample: Sample, exercise: Exercise) -> List<Filling> {
   agreeing(sample, :template(exercise.template)).filter(it => allows(exercise.demand, it.values))
 }
 
