@@ -5,10 +5,10 @@
 // constraint on the feature is moved there, so that the origin never chooses a value that a
 // follower is denied.
 import graph
-import ./features { Feature, Pattern }
+import ./features { Feature, Pattern, Value }
 import ./grammar { Filler, Grammar }
 import ./outline { Declaration, Line, Place }
-import ./rules { Agreement, Gift, Restriction, Rules }
+import ./rules { Agreement, Gift, Restriction, Rules, value_at }
 import ./wording { Part, Wording }
 
 // A feature's value comes from the slot at this position.
@@ -22,16 +22,39 @@ pub data Slot {
   unlinked: List<Feature> = [],   // those that it has to agree in, though nothing makes it
 }
 
-pub data Template {
-  name: Text,
-  place: Place,
-  parts: List<Part>,
-  slots: List<Slot>,
-  rules: Rules = Rules {},
-  order: List<Size> = [],  // the order to fill the slots in
+pub type Template {
+  pub readonly name: Text,
+  pub readonly place: Place,
+  pub readonly parts: List<Part>,
+  pub readonly slots: List<Slot>,
+  pub readonly rules: Rules = Rules {},
+  pub readonly order: List<Size> = [],  // the order to fill the slots in
   // When the template fills another's slot, its features are its own values and its heads'.
-  exports: List<Link> = [],
-  agrees: List<Feature> = [],  // the exports that an outer template has to link to a leader
+  pub readonly exports: List<Link> = [],
+  pub readonly agrees: List<Feature> = [],  // the exports that an outer template has to link
+}
+  claim @exports.size == @rules.gifts.size
+  claim every at, link in @exports { link.feature == @rules.gifts[at].feature }
+
+  // Moving the constraints to their origins never rules out a filling that the lines allow.
+  claim every filled: Filled {
+    if @rules.are_met_by(filled.rows) { @constraints_allow(filled.rows) }
+  }
+
+pub spec data Filled { rows: List<List<Value>> }
+
+pub spec fn Slot.allows(self, rows: [List<Value>], at: Int) -> Bool {
+  (every value in rows.get(at) else [] { @pattern.allows(value) }) and every link in @follows {
+    value_at(rows, at, link.feature) is some(value)
+      and value_at(rows, link.origin, link.feature) == value
+  }
+}
+
+pub spec fn Template.constraints_allow(self, rows: [List<Value>]) -> Bool {
+  (every at, slot in @slots { slot.allows(rows, at) }) and every at, link in @exports {
+    @rules.gifts.get(at) is some(gift)
+      and value_at(rows, link.origin, link.feature) == value_at(rows, gift.head, link.feature)
+  }
 }
 
 pub fn Template.features(self) -> List<Feature> {
@@ -182,14 +205,24 @@ fn Template.read_restriction(edit self, grammar: Grammar, line: Line) {
 
   for slot in @find_slots(line, line.names) {
     grammar.check_all_have(line, @slots[slot].fillers, pattern.features())
-    @rules.restrictions.push(Restriction { slot, pattern })
     for feature in pattern.features() {
-      edit origin = @slots[@origin(slot, feature)]
-      origin.pattern = origin.pattern.intersect(pattern.about([feature])) else fail line.mistake(
-        "this leaves `{origin.name}` with no {grammar.features.name(feature)}"
-      )
+      if not @restrict(slot, feature, pattern.about([feature])) {
+        origin = @slots[@origin(slot, feature)]
+        fail line.mistake("this leaves `{origin.name}` with no {grammar.features.name(feature)}")
+      }
     }
   }
+}
+
+// Returns false if that would leave the feature with no value.
+fn Template.restrict(edit self, slot: Size, feature: Feature, pattern: Pattern) -> Bool {
+  proved require every value in pattern.values { value.feature == feature }
+
+  origin = @origin(slot, feature)
+  narrowed = @slots[origin].pattern.intersect(pattern) else return false
+  @slots[origin].pattern = narrowed
+  @rules.restrictions.push(Restriction { slot, pattern })
+  true
 }
 
 fn Template.read_own_values(edit self, grammar: Grammar, line: Line) {
@@ -206,8 +239,8 @@ fn Template.read_own_values(edit self, grammar: Grammar, line: Line) {
 fn Template.export_features(edit self, grammar: Grammar, head: Size) {
   for feature in grammar.shared_features(@slots[head].fillers) {
     if not @features().has(feature) {
-      @rules.gifts.push(Gift { head, feature })
       @exports.push(Link { feature, origin: @origin(head, feature) })
+      @rules.gifts.push(Gift { head, feature })
     }
   }
 }
