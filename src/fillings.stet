@@ -2,9 +2,10 @@
 // lines as they were written, and none of it runs.
 import ./course { Exercise }
 import ./drafts { Fill }
-import ./features { Pattern, Value }
+import ./features { Feature, Pattern, Value }
 import ./grammar { Grammar }
 import ./lexicon { Reading, WordId }
+import ./rules { Rules, value_at }
 import ./templates { Slot }
 
 pub spec fn reading_of(grammar: Grammar, word: WordId, reading: Size) -> Reading? {
@@ -103,5 +104,46 @@ pub spec fn text_of(grammar: Grammar, fill: Fill) -> [u8] {
       })
     }
     :blank => []
+  }
+}
+
+// Says that the fill has to agree with something outside itself in this feature.
+pub spec fn owes(grammar: Grammar, fill: Fill, feature: Feature) -> Bool {
+  match fill {
+    :word(id, _) => grammar.lexicon.words.get(Int(id)) is some(word) and word.agrees.has(feature)
+    :phrase(draft) => grammar.templates.get(Int(draft.template)) is some(template)
+      and any at, inner in draft.fills {
+        owes(grammar, inner, feature) and template.rules.leaves_loose(at, feature)
+      }
+    :blank => false
+  }
+}
+
+// Says that whatever has to agree does, at every depth, unless it's marked `alone`.
+pub spec fn agrees(grammar: Grammar, fill: Fill) -> Bool {
+  :phrase(draft) = fill else return true
+  template = grammar.templates.get(Int(draft.template)) else return false
+  every at, inner in draft.fills {
+    agrees(grammar, inner) and every feature: Feature {
+      if owes(grammar, inner, feature) and not template.rules.alone.has(at) {
+        is_matched(template.rules, rows_of(grammar, draft.fills), at, feature)
+      }
+    }
+  }
+}
+
+// A slot has to have its leader's value. If it has no leader, its value has to be that of the whole
+// template and of each head, for an outer template to match.
+pub spec fn is_matched(rules: Rules, rows: [List<Value>], slot: Size, feature: Feature) -> Bool {
+  value = value_at(rows, slot, feature) else return false
+  if rules.leaves_loose(slot, feature) {
+    rules.values(rows).has(value) and every head in rules.heads {
+      rules.alone.has(head)
+        or every other in rows.get(head) else [] { other.feature != feature or other == value }
+    }
+  } else {
+    any it in rules.agreements {
+      it.follower == slot and value_at(rows, it.leader, feature) == value
+    }
   }
 }

@@ -1,4 +1,5 @@
 // Checks a course, and gives each fault that it finds the best example that can be built.
+import ./agreement
 import ./course { Course, Exercise, Material }
 import ./drafts { Example }
 import ./features { Feature, Pattern }
@@ -80,9 +81,10 @@ fn uses_by_exercise(course: Course) -> Map<Exercise, List<(Size, Place)>> {
 
 fn Findings.check_links(edit self, grammar: Grammar) {
   for id: TemplateId, template in grammar.templates {
-    for at, slot in template.slots {
-      if slot.unlinked.is_empty() { continue }
-      @add(:unlinked_slot(Site { template: id, slot: at }, slot.unlinked), template.place)
+    for at in 0..template.slots.size {
+      features = agreement.forgotten(grammar, template, at)
+      if features.is_empty() { continue }
+      @add(:unlinked_slot(Site { template: id, slot: at }, features), template.place)
     }
   }
 }

@@ -119,11 +119,27 @@ pub fn Grammar.agrees_in(self, filler: Filler) -> [Feature] {
   }
 }
 
+pub spec fn Grammar.must_agree(self, filler: Filler, feature: Feature) -> Bool {
+  match filler {
+    :word(id) => @lexicon.words.get(Int(id)) is some(word) and word.agrees.has(feature)
+    :template(id) => @templates.get(Int(id)) is some(template) and template.agrees.has(feature)
+  }
+}
+
+pub spec fn Grammar.gives(self, filler: Filler, feature: Feature) -> Bool {
+  match filler {
+    :word(id) => @lexicon.words.get(Int(id)) is some(word) and word.features.has(feature)
+    :template(id) => @templates.get(Int(id)) is some(template) and template.gives(feature)
+  }
+}
+
 pub fn Grammar.shared_features(self, fillers: [Filler]) -> List<Feature> {
   @features.all().filter(feature => fillers.all(filler => @features_of(filler).has(feature)))
 }
 
 pub fn Grammar.any_has(self, fillers: [Filler], feature: Feature) -> Bool {
+  claim result == any filler in fillers { @gives(filler, feature) }
+
   fillers.any(filler => @features_of(filler).has(feature))
 }
 

@@ -15,7 +15,14 @@ pub data Rules {
   agreements: List<Agreement> = [],
   restrictions: List<Restriction> = [],
   own: List<Value> = [],
+  heads: List<Size> = [],
   gifts: List<Gift> = [],
+  alone: List<Size> = [],
+}
+
+// Says that no line makes the slot follow another in this feature, or lets it off.
+pub spec fn Rules.leaves_loose(self, slot: Size, feature: Feature) -> Bool {
+  not @alone.has(slot) and every it in @agreements { it.follower != slot or it.feature != feature }
 }
 
 // A slot's one value for a feature.

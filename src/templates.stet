@@ -19,7 +19,6 @@ pub data Slot {
   fillers: List<Filler>,
   follows: List<Link> = [],
   pattern: Pattern = Pattern {},  // only about features that this slot is the origin of
-  unlinked: List<Feature> = [],   // those that it has to agree in, though nothing makes it
 }
 
 pub type Template {
@@ -57,7 +56,14 @@ pub spec fn Template.constraints_allow(self, rows: [List<Value>]) -> Bool {
   }
 }
 
+pub spec fn Template.gives(self, feature: Feature) -> Bool {
+  (any value in @rules.own { value.feature == feature })
+    or any gift in @rules.gifts { gift.feature == feature }
+}
+
 pub fn Template.features(self) -> List<Feature> {
+  claim every feature: Feature { result.has(feature) == @gives(feature) }
+
   @rules.own.map(value => value.feature) + @exports.map(link => link.feature)
 }
 
@@ -95,22 +101,22 @@ pub fn Template.read(grammar: Grammar, declaration: Declaration) -> Template {
 
   template.resolve_origins(declaration.line)
 
-  var heads = List<Size>(), alone = List<Size>()
   for line in declaration.details {
     match line.keyword {
       "agree" => {}
       "only" => template.read_restriction(grammar, line)
       "is" => template.read_own_values(grammar, line)
-      "head" => heads += template.find_slots(line, line.only_names("head SLOT..."))
-      "alone" => alone += template.find_slots(line, line.only_names("alone SLOT..."))
+      "head" => template.rules.heads += template.find_slots(line, line.only_names("head SLOT..."))
+      "alone" => template.rules.alone += template.find_slots(line, line.only_names("alone SLOT..."))
       else => fail line.unknown_keyword("agree, only, head, is or alone")
     }
   }
 
-  for head in heads { template.export_features(grammar, head) }
-  linked_heads = heads.filter(head => not alone.has(head))
+  for head in copy template.rules.heads { template.export_features(grammar, head) }
   for slot in 0..template.slots.size {
-    if not alone.has(slot) { template.note_unlinked(grammar, slot, linked_heads) }
+    for feature in template.loose_features(grammar, slot) {
+      if template.exports.has(Link { feature, origin: slot }) { template.agrees.push(feature) }
+    }
   }
 
   template
@@ -161,7 +167,9 @@ fn Template.leader(self, slot: Size, feature: Feature) -> Size? {
   @slots[slot].follows.first_where(link => link.feature == feature)?.origin
 }
 
-fn Template.origin(self, slot: Size, feature: Feature) -> Size { @leader(slot, feature) else slot }
+pub fn Template.origin(self, slot: Size, feature: Feature) -> Size {
+  @leader(slot, feature) else slot
+}
 
 fn Template.leaders(self) -> List<List<Int>> {
   @slots.map(slot => slot.follows.map(link => Int(link.origin)))
@@ -245,17 +253,16 @@ fn Template.export_features(edit self, grammar: Grammar, head: Size) {
   }
 }
 
-// An outer template only reaches the slot that gives the feature. If another head chooses its own
-// value, the two can still disagree, as in "el vaca".
-fn Template.note_unlinked(edit self, grammar: Grammar, slot: Size, heads: [Size]) {
-  for feature in @slots[slot].agrees(grammar) {
-    if @leader(slot, feature) is not none { continue }
-    is_exported = @exports.has(Link { feature, origin: slot })
-    has_rival = heads.any(head => {
-      @origin(head, feature) != slot and grammar.any_has(@slots[head].fillers, feature)
-    })
-
-    if is_exported { @agrees.push(feature) }
-    if not is_exported or has_rival { @slots[slot].unlinked.push(feature) }
+// Returns the features that a slot has to agree in, and that no line of this template sees to.
+pub fn Template.loose_features(self, grammar: Grammar, slot: Size) -> List<Feature> {
+  claim every feature: Feature {
+    result.has(feature)
+      == (@rules.leaves_loose(slot, feature)
+        and any filler in @slots[slot].fillers { grammar.must_agree(filler, feature) })
   }
+
+  @slots[slot].agrees(grammar).filter(feature => {
+    not @rules.alone.has(slot)
+      and not @rules.agreements.any(it => it.follower == slot and it.feature == feature)
+  })
 }

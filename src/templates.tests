@@ -21,24 +21,6 @@ test "a restriction on a follower moves to the origin" {
   expect t.slots.map(slot => slot.pattern.values.size) == [0, 0, 1]
 }
 
-test "a slot that has to agree is noted unless it follows a slot or stands alone" {
-  t = template([
-    `template t: {el} {gato} {rojo} {ser}`,
-    "  agree el with gato",
-    "  agree rojo with gato: number",
-    "  only rojo: m",
-    "  alone ser",
-  ])
-  expect t.slots.map(slot => slot.unlinked.size) == [0, 0, 1, 0]
-}
-
-test "a head hands its duty to agree to the outer template" {
-  inner = `template inner: {muy} {rojo}`
-  expect template([inner, "  head rojo"]).slots[1].unlinked.is_empty()
-  expect template([inner, "  head rojo", "  is sg"]).slots[1].unlinked.size == 1
-  expect template([inner, "  head rojo", `template t: {inner}`]).slots[0].unlinked.size == 2
-}
-
 test "constraints that can't be met are refused" {
   expect refusal("  agree rojo with y") == "3: `y` has no gender"
   expect refusal("  only y: sg") == "3: `y` has no number"
