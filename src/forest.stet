@@ -44,6 +44,8 @@ pub type Forest { nodes: List<Node> = [], leaves: Map<Leaf, NodeId> = Map() }
 
 pub fn Forest.new() -> Forest { Forest {} }
 
+pub spec fn Forest.has(self, leaf: Leaf) -> Bool { @leaves.has(leaf) }
+
 fn Forest.add(edit self, take node: Node) -> NodeId {
   @nodes.push(node)
   NodeId.at(@nodes, @nodes.size - 1)
@@ -97,6 +99,8 @@ pub type Expansion { forest: Forest, root: NodeId, contexts: SideTable<NodeId, C
 
 // The root has to be a choice among phrases.
 pub fn Forest.finish(take self, root: NodeId) -> Expansion {
+  claim every leaf: Leaf { result.has(leaf) == (old self).has(leaf) }
+
   var contexts = SideTable<NodeId, Context?>.filled(@nodes, none)
   contexts[root] = Context { cost: Cost {}, parent: none }
   for at in reverse 0..@nodes.size {
@@ -125,8 +129,23 @@ fn offer(edit best: Context?, parent: NodeId, cost: Cost) {
 // Returns how many ways there are to fill the exercise, or none if that's more than an Int holds.
 pub fn Expansion.ways(self) -> Int? { @forest.nodes[@root].ways }
 
+pub spec fn Expansion.has(self, leaf: Leaf) -> Bool { @forest.has(leaf) }
+
+// Says that each leaf is in some way of filling the exercise.
+pub fn Expansion.uses_every_leaf(self) -> Bool {
+  every _, id in @forest.leaves { @contexts[id] is not none }
+}
+
 // Returns each leaf that some way of filling the exercise has, with the cost of its best example.
 pub fn Expansion.leaves(self) -> List<(Leaf, Cost)> {
+  claim if @uses_every_leaf() {
+    every leaf: Leaf {
+      if @has(leaf) {
+        any found in result { found.0 == leaf }
+      }
+    }
+  }
+
   @forest.leaves.filter_map((leaf, id) => (leaf, (try @cost_with(id))))
 }
 

@@ -16,6 +16,7 @@ pub type Grammar {
   pub readonly templates: List<Template> = [],  // each after those that it contains
   sources: Names<List<Filler>>,
 }
+  claim every template in @templates { template.is_ordered() }
 
 pub fn Grammar.read(parsed: Outline) -> Grammar {
   features = Features.read(parsed.all(:feature))

@@ -67,12 +67,50 @@ pub fn Template.features(self) -> List<Feature> {
   @rules.own.map(value => value.feature) + @exports.map(link => link.feature)
 }
 
+pub spec fn all_allow(patterns: [Pattern], rows: [List<Value>]) -> Bool {
+  every at, pattern in patterns {
+    every value in rows.get(at) else [] { pattern.allows(value) }
+  }
+}
+
+// Says that the order has every slot, each after its origins.
+pub fn Template.is_ordered(self) -> Bool {
+  (every slot in 0..@slots.size { @order.has(slot) }) and every turn, slot in @order {
+    slot < @slots.size and @slots[slot].follows.all(link => @order[..turn].has(link.origin))
+  }
+}
+
 // Returns each slot's pattern when the whole template has to match `demand`, or none if that
 // contradicts the template.
 pub fn Template.slot_patterns(self, demand: Pattern) -> List<Pattern>? {
+  claim if result is some(patterns) { patterns.size == @slots.size }
+
+  // No filling that matches the demand is ruled out.
+  claim every filled: Filled {
+    if @rules.are_met_by(filled.rows)
+        and every value in @rules.values(filled.rows) { demand.allows(value) } {
+      result is some(patterns) and all_allow(patterns, filled.rows)
+    }
+  }
+
   if not demand.allows_all(@rules.own) { return none }
   var patterns = @slots.map(slot => slot.pattern)
   for link in @exports {
+    invariant patterns.size == @slots.size
+    invariant every filled: Filled {
+      if @rules.are_met_by(filled.rows)
+          and every value in @rules.values(filled.rows) { demand.allows(value) } {
+        all_allow(patterns, filled.rows)
+      }
+    }
+
+    prove every filled: Filled {
+      if @rules.are_met_by(filled.rows) {
+        value_at(filled.rows, link.origin, link.feature) is some(value)
+          and @rules.values(filled.rows).has(value)
+      }
+    }
+
     patterns[link.origin] = try patterns[link.origin].intersect(demand.about([link.feature]))
   }
 
@@ -81,6 +119,8 @@ pub fn Template.slot_patterns(self, demand: Pattern) -> List<Pattern>? {
 
 // The grammar has to have all that the template draws from already.
 pub fn Template.read(grammar: Grammar, declaration: Declaration) -> Template {
+  claim if succeeds { result.is_ordered() }
+
   wording = Wording.read(declaration.line)
   slots = wording.slots.map(slot => Slot {
     name: slot.name,
@@ -119,6 +159,8 @@ pub fn Template.read(grammar: Grammar, declaration: Declaration) -> Template {
     }
   }
 
+  // A slot that came before its origin would be skipped, and nothing would be reported.
+  if not template.is_ordered() { panic("a slot is filled before its origin") }
   template
 }
 
