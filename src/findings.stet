@@ -1,8 +1,13 @@
 // Checks a course, and gives each fault that it finds the best example that can be built.
-import ./agreement
+part proofs/findings
+
+import ./agreement { is_all_linked, is_linked, linked_fillings_agree }
 import ./course { Course, Exercise, Material }
-import ./drafts { Example }
+import ./drafts { Example, Fill }
 import ./features { Feature, Pattern }
+import ./fillings {
+  agrees, has_word, is_filling, is_spelled, is_valid, owes, reading_of, spelling_of,
+}
 import ./forest { Cost, Expansion, Leaf, Site }
 import ./grammar { Grammar, TemplateId }
 import ./lexicon { WordId }
@@ -31,47 +36,198 @@ pub type Findings {
   pub readonly ways: Int? = 0,
 }
 
-pub fn check(course: Course) -> Findings {
+// Says that a learner can be shown this filling in this lesson.
+spec fn is_fit_to_show(course: Course, lesson: Size, fill: Fill) -> Bool {
   grammar = course.grammar
-  var findings = Findings {}
-  findings.check_links(grammar)
+  agrees(grammar, fill)
+    and (every feature: Feature { not owes(grammar, fill, feature) })
+    and is_spelled(grammar, fill)
+    and every word: WordId {
+      every at: Size {
+        if has_word(fill, word, at) {
+          reading_of(grammar, word, at) is some(reading)
+            and course.is_taught(lesson, :form(word, reading.form))
+        }
+      }
+    }
+}
 
-  // All material is taught on every route to such a lesson, but only because there are none.
-  for at, lesson in course.lessons {
-    if not course.routes.can_reach(at) { findings.add(:no_route(at), lesson.place) }
+// Says that the findings have what's wrong with using this reading of a word in this lesson.
+spec fn Findings.account_for(self, course: Course, lesson: Size, word: WordId, at: Size) -> Bool {
+  @account_for_spelling(course.grammar, word, at)
+    and @account_for_teaching(course, lesson, word, at)
+}
+
+spec fn Findings.account_for_spelling(self, grammar: Grammar, word: WordId, at: Size) -> Bool {
+  reading_of(grammar, word, at) is some(reading)
+    and (spelling_of(grammar, word, at) is not none
+      or @by_fault.has(:missing_form(word, reading.form)))
+}
+
+spec fn Findings.account_for_teaching(
+  self,
+  course: Course,
+  lesson: Size,
+  word: WordId,
+  at: Size,
+) -> Bool {
+  reading_of(course.grammar, word, at) is some(reading)
+    and (course.is_taught(lesson, :form(word, reading.form))
+      or @by_fault.has(:untaught(lesson, :form(word, reading.form)))
+      or @by_fault.has(:untaught(lesson, :word(word))))
+}
+
+spec fn Findings.cover(self, course: Course, lesson: Size, exercise: Exercise) -> Bool {
+  every fill: Fill {
+    every word: WordId {
+      every at: Size {
+        if is_filling(course.grammar, exercise, fill) and has_word(fill, word, at) {
+          @account_for(course, lesson, word, at)
+        }
+      }
+    }
   }
+}
+
+// This says nothing about forgotten agreements, or slots with no fitting word.
+spec fn Findings.are_true(self, course: Course) -> Bool {
+  every fault, _ in @by_fault { is_true(course, fault) }
+}
+
+spec fn is_true(course: Course, fault: Fault) -> Bool {
+  match fault {
+    :untaught(lesson, material) => not course.is_taught(lesson, material)
+    :missing_form(id, at) => course.grammar.lexicon.words.get(Int(id)) is some(word)
+      and word.forms.get(at) is some(form)
+      and form.spelling is none
+    :no_route(lesson) => not has_route(course, lesson)
+    :unlinked_slot(_, _) | :unlinked_exercise(_) | :no_fit(_, _) => true
+  }
+}
+
+spec fn has_route(course: Course, lesson: Size) -> Bool {
+  any route: List<Size> { course.routes.permits(route, lesson) }
+}
+
+pub fn check(course: Course) -> Findings {
+  // In a course that passes, each lesson has a route, and every way of filling its exercises agrees
+  // and uses only forms that are written down and taught.
+  claim if result.by_fault.is_empty() {
+    every at, lesson in course.lessons {
+      has_route(course, at) and every assignment in lesson.assignments {
+        every fill: Fill {
+          if is_filling(course.grammar, assignment.exercise, fill) {
+            is_fit_to_show(course, at, fill)
+          }
+        }
+      }
+    }
+  }
+
+  // One problem never hides a missing or untaught form, and none is made up.
+  claim every at, lesson in course.lessons {
+    every assignment in lesson.assignments { result.cover(course, at, assignment.exercise) }
+  }
+
+  claim result.are_true(course)
+
+  var findings = Findings {}
+  findings.check_links(course)
+  findings.check_routes(course)
+  spec linked = findings
 
   var reached = Set<TemplateId>(), syllabus = Syllabus.new(course)
-  for exercise, users in uses_by_exercise(course) {
-    template = grammar.templates[exercise.template]
-    if not template.agrees.is_empty() {
-      findings.add(:unlinked_exercise(exercise.template), template.place)
+  uses_of = uses_by_exercise(course)
+  for exercise, users in uses_of {
+    invariant identical(syllabus.course, course) and findings.build_on(linked, course)
+    invariant every done, its_users in uses_of {
+      _rest.has(done) or findings.settle(course, done, its_users)
     }
 
-    expansion = expand(grammar, exercise, edit reached)
-    findings.ways = sum(findings.ways, expansion.ways())
-    findings.check_fillers(grammar, exercise, expansion)
-    findings.check_taught(course, edit syllabus, exercise, expansion, users)
+    spec before = findings
+    findings.check_exercise(course, edit syllabus, edit reached, exercise, users)
+    proof stay_settled(course, before, findings)
   }
 
-  // A template that no lesson reaches is checked by itself. The outermost go first, so that a
-  // nested one is only asked for the forms that its uses need.
+  spec used = findings
+  findings.check_unused(course, edit reached)
+  proof stay_settled(course, used, findings)
+  proof settled_course_is_sound(course, findings, uses_of)
+  findings
+}
+
+// All material is taught on every route to a lesson with no route, but only because there are none.
+fn Findings.check_routes(edit self, course: Course) {
+  claim @build_on(old self, course)
+  claim every at in 0..course.lessons.size { has_route(course, at) or @by_fault.has(:no_route(at)) }
+
+  for at, lesson in course.lessons {
+    invariant @build_on(old self, course)
+    invariant every done in 0..at { has_route(course, done) or @by_fault.has(:no_route(done)) }
+
+    if not course.routes.can_reach(at) { @add(:no_route(at), lesson.place) }
+  }
+}
+
+fn Findings.check_exercise(
+  edit self,
+  course: Course,
+  edit syllabus: Syllabus,
+  edit reached: Set<TemplateId>,
+  exercise: Exercise,
+  users: [(Size, Place)],
+) {
+  proved require identical(syllabus.course, course)
+  claim identical(syllabus.course, course) and @build_on(old self, course)
+  claim @settle(course, exercise, users)
+
+  template = course.grammar.templates[exercise.template]
+  if not template.agrees.is_empty() { @add(:unlinked_exercise(exercise.template), template.place) }
+
+  expansion = expand(course.grammar, exercise, edit reached)
+  @ways = sum(@ways, expansion.ways())
+  @check_fillers(course, exercise, expansion)
+  @check_taught(course, edit syllabus, exercise, expansion, users)
+}
+
+// A template that no lesson reaches is checked by itself. The outermost go first, so that a nested
+// one is only asked for the forms that its uses need.
+fn Findings.check_unused(edit self, course: Course, edit reached: Set<TemplateId>) {
+  claim @build_on(old self, course)
+
+  grammar = course.grammar
   for at in reverse 0..grammar.templates.size {
+    invariant @build_on(old self, course)
+
     exercise = Exercise { template: TemplateId.at(grammar.templates, at), demand: Pattern {} }
     if reached.has(exercise.template) { continue }
-    findings.check_fillers(grammar, exercise, expand(grammar, exercise, edit reached))
+    @check_fillers(course, exercise, expand(grammar, exercise, edit reached))
   }
-
-  findings
 }
 
 fn sum(a: Int?, b: Int?) -> Int? { (try a).checked_add(try b) }
 
 // Returns the lessons that use each exercise, with the lines where they do.
 fn uses_by_exercise(course: Course) -> Map<Exercise, List<(Size, Place)>> {
+  claim every at, lesson in course.lessons {
+    every assignment in lesson.assignments { is_listed(result, assignment.exercise, at) }
+  }
+
   var uses_of = Map<Exercise, List<(Size, Place)>>()
   for at, lesson in course.lessons {
-    for assignment in lesson.assignments {
+    invariant every done, its in course.lessons[..at] {
+      every assignment in its.assignments { is_listed(uses_of, assignment.exercise, done) }
+    }
+
+    for index, assignment in lesson.assignments {
+      invariant every done, its in course.lessons[..at] {
+        every earlier in its.assignments { is_listed(uses_of, earlier.exercise, done) }
+      }
+
+      invariant every earlier in lesson.assignments[..index] {
+        is_listed(uses_of, earlier.exercise, at)
+      }
+
       uses_of.get_or_insert(assignment.exercise, []).push((at, assignment.place))
     }
   }
@@ -79,9 +235,27 @@ fn uses_by_exercise(course: Course) -> Map<Exercise, List<(Size, Place)>> {
   uses_of
 }
 
-fn Findings.check_links(edit self, grammar: Grammar) {
+fn Findings.check_links(edit self, course: Course) {
+  claim @build_on(old self, course)
+  claim if @by_fault.is_empty() { is_all_linked(course.grammar) }
+
+  grammar = course.grammar
   for id: TemplateId, template in grammar.templates {
+    invariant @build_on(old self, course)
+    invariant if @by_fault.is_empty() {
+      every done in grammar.templates[..Int(id)] {
+        every slot in 0..done.slots.size { is_linked(grammar, done, slot) }
+      }
+    }
+
     for at in 0..template.slots.size {
+      invariant @build_on(old self, course)
+      invariant if @by_fault.is_empty() {
+        (every done in grammar.templates[..Int(id)] {
+          every slot in 0..done.slots.size { is_linked(grammar, done, slot) }
+        }) and every slot in 0..at { is_linked(grammar, template, slot) }
+      }
+
       features = agreement.forgotten(grammar, template, at)
       if features.is_empty() { continue }
       @add(:unlinked_slot(Site { template: id, slot: at }, features), template.place)
@@ -89,8 +263,23 @@ fn Findings.check_links(edit self, grammar: Grammar) {
   }
 }
 
-fn Findings.check_fillers(edit self, grammar: Grammar, exercise: Exercise, expansion: Expansion) {
-  for (leaf, cost) in expansion.leaves() {
+fn Findings.check_fillers(edit self, course: Course, exercise: Exercise, expansion: Expansion) {
+  proved require expansion.uses_every_leaf()
+  claim @build_on(old self, course)
+  claim every word: WordId {
+    every at: Size {
+      if expansion.has(:word(word, at)) { @account_for_spelling(course.grammar, word, at) }
+    }
+  }
+
+  grammar = course.grammar
+  leaves = expansion.leaves()
+  for index, (leaf, cost) in leaves {
+    invariant @build_on(old self, course)
+    invariant every done in leaves[..index] {
+      if done.0 is :word(word, at) { @account_for_spelling(grammar, word, at) }
+    }
+
     (fault, place) = grammar_fault(grammar, leaf) else continue
     @offer(fault, place, cost, () => witness(grammar, exercise, expansion, leaf, cost))
   }
@@ -116,10 +305,34 @@ fn Findings.check_taught(
   expansion: Expansion,
   users: [(Size, Place)],
 ) {
-  for (leaf, cost) in expansion.leaves() {
+  proved require identical(syllabus.course, course) and expansion.uses_every_leaf()
+  claim identical(syllabus.course, course) and @build_on(old self, course)
+  claim every word: WordId {
+    every at: Size {
+      if expansion.has(:word(word, at)) {
+        every user in users { @account_for_teaching(course, user.0, word, at) }
+      }
+    }
+  }
+
+  leaves = expansion.leaves()
+  for index, (leaf, cost) in leaves {
+    invariant identical(syllabus.course, course) and @build_on(old self, course)
+    invariant every done in leaves[..index] {
+      if done.0 is :word(its_word, at) {
+        every user in users { @account_for_teaching(course, user.0, its_word, at) }
+      }
+    }
+
     :word(word, reading) = leaf else continue
     form = course.grammar.lexicon.words[word].readings[reading].form
-    for (lesson, place) in users {
+    spec before = self
+    for position, (lesson, place) in users {
+      invariant identical(syllabus.course, course) and @build_on(before, course)
+      invariant every user in users[..position] {
+        @account_for_teaching(course, user.0, word, reading)
+      }
+
       material = syllabus.untaught(lesson, word, form) else continue
       @offer(:untaught(lesson, material), place, cost, () => {
         witness(course.grammar, exercise, expansion, leaf, cost)

@@ -1,0 +1,131 @@
+// Why a course with no findings is sound. Each check only adds faults, so what one has accounted
+// for stays accounted for.
+part of findings
+
+// Says that no fault was dropped, and that each new one is true.
+spec fn Findings.build_on(self, earlier: Findings, course: Course) -> Bool {
+  (every fault, _ in earlier.by_fault { @by_fault.has(fault) })
+    and every fault, _ in @by_fault { earlier.by_fault.has(fault) or is_true(course, fault) }
+}
+
+spec fn is_listed(
+  uses_of: Map<Exercise, List<(Size, Place)>>,
+  exercise: Exercise,
+  lesson: Size,
+) -> Bool {
+  uses_of.get(exercise) is some(users) and any user in users { user.0 == lesson }
+}
+
+spec fn Findings.account_for_head(self, grammar: Grammar, exercise: Exercise) -> Bool {
+  grammar.templates.get(Int(exercise.template)) is some(template)
+    and (template.agrees.is_empty() or @by_fault.has(:unlinked_exercise(exercise.template)))
+}
+
+spec fn Findings.settle(self, course: Course, exercise: Exercise, users: [(Size, Place)]) -> Bool {
+  @account_for_head(course.grammar, exercise)
+    and every user in users { @cover(course, user.0, exercise) }
+}
+
+proof fn spelled_if_its_words_are(grammar: Grammar, fill: Fill) {
+  require is_valid(grammar, fill)
+  require every word: WordId {
+    every at: Size {
+      if has_word(fill, word, at) { spelling_of(grammar, word, at) is not none }
+    }
+  }
+
+  claim is_spelled(grammar, fill)
+
+  if fill is :phrase(draft) {
+    prove every inner in draft.fills { is_spelled(grammar, inner) } by {
+      spelled_if_its_words_are(grammar, inner)
+    }
+  }
+}
+
+proof fn passes(course: Course, findings: Findings, lesson: Size, exercise: Exercise, fill: Fill) {
+  require findings.by_fault.is_empty(), is_all_linked(course.grammar)
+  require findings.account_for_head(course.grammar, exercise),
+    findings.cover(course, lesson, exercise)
+  require is_filling(course.grammar, exercise, fill)
+  claim is_fit_to_show(course, lesson, fill)
+
+  linked_fillings_agree(course.grammar, fill)
+  spelled_if_its_words_are(course.grammar, fill)
+}
+
+proof fn stays_accounted_for(
+  course: Course,
+  before: Findings,
+  after: Findings,
+  lesson: Size,
+  word: WordId,
+  at: Size,
+) {
+  require after.build_on(before, course), before.account_for(course, lesson, word, at)
+  claim after.account_for(course, lesson, word, at)
+}
+
+proof fn stays_covered(
+  course: Course,
+  before: Findings,
+  after: Findings,
+  lesson: Size,
+  exercise: Exercise,
+) {
+  require after.build_on(before, course), before.cover(course, lesson, exercise)
+  claim after.cover(course, lesson, exercise)
+
+  prove every word: WordId {
+    every at: Size {
+      if before.account_for(course, lesson, word, at) {
+        after.account_for(course, lesson, word, at)
+      }
+    }
+  } by {
+    stays_accounted_for(course, before, after, lesson, word, at)
+  }
+}
+
+proof fn stay_settled(course: Course, before: Findings, after: Findings) {
+  require after.build_on(before, course)
+  claim every exercise: Exercise {
+    every users: List<(Size, Place)> {
+      if before.settle(course, exercise, users) { after.settle(course, exercise, users) }
+    }
+  } by {
+    prove every user in users { after.cover(course, user.0, exercise) } by {
+      stays_covered(course, before, after, user.0, exercise)
+    }
+  }
+}
+
+proof fn settled_course_is_sound(
+  course: Course,
+  findings: Findings,
+  uses_of: Map<Exercise, List<(Size, Place)>>,
+) {
+  require every exercise, users in uses_of { findings.settle(course, exercise, users) }
+  require every at, lesson in course.lessons {
+    every assignment in lesson.assignments { is_listed(uses_of, assignment.exercise, at) }
+  }
+
+  require if findings.by_fault.is_empty() { is_all_linked(course.grammar) }
+  claim every at, lesson in course.lessons {
+    every assignment in lesson.assignments { findings.cover(course, at, assignment.exercise) }
+  }
+
+  claim every at, lesson in course.lessons {
+    every assignment in lesson.assignments {
+      every fill: Fill {
+        if findings.by_fault.is_empty() and is_filling(course.grammar, assignment.exercise, fill) {
+          is_fit_to_show(course, at, fill)
+        }
+      }
+    }
+  } by {
+    prove findings.account_for_head(course.grammar, assignment.exercise)
+    prove findings.cover(course, at, assignment.exercise)
+    passes(course, findings, at, assignment.exercise, fill)
+  }
+}
