@@ -124,11 +124,12 @@ pub fn check(course: Course) -> Findings {
     }
   }
 
-  // One problem never hides a missing or untaught form, and none is made up.
+  // One problem never hides a missing or untaught form.
   claim every at, lesson in course.lessons {
     every assignment in lesson.assignments { result.cover(course, at, assignment.exercise) }
   }
 
+  // What's reported as missing, untaught or without a route really is.
   claim result.are_true(course)
 
   var findings = Findings {}
@@ -162,9 +163,6 @@ fn Findings.check_routes(edit self, course: Course) {
   claim every at in 0..course.lessons.size { has_route(course, at) or @by_fault.has(:no_route(at)) }
 
   for at, lesson in course.lessons {
-    invariant @build_on(old self, course)
-    invariant every done in 0..at { has_route(course, done) or @by_fault.has(:no_route(done)) }
-
     if not course.routes.can_reach(at) { @add(:no_route(at), lesson.place) }
   }
 }
@@ -197,8 +195,6 @@ fn Findings.check_unused(edit self, course: Course, edit reached: Set<TemplateId
 
   grammar = course.grammar
   for at in reverse 0..grammar.templates.size {
-    invariant @build_on(old self, course)
-
     exercise = Exercise { template: TemplateId.at(grammar.templates, at), demand: Pattern {} }
     if reached.has(exercise.template) { continue }
     @check_fillers(course, exercise, expand(grammar, exercise, edit reached))
@@ -241,13 +237,6 @@ fn Findings.check_links(edit self, course: Course) {
 
   grammar = course.grammar
   for id: TemplateId, template in grammar.templates {
-    invariant @build_on(old self, course)
-    invariant if @by_fault.is_empty() {
-      every done in grammar.templates[..Int(id)] {
-        every slot in 0..done.slots.size { is_linked(grammar, done, slot) }
-      }
-    }
-
     for at in 0..template.slots.size {
       invariant @build_on(old self, course)
       invariant if @by_fault.is_empty() {
@@ -275,7 +264,6 @@ fn Findings.check_fillers(edit self, course: Course, exercise: Exercise, expansi
   grammar = course.grammar
   leaves = expansion.leaves()
   for index, (leaf, cost) in leaves {
-    invariant @build_on(old self, course)
     invariant every done in leaves[..index] {
       if done.0 is :word(word, at) { @account_for_spelling(grammar, word, at) }
     }

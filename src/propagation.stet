@@ -80,6 +80,8 @@ fn Search.fill_template(
   var states: List<State> = [State { chosen: Chosen {}, node: none }]
   for turn in 0..template.order.size {
     invariant @is_sound(grammar) and grew(old @forest, @forest)
+
+    // Each valid draft has a state with its values, and the words of its earlier slots were seen.
     invariant every draft: Draft {
       if plan.admits(grammar, draft) {
         (any state in states { tracks(grammar, draft, state.chosen, turn) })
@@ -104,12 +106,6 @@ fn Plan.new(grammar: Grammar, id: TemplateId, demand: Pattern) -> Plan {
 
   template = grammar.templates[id]
   patterns = template.slot_patterns(demand) else panic("the demand was checked")
-  prove every draft: Draft {
-    if is_use_of(grammar, :template(id), demand, :phrase(draft)) {
-      all_allow(patterns, Filled { rows: rows_of(grammar, draft.fills) }.rows)
-    }
-  }
-
   Plan { template: id, patterns, last_use: last_uses(template) }
 }
 
@@ -120,8 +116,6 @@ fn last_uses(template: Template) -> Map<Link, Int> {
 
   var last_use = Map<Link, Int>()
   for turn, slot in template.order {
-    invariant are_read_late_enough(template, last_use, turn)
-
     for at, link in template.slots[slot].follows {
       invariant are_read_late_enough(template, last_use, turn)
       invariant every done in template.slots[slot].follows[..at] { last_use.get(done) == turn }
@@ -131,7 +125,6 @@ fn last_uses(template: Template) -> Map<Link, Int> {
   }
 
   for at, link in template.exports {
-    invariant are_read_late_enough(template, last_use, template.order.size)
     invariant every done in template.exports[..at] { last_use.get(done) == template.order.size }
 
     last_use[link] = template.order.size
@@ -162,7 +155,6 @@ fn Search.fill_turn(
   at = template.order[turn]
   var next = Map<Chosen, List<NodeId>>()
   for index, state in states {
-    invariant @is_sound(grammar) and grew(old @forest, @forest)
     invariant every draft: Draft {
       if plan.admits(grammar, draft)
           and any done in states[..index] { tracks(grammar, draft, done.chosen, turn) } {
@@ -443,25 +435,10 @@ fn template_fits(
   if fitting.get((id, demand)) is some(known) { return known }
 
   template = grammar.templates[id]
-  patterns = template.slot_patterns(demand) else {
-    prove every draft: Draft {
-      if is_use_of(grammar, :template(id), demand, :phrase(draft)) {
-        not template.rules.are_met_by(Filled { rows: rows_of(grammar, draft.fills) }.rows)
-      }
-    }
-
-    return false
-  }
-
-  prove every draft: Draft {
-    if is_use_of(grammar, :template(id), demand, :phrase(draft)) {
-      all_allow(patterns, Filled { rows: rows_of(grammar, draft.fills) }.rows)
-    }
-  }
+  patterns = template.slot_patterns(demand) else return false
 
   var fits = true
   for link in template.exports {
-    invariant passes_over_nothing(grammar, fitting)
     invariant fits or has_no_use(grammar, :template(id), demand)
 
     if not fits or not demand.mentions(link.feature) { continue }
@@ -486,10 +463,7 @@ fn any_fits(
   claim passes_over_nothing(grammar, fitting)
   claim result or every filler in fillers { has_no_use(grammar, filler, pattern) }
 
-  for at, filler in fillers {
-    invariant passes_over_nothing(grammar, fitting)
-    invariant every done in fillers[..at] { has_no_use(grammar, done, pattern) }
-
+  for filler in fillers {
     fits = match filler {
       :word(word) => not grammar.lexicon.words[word].readings_that_fit(pattern).is_empty()
       :template(inner) => template_fits(edit fitting, grammar, inner, pattern)

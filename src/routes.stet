@@ -44,7 +44,6 @@ fn longest_route(lessons: [Prerequisites], candidates: [Size]) -> List<Size> {
 
     var has_grown = false
     for at, lesson in candidates {
-      invariant every step in route { candidates.has(step) }
       invariant every step in 0..lessons.size { is_taken[step] == route.has(step) }
       invariant has_grown or is_finished(lessons, candidates[..at], route)
 

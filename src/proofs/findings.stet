@@ -54,39 +54,6 @@ proof fn passes(course: Course, findings: Findings, lesson: Size, exercise: Exer
   spelled_if_its_words_are(course.grammar, fill)
 }
 
-proof fn stays_accounted_for(
-  course: Course,
-  before: Findings,
-  after: Findings,
-  lesson: Size,
-  word: WordId,
-  at: Size,
-) {
-  require after.build_on(before, course), before.account_for(course, lesson, word, at)
-  claim after.account_for(course, lesson, word, at)
-}
-
-proof fn stays_covered(
-  course: Course,
-  before: Findings,
-  after: Findings,
-  lesson: Size,
-  exercise: Exercise,
-) {
-  require after.build_on(before, course), before.cover(course, lesson, exercise)
-  claim after.cover(course, lesson, exercise)
-
-  prove every word: WordId {
-    every at: Size {
-      if before.account_for(course, lesson, word, at) {
-        after.account_for(course, lesson, word, at)
-      }
-    }
-  } by {
-    stays_accounted_for(course, before, after, lesson, word, at)
-  }
-}
-
 proof fn stay_settled(course: Course, before: Findings, after: Findings) {
   require after.build_on(before, course)
   claim every exercise: Exercise {
@@ -94,9 +61,7 @@ proof fn stay_settled(course: Course, before: Findings, after: Findings) {
       if before.settle(course, exercise, users) { after.settle(course, exercise, users) }
     }
   } by {
-    prove every user in users { after.cover(course, user.0, exercise) } by {
-      stays_covered(course, before, after, user.0, exercise)
-    }
+    prove every user in users { after.cover(course, user.0, exercise) }
   }
 }
 
@@ -124,8 +89,6 @@ proof fn settled_course_is_sound(
       }
     }
   } by {
-    prove findings.account_for_head(course.grammar, assignment.exercise)
-    prove findings.cover(course, at, assignment.exercise)
     passes(course, findings, at, assignment.exercise, fill)
   }
 }

@@ -241,10 +241,6 @@ proof fn fills_next_slot(
     }
   } by {
     matches_needed(grammar, plan, turn, chosen, needed, draft)
-    prove is_valid(grammar, draft.fills[at]) and is_drawn_by(template.slots[at], draft.fills[at])
-    prove needed is some(pattern) and any filler in template.slots[at].fillers {
-      is_use_of(grammar, filler, pattern, draft.fills[at])
-    }
   }
 }
 
@@ -267,9 +263,7 @@ proof fn exports_read_back(grammar: Grammar, draft: Draft, chosen: Chosen) {
     chosen.get(link)
       == value_at(filled.rows, template.rules.gifts[at].head, template.rules.gifts[at].feature)
   } by {
-    prove value_at(filled.rows, template.rules.gifts[at].head, link.feature) is not none
-    prove value_at(filled.rows, link.origin, link.feature) is not none
-    prove link.origin < template.slots.size
+    // By the last turn the export's origin has been filled, so its value was chosen and kept.
     has_a_turn(template, link.origin)
     reads_back(template, filled, chosen, template.order.size, link)
   }
@@ -297,14 +291,12 @@ proof fn covers_after_last_turn(
 
   claim covers_filler(grammar, forest, :template(plan.template), demand, outcomes)
 
-  prove template.is_ordered()
   prove every draft: Draft {
     if is_use_of(grammar, :template(plan.template), demand, :phrase(draft)) {
       is_seen(forest, :phrase(draft))
         and any outcome in outcomes { are_same(outcome.values, values_of(grammar, :phrase(draft))) }
     }
   } by {
-    prove every at in 0..draft.fills.size { is_seen(forest, draft.fills[at]) }
     prove every at, state in states {
       if tracks(grammar, draft, state.chosen, template.order.size) {
         are_same(outcomes[at].values, values_of(grammar, :phrase(draft)))
