@@ -29,3 +29,7 @@ test "words, lists and templates share their names" {
   expect refusal(["list l: a", `template l: {a}`]) == "2: `l` is already declared at c:1"
   expect refusal(["list l: a", "  z"]) == "2: there's no word, list or template named `z`"
 }
+
+test "a list's later lines have only names" {
+  expect refusal(["list l: a", "  b: a"]) == "2: expected `NAME...`"
+}

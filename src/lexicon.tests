@@ -46,6 +46,7 @@ test "a word that leaves something to guess is refused" {
 }
 
 test "a word that contradicts its class or itself is refused" {
+  expect refusal("word x:") == "1: expected `word NAME: CLASS VALUE...`"
   expect refusal("word x: verb") == "1: there's no class named `verb`"
   expect refusal("word x: adjective 3rd") == "1: class `adjective` has no person"
   expect refusal("word x: noun m 1st") == "1: every `noun` is 3rd"

@@ -29,6 +29,15 @@ test "a course may be spread over files, and exits with 1 if it has problems" wi
   })
 }
 
+test "problems come in order of file name, and then of line" with scenarios {
+  with_tool(() => {
+    write_file("a", "{"\n".repeat(8)}lesson x\n  requires y\nlesson y\n  requires x")
+    write_file("b", "lesson z\n  requires z")
+    lines = run_command(each("a b", "b a")).stdout.lines().map(line => copy line.cut(' ').0)
+    expect lines == ["a:9:", "a:11:", "b:1:", "3"]
+  })
+}
+
 test "a reader that goes away ends the tool quietly" with scenarios {
   with_tool(() => {
     write_file("course", "lesson one")

@@ -150,3 +150,18 @@ test "a lesson that no route reaches doesn't pass" {
   expect report_on([`template t: {y}`, "lesson a", "  requires a", "  exercise t"])
     == ["c:2: no route: the prerequisites of lesson `a` can never be met", "1 problem."]
 }
+
+test "a count or a sentence that's too large is said to be" {
+  slots = List.filled_by(64, n => "\{s{n}: gato}").join(" ")
+  expect report_on(["template t: {slots}", "lesson a", "  teaches gato", "  exercise t"]) == [
+    "No problems in 1 lesson, with more than 9,223,372,036,854,775,807 ways to fill the exercises.",
+  ]
+
+  // The limit is 10,000 words, and each row has 100.
+  row = List.filled_by(100, n => "\{s{n}: y}").join("")
+  rows = List.filled_by(100, n => "\{s{n}: row}").join("")
+  rest = "template row: {row}\nlesson a\n  exercise t"
+  expect report_on(["template t: {rows}", rest])[1] == "  sentence from `t`: {"y".repeat(10_000)}"
+  expect report_on(["template t: {rows}\{y}", rest])[1]
+    == "  the sentence from `t` is too long to show"
+}
