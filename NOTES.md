@@ -14,6 +14,9 @@
   outer template. Then `head el noun` is reported unless the two are linked or one is `alone`. With just
   `head el`, the noun is taken to be free on purpose, as in "pequeño como una vaca", so a forgotten link
   to a slot that's neither a head nor has to agree can't be found.
+- **Is an agreement forgotten if no sentence happens to disagree?** Yes. It's judged from a slot's lists
+  and its template's lines, so it's reported even where the words match by chance, or the filler that has
+  to agree never fits. Rule 5 is taken to be met, since the slot itself is in every filling.
 
 ## Rules that must always hold
 1. A word or form counts as taught only if every permitted route to the lesson introduces it, or the
@@ -35,7 +38,7 @@
 - A form is one combination of values, even where one `form` line covers several. Teaching `grande: m` doesn't teach its feminine.
 - Teaching any form introduces the word. An untaught word is reported once for a lesson, in place of its forms.
 - A form is only reported as missing if some way of filling a template needs it.
-- A slot with no fitting word is left blank, with the slots that follow it. The rest of that sentence is still checked.
+- A slot with no fitting word is left blank, with the slots that take a value that it would have chosen. A value that it only passes on still reaches them. The rest of that sentence is still checked.
 - A template that no lesson reaches is checked by itself, for all but untaught material.
 - A lesson with no route isn't checked for untaught material, and is no route to other lessons.
 - Each problem is reported once, in order of file name and line. Its example has the fewest gaps, and then the fewest words.

@@ -93,21 +93,47 @@ values that one template has to keep track of at once, such as those of a slot's
 
 ## How far to trust it
 
+A *filling* of an exercise gives each slot one of its own fillers, at every depth, so that every `agree`
+and `only` line holds as it was written. src/fillings.stet defines it. The proofs start from the course
+once it has been read, and end at the problems and examples that are handed to the report.
+
 Proved, for all inputs:
-- Given the prerequisites and the lessons that introduce something, it counts as taught in a lesson
-  exactly when every permitted route there has one of them, counting the lesson itself. Finding those
-  lessons, and remembering the answers, are only tested.
+- If no problem is found, every lesson has a route, and in every filling of its exercises:
+  - each word whose class `agrees` in a feature has the value of a slot that it follows, unless it's let
+    off by `alone`. Where an outer template makes that link, each head on the way that has the feature
+    and isn't `alone` has the same value.
+  - each form is written down, and is taught.
+- Whatever else is wrong, each missing or untaught form in a filling of an exercise is found, or else its
+  untaught word is.
+- A word or form counts as taught exactly when every permitted route to the lesson has a `teaches` line
+  for it, counting the lesson's own. That includes the answers that are remembered.
+- What's found to be untaught is untaught, and a form that's found to be missing has no spelling. That
+  some template needs it is only tested.
 - A lesson counts as having no route exactly when it has none. A route that's worked out for the report
   is permitted, ends at the lesson, and has none of the lessons that introduce the material.
+- A `sentence` is the template's own text with each word's written spelling. An example with a blank or a
+  missing form is never called a sentence, and a missing form is shown in brackets.
 - In a word's table of forms, each spelling is from a `form` line that covers those values, and a form
-  is missing exactly when no line does. Reading those lines and printing the spellings are only tested.
-- A word fits a slot's constraint in exactly the ways whose values it allows, and two constraints
-  combine to allow exactly the values that both do.
+  is missing exactly when no line does. A word is never spelled by a form with a value that it doesn't
+  have there. That the table has a form for each combination of values is only tested.
 
-Checked on every run: before an example is printed, separate code checks its words against their slots'
-lists, restrictions and agreements.
+Checked on every run, which stops with a panic if one fails:
+- Each example is checked against its slots' lists and its templates' lines as written, by code that
+  shares nothing with the search. For an example with no blank slot, that check is proved to accept just
+  the fillings. For one with a blank, it's only tested.
+- The search fills each slot after those that it takes a value from, and each word that it finds is part
+  of some way through the template. The first two proofs above rely on both.
 
-Only tested: reading a course, propagating constraints through templates, and the report. So it's tested,
-and not proved, that the search misses nothing and reports nothing false. Reports on thousands of random
-courses are compared with a model that lists every sentence and every route. Forgotten agreements and
-templates with several heads have only hand-written tests.
+Only tested:
+- Reading a course. That includes which fillers a slot has, which features an `agree` line is about, and
+  which head gives a feature.
+- Finding the slots with no fitting word. So it isn't proved that every leader has a partner, or that an
+  exercise which passes has any filling at all.
+- That no forgotten agreement is reported wrongly, and the checks on a template that no lesson reaches.
+- That an example has the word that it's about and is the best one, the count of ways, the report's
+  wording, the exit code and the speed.
+
+Reports on thousands of random courses are compared with a model that lists every sentence and every
+route. Those courses use every kind of line, with two features and up to three templates and four
+lessons. Other tests look through their sentences for a word that disagrees unreported, and compare the
+fillings that the proofs are about with the model's sentences.
