@@ -29,6 +29,16 @@ test "a course may be spread over files, and exits with 1 if it has problems" wi
   })
 }
 
+test "a file whose lines end in CR isn't passed as one long comment" with scenarios {
+  with_tool(() => {
+    write_file("course", "# Unit 1\rlesson one\r  requires one\r")
+    expect run_command("course") == CommandResult {
+      exit_code: 2,
+      stderr: "course:1: this line has a line break that isn't LF or CR LF\n",
+    }
+  })
+}
+
 test "problems come in order of file name, and then of line" with scenarios {
   with_tool(() => {
     write_file("a", "{"\n".repeat(8)}lesson x\n  requires y\nlesson y\n  requires x")
