@@ -25,6 +25,34 @@ test "a malformed line is refused" {
   expect refusal("lesson \u{1b}a") == "1: this line has a control character"
 }
 
+// All that Unicode says must end a line.
+const line_breaks: List<Text> = [
+  "\n",
+  "\r\n",
+  "\r",
+  "\u{b}",
+  "\u{c}",
+  "\u{85}",
+  "\u{2028}",
+  "\u{2029}",
+]
+
+test "no line that an editor shows is lost in the line before it" (comment: Text) {
+  lines = ["# Unit 1", "word a: c", "  form sg: a", "  form pl: b", "lesson one", "  teaches a"]
+  line_break = line_breaks[each(0..line_breaks.size)]
+  at = each(1..lines.size)
+  before = lines[..at].join("\n") + each("", " #{comment}")
+  after = lines[at..].join("\n")
+
+  parsed = outline_of(before + line_break + after) catch _ {
+    // A refusal loses nothing, but it needs a reason.
+    expect not line_break.ends_with("\n") or not comment.chars.all(c => unicode.is_printable(c))
+    return
+  }
+
+  expect parsed == outline_of("{before}\n{after}")
+}
+
 test "a declaration doesn't go on into the next file" {
   var parsed = outline_of("lesson one")
   expect mistake_in(() => parsed.add_file("d", "  requires one"))
