@@ -32,7 +32,8 @@
 - Reading stops at the first mistake in a course, and nothing is checked until it's mended.
 - Words, lists and templates share one set of names. Names match by case, but not by how an accent was typed.
 - A word's name is never used as its spelling, and spellings are shown as written, with no capitals added.
-- `#` can't appear in a spelling or a template, and a control character other than a tab is refused.
+- `#` can't appear in a spelling or a template.
+- Lines end in LF or CR LF. Any other line break, or a control character other than a tab, is refused, even in a comment.
 - An `agree` or `only` line is refused if any of its slots' fillers lacks the feature.
 - A slot follows at most one slot in each feature, and slots can't follow each other in a circle.
 - A form is one combination of values, even where one `form` line covers several. Teaching `grande: m` doesn't teach its feminine.

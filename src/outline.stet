@@ -44,8 +44,10 @@ pub fn Outline.all(self, kind: Kind) -> List<Declaration> {
 pub fn Outline.add_file(edit self, file: Str, text: Str) {
   first_of_file = @declarations.size
   for index, written in text.trim_prefix("\u{feff}").lines() {
+    place = Place { file, line: index + 1 }
+    check_characters(place, written)
     (content, _comment) = written.cut('#')
-    line = read_line(Place { file, line: index + 1 }, content) else continue
+    line = read_line(place, content) else continue
     if not is_indented(content) {
       @declarations.push(read_heading(line))
     } else if @declarations.size > first_of_file {
@@ -56,14 +58,23 @@ pub fn Outline.add_file(edit self, file: Str, text: Str) {
   }
 }
 
+// This has to see the comment too, or the comment could take in what an editor shows as more lines.
+fn check_characters(place: Place, written: Str) {
+  for c in written.chars {
+    if c is '\r' | '\u{85}' | '\u{2028}' | '\u{2029}' {
+      fail Mistake { place, message: "this line has a line break that isn't LF or CR LF" }
+    }
+
+    if c != '\t' and unicode.category(c) is :control {
+      fail Mistake { place, message: "this line has a control character" }
+    }
+  }
+}
+
 fn is_indented(content: Str) -> Bool { not content.starts_with(unicode.trim(content)) }
 
 // Returns none for a blank line.
 fn read_line(place: Place, content: Str) -> Line? {
-  if content.chars.any(c => c != '\t' and unicode.category(c) is :control) {
-    fail Mistake { place, message: "this line has a control character" }
-  }
-
   (before, after) = content.cut(':')
   names = split_names(before)
   if names.is_empty() and after is none { return none }

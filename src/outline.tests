@@ -23,6 +23,7 @@ test "a malformed line is refused" {
   expect refusal("lesson a: b") == "1: expected `lesson NAME`"
   expect refusal(": b") == "1: expected a keyword before the colon"
   expect refusal("lesson \u{1b}a") == "1: this line has a control character"
+  expect refusal("lesson a # \u{1b}") == "1: this line has a control character"
 }
 
 // All that Unicode says must end a line.
