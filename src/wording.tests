@@ -21,6 +21,12 @@ test "a word outside a slot is refused" {
     == "1: `和` can't be checked outside a slot; declare the word, and put it in braces"
 }
 
+test "an ending that's written with marks is refused outside a slot" {
+  // This is the plural ending that makes Hindi "kitab" into "kitaben".
+  expect refusal("\{kitab}\u{947}\u{902}")
+    == "1: `\u{947}\u{902}` can't be checked outside a slot; declare the word, and put it in braces"
+}
+
 test "a malformed slot is refused" {
   expect refusal(`{a {b}`) == "1: a `\{` has no `}`"
   expect refusal(`{a}}`) == "1: a `}` has no `\{`"
