@@ -27,6 +27,36 @@ test "an ending that's written with marks is refused outside a slot" {
     == "1: `\u{947}\u{902}` can't be checked outside a slot; declare the word, and put it in braces"
 }
 
+fn chars_with(property: Str) -> List<Char> {
+  bounds = unicode.property_ranges(property) else panic("Unicode has this property")
+  var chars = List<Char>()
+  for range in bounds.chunks(2) {
+    for code in range[0]..=range[1] { chars.push(Char.of(u32(code)) else continue) }
+  }
+
+  chars
+}
+
+test "nothing that spells a word in any script can go outside a slot" {
+  // Names are made of what words are, and also of numbers, joining punctuation and invisible hints.
+  spelling = chars_with("ID_Continue").filter(c => {
+    not unicode.category(c).label.starts_with("N")
+      and not unicode.is_punctuation_or_symbol(c)
+      and not unicode.is_default_ignorable(c)
+  })
+
+  expect spelling.size > 100_000
+  expect spelling.count(c => refusal("\{a}{c}") == "no mistake") == 0
+}
+
+test "punctuation, digits and emoji can go outside a slot" {
+  for c in chars_with("Punctuation") + chars_with("Nd") + chars_with("Emoji_Component") {
+    if c is not '\{' | '}' { expect refusal("\{a}{c}") == "no mistake" }
+  }
+
+  expect refusal("1\u{fe0f}\u{20e3} \{a} ❤\u{fe0f}") == "no mistake"
+}
+
 test "a malformed slot is refused" {
   expect refusal(`{a {b}`) == "1: a `\{` has no `}`"
   expect refusal(`{a}}`) == "1: a `}` has no `\{`"
