@@ -72,7 +72,7 @@ Wherever values are listed, two of the same feature mean either, and a feature t
 | **`word NAME: CLASS VALUE...`** | The values may also limit its forms, as `noun f pl` does for a word with no singular. |
 | `form VALUE...: SPELLING` | `form sg: grande` covers both genders, and `form: muy` covers everything. Two lines may not overlap. |
 | **`list NAME: NAME...`** | Words, templates and other lists. It may go on over indented lines. |
-| **`template NAME: TEXT`** | `{SLOT: NAME...}` draws from words, lists and templates, and `{NAME}` is short for `{NAME: NAME}`. There may be no letters outside the slots. |
+| **`template NAME: TEXT`** | `{SLOT: NAME...}` draws from words, lists and templates, and `{NAME}` is short for `{NAME: NAME}`. There may be no letters, accents or vowel signs outside the slots. |
 | `agree SLOT... with SLOT` | The first slots follow the last, in the features that their class `agrees` in. Add `: FEATURE...` to name the features yourself. |
 | `only SLOT...: VALUE...` | Narrows the slots, and all that are linked to them. |
 | `alone SLOT...` | Lets these slots follow nothing, as a verb with no subject does. |

@@ -28,7 +28,7 @@ fn Wording.add_text(edit self, line: Line, text: Str) {
 
   // A word outside a slot would escape every check.
   for word in unicode.words(text) {
-    if word.chars.any(c => unicode.is_letter(c)) {
+    if word.chars.any(spells_words) {
       fail line.mistake(
         "`{word}` can't be checked outside a slot; declare the word, and put it in braces"
       )
@@ -36,6 +36,13 @@ fn Wording.add_text(edit self, line: Line, text: Str) {
   }
 
   if not text.is_empty() { @parts.push(:text(text)) }
+}
+
+// Many scripts write vowels, tones and whole endings as marks. An invisible mark, such as the one
+// that follows an emoji, spells nothing.
+fn spells_words(c: Char) -> Bool {
+  is_mark = unicode.category(c) is :nonspacing_mark | :spacing_mark
+  unicode.is_letter(c) or (is_mark and not unicode.is_default_ignorable(c))
 }
 
 fn Wording.add_slot(edit self, line: Line, inside: Str) {
