@@ -87,3 +87,33 @@ test "a template with two heads has the features of both" {
     "  agree predicate with casa",
   ]) == ["casa es roja", "casas son rojas"]
 }
+
+// Returns the most combinations of values that the search keeps at once for template t, whose slots
+// may draw from a word w with three features. It gives up once they pass 1,000.
+fn most_states(lines: [Str]) -> Int {
+  word = "feature case: nom acc\nclass c\n  inflects gender number case\nword w: c"
+  course = course_of([word, lines.join("\n")])
+  grammar = course.grammar
+  exercise = course.lessons[0].assignments[0].exercise
+  plan = Plan.new(grammar, exercise.template, exercise.demand)
+  var search = Search {}, most = 1
+  var states: List<State> = [State { chosen: Chosen {}, node: none }]
+  for turn in 0..grammar.templates[exercise.template].slots.size {
+    states = search.fill_turn(grammar, plan, turn, states)
+    most = max(most, states.size)
+    if most > 1000 { break }
+  }
+
+  most
+}
+
+test "a chain is no more work if its followers take a feature of their own" {
+  // Only a link's own case and one of its other values ever have to be kept.
+  nouns = List.filled_by(30, n => "\{n{n}: w}").join(" ")
+  articles = List.filled_by(30, n => "\{a{n}: w}").join(" ")
+  followers = List.filled_by(30, n => "  agree a{n} with n{n}: case").join("\n")
+  chain =
+    List.filled_by(29, n => "  agree n{n + 1} with n{n}: {["gender", "number"][n % 2]}").join("\n")
+  slots = each("{nouns} {articles}", "{articles} {nouns}")
+  expect most_states(["template t: {slots}", followers, chain]) <= 4
+}
