@@ -1,3 +1,4 @@
+import random
 import ./course { Course }
 import ./helpers { with_spanish }
 
@@ -89,7 +90,7 @@ test "a template with two heads has the features of both" {
 }
 
 // Returns the most combinations of values that the search keeps at once for template t, whose slots
-// may draw from a word w with three features. It gives up once they pass 1,000.
+// may draw from a word w with three features. It gives up once they pass 10,000.
 fn most_states(lines: [Str]) -> Int {
   word = "feature case: nom acc\nclass c\n  inflects gender number case\nword w: c"
   course = course_of([word, lines.join("\n")])
@@ -101,7 +102,7 @@ fn most_states(lines: [Str]) -> Int {
   for turn in 0..grammar.templates[exercise.template].slots.size {
     states = search.fill_turn(grammar, plan, turn, states)
     most = max(most, states.size)
-    if most > 1000 { break }
+    if most > 10_000 { break }
   }
 
   most
@@ -116,4 +117,34 @@ test "a chain is no more work if its followers take a feature of their own" {
     List.filled_by(29, n => "  agree n{n + 1} with n{n}: {["gender", "number"][n % 2]}").join("\n")
   slots = each("{nouns} {articles}", "{articles} {nouns}")
   expect most_states(["template t: {slots}", followers, chain]) <= 4
+}
+
+const random_slots = 60
+
+// Returns a template whose slots are written in any order. Each has up to `max_links` of the
+// features from slots that are numbered just before it.
+fn random_template(seed: u64, features: [Str], max_links: Int) -> Text {
+  var rng = random.new(seed)
+  var slots = List.filled_by(random_slots, n => "\{s{n}: w}")
+  rng.shuffle(edit slots)
+  var text = "template t: {slots.join(" ")}", shuffled = copy features
+  for slot in 1..random_slots {
+    rng.shuffle(edit shuffled)
+    for feature in shuffled.first_items(1 + rng.below(max_links)) {
+      text += "\n  agree s{slot} with s{slot - 1 - rng.below(min(slot, 4))}: {feature}"
+    }
+  }
+
+  text
+}
+
+test "the work only grows with the slots if each has one leader, in any shape" (seed: u64) {
+  expect most_states([random_template(seed, ["gender", "number"], 1)]) <= 2 * random_slots
+}
+
+// The order is only a good guess here, so the seeds are fixed. 10,000 states take milliseconds.
+test "slots with several leaders near them are little work" {
+  for seed in 0..200 {
+    expect most_states([random_template(u64(seed), ["gender", "number", "case"], 2)]) <= 10_000
+  }
 }
