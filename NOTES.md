@@ -6,10 +6,18 @@
   so a feminine noun with only masculine articles is reported. A spare follower, such as a feminine
   article with only masculine nouns, isn't.
 - **Can a template contain fixed words?** Not as bare text, where nothing could check their
-  agreement or whether they're taught. A fixed word is a slot with one filler, as in `{y}`.
+  agreement or whether they're taught. A fixed word is a slot with one filler, as in `{y}`. Numbers
+  are allowed as bare text, so `3 {gato}` passes, though it yields "3 gato". Should they be refused too?
+- **Should `#` always start a comment?** It does, with no warning. So `form: C#` is spelled "C", and in
+  `{room} #{number}` the second slot is never checked. It could start one only between spaces.
 - **What is a "permitted route"?** Any order of lessons in which each one's prerequisites come before
   it. A lesson with no route is reported, and isn't treated as knowing everything.
-- **Can a template contain itself?** No. That's refused as a mistake in the course.
+- **Can a template contain itself?** No. That's refused as a mistake in the course. There's no limit on
+  nesting otherwise: 40,000 levels work, and 80,000 stop with a panic. Should there be one?
+- **Can two slots each follow the other, in different features?** No, that's refused as a circle. So a
+  numeral can't take its noun's gender and also set its number. It has to follow the noun in both.
+- **How large a course has to be quick?** Exercises share no work, so thousands of them that each draw
+  from thousands of words take minutes. Sharing it would need a new search, and new proofs of it.
 - **Do two heads have to agree with each other?** Only where one of them leaves its agreement to an
   outer template. Then `head el noun` is reported unless the two are linked or one is `alone`. With just
   `head el`, the noun is taken to be free on purpose, as in "pequeño como una vaca", so a forgotten link
@@ -32,10 +40,9 @@
 - Reading stops at the first mistake in a course, and nothing is checked until it's mended.
 - Words, lists and templates share one set of names. Names match by case, but not by how an accent was typed.
 - A word's name is never used as its spelling, and spellings are shown as written, with no capitals added.
-- `#` can't appear in a spelling or a template.
 - Lines end in LF or CR LF. Any other line break, or a control character other than a tab, is refused, even in a comment.
 - An `agree` or `only` line is refused if any of its slots' fillers lacks the feature.
-- A slot follows at most one slot in each feature, and slots can't follow each other in a circle.
+- A slot follows at most one slot in each feature.
 - A form is one combination of values, even where one `form` line covers several. Teaching `grande: m` doesn't teach its feminine.
 - Teaching any form introduces the word. An untaught word is reported once for a lesson, in place of its forms.
 - A form is only reported as missing if some way of filling a template needs it.

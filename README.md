@@ -87,9 +87,11 @@ Leaders are filled first, in every way that the `only` lines allow, and each of 
 word in every slot that follows. A nested template fits if the slots that are asked for a value have a
 filler with it.
 
-The time grows with the word lists and not with the number of sentences. A course with 10,000 words,
-1,500 lessons and 400 billion ways to fill its exercises takes under a second. It does multiply with the
-values that one template has to keep track of at once, such as those of a slot's several leaders.
+The time doesn't grow with the number of sentences, but each exercise goes through all the forms of the
+words that it draws from. A course with 10,000 words, 1,500 lessons and 400 billion ways to fill its
+exercises takes under a second if its slots draw from 100 words each. If they draw from every word taught
+so far, it takes a minute or two. The time also multiplies with the values that one template has to keep
+track of at once, such as those of a slot's several leaders.
 
 ## How far to trust it
 
@@ -112,10 +114,13 @@ Proved, for all inputs:
 - A lesson counts as having no route exactly when it has none. A route that's worked out for the report
   is permitted, ends at the lesson, and has none of the lessons that introduce the material.
 - A `sentence` is the template's own text with each word's written spelling. An example with a blank or a
-  missing form is never called a sentence, and a missing form is shown in brackets.
+  missing form is never called a sentence.
 - In a word's table of forms, each spelling is from a `form` line that covers those values, and a form
   is missing exactly when no line does. A word is never spelled by a form with a value that it doesn't
   have there. That the table has a form for each combination of values is only tested.
+
+A word only has to agree with the slots that a template's lines tie it to. If `{el} {noun}` has `head el`
+and no `agree` line, `el` follows the outer template and not the noun, so "el vaca" passes.
 
 Checked on every run, which stops with a panic if one fails:
 - Each example is checked against its slots' lists and its templates' lines as written, by code that
@@ -125,13 +130,14 @@ Checked on every run, which stops with a panic if one fails:
   of some way through the template. The first two proofs above rely on both.
 
 Only tested:
-- Reading a course. That includes which fillers a slot has, which features an `agree` line is about, and
-  which head gives a feature.
+- Reading a course. That includes which fillers a slot has, which features an `agree` line is about,
+  which head gives a feature, which forms a `teaches` line covers, and that no word is outside a slot.
 - Finding the slots with no fitting word. So it isn't proved that every leader has a partner, or that an
   exercise which passes has any filling at all.
 - That no forgotten agreement is reported wrongly, and the checks on a template that no lesson reaches.
-- That an example has the word that it's about and is the best one, the count of ways, the report's
-  wording, the exit code and the speed.
+- That an example has the word that it's about and is the best one, and the text of an incomplete
+  sentence, with its gaps in brackets.
+- The count of ways, the report's wording, the exit code and the speed.
 
 Reports on thousands of random courses are compared with a model that lists every sentence and every
 route. Those courses use every kind of line, with two features and up to three templates and four
