@@ -1,30 +1,9 @@
 # Notes
 
 ## Open questions about the spec
-- **When does a slot have "no fitting word"?** Agreement is taken to have a direction: an article
-  follows its noun. Every filler of the leading slot needs a partner in each slot that follows it,
-  so a feminine noun with only masculine articles is reported. A spare follower, such as a feminine
-  article with only masculine nouns, isn't.
-- **Can a template contain fixed words?** Not as bare text, where nothing could check their
-  agreement or whether they're taught. A fixed word is a slot with one filler, as in `{y}`. Numbers
-  are allowed as bare text, so `3 {gato}` passes, though it yields "3 gato". Should they be refused too?
 - **Should `#` always start a comment?** It does, with no warning. So `form: C#` is spelled "C", and in
   `{room} #{number}` the second slot is never checked. It could start one only between spaces.
-- **What is a "permitted route"?** Any order of lessons in which each one's prerequisites come before
-  it. A lesson with no route is reported, and isn't treated as knowing everything.
-- **Can a template contain itself?** No. That's refused as a mistake in the course. There's no limit on
-  nesting otherwise: 40,000 levels work, and 80,000 stop with a panic. Should there be one?
-- **Can two slots each follow the other, in different features?** No, that's refused as a circle. So a
-  numeral can't take its noun's gender and also set its number. It has to follow the noun in both.
-- **How large a course has to be quick?** Exercises share no work, so thousands of them that each draw
-  from thousands of words take minutes. Sharing it would need a new search, and new proofs of it.
-- **Do two heads have to agree with each other?** Only where one of them leaves its agreement to an
-  outer template. Then `head el noun` is reported unless the two are linked or one is `alone`. With just
-  `head el`, the noun is taken to be free on purpose, as in "pequeño como una vaca", so a forgotten link
-  to a slot that's neither a head nor has to agree can't be found.
-- **Is an agreement forgotten if no sentence happens to disagree?** Yes. It's judged from a slot's lists
-  and its template's lines, so it's reported even where the words match by chance, or the filler that has
-  to agree never fits. Rule 5 is taken to be met, since the slot itself is in every filling.
+- **Should there be a limit on nesting?** There's none: 40,000 levels work, and 80,000 stop with a panic.
 
 ## Rules that must always hold
 1. A word or form counts as taught only if every permitted route to the lesson introduces it, or the
@@ -37,6 +16,14 @@
 6. Checking doesn't generate every sentence, so a template that yields billions is still quick.
 
 ## Other rules
+- Agreement has a direction. Every filler of a leading slot needs a partner in each slot that follows it, so a feminine noun with only masculine articles is reported. A spare follower, such as a feminine article with only masculine nouns, isn't.
+- Two slots can't follow each other, even in different features. That's refused as a circle.
+- A fixed word is a slot with one filler, as in `{y}`. Digits are allowed outside a slot.
+- A permitted route is any order of lessons in which each one's prerequisites come before it. A lesson with no route is reported.
+- A template can't contain itself.
+- Where a head leaves its agreement to an outer template, the other heads have to be linked to it, or be `alone`. A slot that's neither a head nor has to agree stays free, since a verb's object looks just the same.
+- A forgotten agreement is judged from a slot's lists and its template's lines. So it's reported even where the words match by chance, or the filler that has to agree never fits. That meets rule 5, since the slot itself is in every filling.
+- The speed that README.md gives is enough, so exercises needn't share work.
 - Reading stops at the first mistake in a course, and nothing is checked until it's mended.
 - Words, lists and templates share one set of names. Names match by case, but not by how an accent was typed.
 - A word's name is never used as its spelling, and spellings are shown as written, with no capitals added.
