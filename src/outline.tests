@@ -54,6 +54,70 @@ test "no line that an editor shows is lost in the line before it" (comment: Text
   expect parsed == outline_of("{before}\n{after}")
 }
 
+// Returns every text of up to `size` characters, from those that could matter to a comment.
+fn all_texts(size: Int) -> List<Text> {
+  if size == 0 { return [""] }
+  [""] + all_texts(size - 1).flat_map(start => "é#\\ \t\u{a0}\{:".chars.map(c => "{start}{c}"))
+}
+
+// Returns the spelling or the template's text that's read after the colon, or none if it's refused.
+fn text_read(kind: Kind, written: Str) -> Text? {
+  start = if kind is :word { "word w: c\n  form sg:" } else { "template t:" }
+  declaration = (outline_of(start + written) catch _ { return none }).all(kind)[0]
+  (declaration.details.first() else declaration.line).rest
+}
+
+test "any spelling or template's text can be written, and is read back whole" {
+  kind = each(Kind.word, Kind.template)
+  comment = each("", " #", "\t#\t", ` # a #4 \# b: c}`)
+  for text in all_texts(4) {
+    if unicode.trim(text) != text { continue }
+    expect text_read(kind, text.replace("#", `\#`) + comment) == text
+  }
+}
+
+// Tries every way to see what's written as a text and then a comment that's set apart, or none.
+fn text_meant(kind: Kind, written: Str) -> Text? {
+  for size in 0..=written.size {
+    text = written.first_bytes(size)
+    comment = written[text.size..]
+    is_set_apart = "{comment} ".replace("\t", " ").starts_with(" # ")
+    hides_a_slot = kind is :template and comment.has('{')
+    if text.count("#") == text.count(`\#`)
+        and (comment.is_empty() or (is_set_apart and not hides_a_slot)) {
+      return unicode.trim(text).replace(`\#`, "#")
+    }
+  }
+
+  none
+}
+
+test "no slot or part of a spelling is lost to a comment that isn't set apart" {
+  kind = each(Kind.word, Kind.template)
+  for written in all_texts(5) {
+    expect (written, text_read(kind, written)) == (written, text_meant(kind, written))
+  }
+}
+
+test "any other `#` starts a comment" {
+  before = each(
+    "",
+    "feature f: a",
+    "class c\n  has f",
+    "word w: c",
+    `word w: c\`,
+    "word w: c\n  form",
+    "list l: a\n  form",
+    "list l: a\n  form: a",
+    "template t: \{a}\n  only a: sg",
+    "lesson l\n  template t: a",
+  )
+
+  for comment in all_texts(3) {
+    expect outline_of("{before}#{comment}") == outline_of(before)
+  }
+}
+
 test "a declaration doesn't go on into the next file" {
   var parsed = outline_of("lesson one")
   expect mistake_in(() => parsed.add_file("d", "  requires one"))
