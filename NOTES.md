@@ -1,8 +1,6 @@
 # Notes
 
 ## Open questions about the spec
-- **Should `#` always start a comment?** It does, with no warning. So `form: C#` is spelled "C", and in
-  `{room} #{number}` the second slot is never checked. It could start one only between spaces.
 - **Should there be a limit on nesting?** There's none: 40,000 levels work, and 80,000 stop with a panic.
 
 ## Rules that must always hold
@@ -14,6 +12,8 @@
    down and taught.
 5. Nothing is reported that no way of filling a template runs into.
 6. Checking doesn't generate every sentence, so a template that yields billions is still quick.
+7. No slot, and no part of a spelling, is lost to a comment unless that comment is set apart as README.md
+   says.
 
 ## Other rules
 - Agreement has a direction. Every filler of a leading slot needs a partner in each slot that follows it, so a feminine noun with only masculine articles is reported. A spare follower, such as a feminine article with only masculine nouns, isn't.

@@ -28,7 +28,8 @@ the report can't be written.
 ## Writing a course
 
 A course is one or more UTF-8 files, with declarations in any order. An indented line belongs to the
-declaration above it, and `#` starts a comment. This is a whole course:
+declaration above it, and `#` starts a comment ([with care](#comments) after a spelling or a template's
+text). This is a whole course:
 
     feature gender: m f
     feature number: sg pl
@@ -92,6 +93,16 @@ words that it draws from. A course with 10,000 words, 1,500 lessons and 400 bill
 exercises takes under a second if its slots draw from 100 words each. If they draw from every word taught
 so far, it takes a minute or two. The time also multiplies with the values that one template has to keep
 track of at once, such as those of a slot's several leaders.
+
+### Comments
+
+In a form's spelling and in a template's text, `\#` stands for the sign `#`, and any other backslash is
+an ordinary character. There the first other `#` has to start a comment that's set apart: it has a space
+or a tab before it, and a space, a tab or the line's end after it. After a template's text, the comment
+may not hold a `{`. Otherwise the course is refused. Everywhere else, any `#` starts a comment.
+
+      form: C\#                       # spelled C#
+    template t: {room} \#{number}     # as in "room #five"
 
 ## How far to trust it
 

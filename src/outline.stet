@@ -47,11 +47,14 @@ pub fn Outline.add_file(edit self, file: Str, text: Str) {
     place = Place { file, line: index + 1 }
     check_characters(place, written)
     (content, _comment) = written.cut('#')
-    line = read_line(place, content) else continue
+    var line = read_line(place, content) else continue
     if not is_indented(content) {
+      if line.keyword == Kind.template.name { line.read_text(written, has_slots: true) }
       @declarations.push(read_heading(line))
     } else if @declarations.size > first_of_file {
-      @declarations[@declarations.size - 1].1.details.push(line)
+      edit above = @declarations[@declarations.size - 1]
+      if above.0 is :word and line.keyword == "form" { line.read_text(written, has_slots: false) }
+      above.1.details.push(line)
     } else {
       fail line.mistake("this line is indented, but there's no declaration above it")
     }
@@ -81,6 +84,34 @@ fn read_line(place: Place, content: Str) -> Line? {
   keyword = names.first()
     else fail Mistake { place, message: "expected a keyword before the colon" }
   Line { place, keyword, names: copy names[1..], rest: after.map(rest => copy unicode.trim(rest)) }
+}
+
+// A learner sees a spelling and a template's text, so there a `#` may be meant as the sign. This
+// reads what follows the colon again, from the whole line.
+fn Line.read_text(edit self, written: Str, has_slots: Bool) {
+  if @rest is none { return }
+  after_colon = written.cut(':').1 else panic("the line has a colon")
+  text = without_comment(after_colon, has_slots) else {
+    advice = "write `\\#` for the sign `#`, or start a comment with a space on each side of the `#`"
+    fail @mistake(if has_slots { "{advice} and no `\{` after it" } else { advice })
+  }
+
+  @rest = unicode.trim(text).replace(`\#`, "#")
+}
+
+// Returns none if the first `#` that isn't written `\#` can't be taken for a comment.
+fn without_comment(text: Str, has_slots: Bool) -> Str? {
+  for at, byte in text.bytes {
+    if byte != '#' or text[..at].ends_with(`\`) { continue }
+    before = text[..at]
+    comment = text[at + 1..]
+    is_set_apart =
+      before.bytes.last() is some(' ' | '\t') and comment.bytes.first() is none | some(' ' | '\t')
+    if not is_set_apart or (has_slots and comment.has('{')) { return none }
+    return before
+  }
+
+  text
 }
 
 fn read_heading(line: Line) -> (Kind, Declaration) {

@@ -42,7 +42,8 @@ test "no line that an editor shows is lost in the line before it" (comment: Text
   lines = ["# Unit 1", "word a: c", "  form sg: a", "  form pl: b", "lesson one", "  teaches a"]
   line_break = line_breaks[each(0..line_breaks.size)]
   at = each(1..lines.size)
-  before = lines[..at].join("\n") + each("", " #{comment}")
+  mark = if lines[at - 1].contains("form") { " # " } else { " #" }
+  before = lines[..at].join("\n") + each("", mark + comment)
   after = lines[at..].join("\n")
 
   parsed = outline_of(before + line_break + after) catch _ {

@@ -51,7 +51,8 @@ test "nothing that spells a word in any script can go outside a slot" {
 
 test "punctuation, digits and emoji can go outside a slot" {
   for c in chars_with("Punctuation") + chars_with("Nd") + chars_with("Emoji_Component") {
-    if c is not '\{' | '}' { expect refusal("\{a}{c}") == "no mistake" }
+    written = if c == '#' { `\#` } else { "{c}" }
+    if c is not '\{' | '}' { expect refusal("\{a}{written}") == "no mistake" }
   }
 
   expect refusal("1\u{fe0f}\u{20e3} \{a} ❤\u{fe0f}") == "no mistake"
