@@ -58,6 +58,12 @@ def nested(depth, copies):
     return lines + ["lesson one", f"  exercise t{depth}: sg nom"]
 
 
+def too_deep(lines, name):
+    """The refusal that names this template."""
+    line = GRAMMAR.count("\n") + 1 + [it.startswith(f"template {name}:") for it in lines].index(True)
+    return 2, f"course:{line}: `{name}` has templates nested more than 10,000 levels deep\n"
+
+
 # 10,000 words, 1,000 templates and 1,500 lessons. A phrase has its nouns times its adjectives, and a
 # sentence has two phrases, two numbers and four cases for the second phrase.
 ways = sum((10 * min(unit + 1, 10)) ** 4 * 2 * 4 for unit in range(500))
@@ -72,3 +78,7 @@ expect((code, report.splitlines()[1]), (1, "  sentence from `t1000`: w"))
 
 code, report = check(nested(100, copies=2))
 expect((code, report.splitlines()[1]), (1, "  the sentence from `t100` is too long to show"))
+
+# Nesting is limited to 10,000 levels.
+chain = ["word w: noun m", "template t1: {w}"] + [f"template t{n}: {{t{n - 1}}}" for n in range(2, 80_001)]
+expect(check(chain + ["lesson one", "  exercise t80000"]), too_deep(chain, "t10001"))
