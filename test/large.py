@@ -1,6 +1,7 @@
 #!/usr/bin/env python3
 """Runs the built program, $PROGRAM, on courses far too large to check sentence by sentence."""
 import os
+import random
 import subprocess
 
 GRAMMAR = """\
@@ -58,6 +59,36 @@ def nested(depth, copies):
     return lines + ["lesson one", f"  exercise t{depth}: sg nom"]
 
 
+def random_nesting(rng, depth):
+    """Returns templates t1 to t{depth}, each at that level, and the last one's sentence with `deep`."""
+    blocks = [
+        ["word w: noun m", "  form: w"],
+        ["word deep: noun m", "  form: deep"],
+        ["list words: deep"],
+        ["template t1: {words}", "  head words"],
+        ["template flat: {w}", "  head w"],
+    ]
+    before, after = [], []
+    for level in range(2, depth + 1):
+        sources = f"t{level - 1}"
+        for n in range(rng.randrange(3) + 1):
+            names = [sources] + rng.sample(["w", "flat"], rng.randrange(3))
+            rng.shuffle(names)
+            blocks += [[f"list l{level}_{n}: " + " ".join(names)]]
+            sources = rng.choice([" ".join(names), f"l{level}_{n}"])
+        text, details, first, last = rng.choice([
+            ("{a: %s}", ["head a"], [], []),
+            ("{the} {a: %s}", ["head a", "agree the with a"], ["the"], []),
+            ("{a: %s} {the}", ["head the", "agree the with a"], [], ["the"]),
+            ("{a: %s} {flat}", ["head flat", "agree a with flat: gender number case"], [], ["w"]),
+        ])
+        blocks += [[f"template t{level}: " + text % sources] + ["  " + line for line in details]]
+        before += first
+        after += last
+    rng.shuffle(blocks)
+    return [line for block in blocks for line in block], " ".join(before[::-1] + ["deep"] + after)
+
+
 def too_deep(lines, name):
     """The refusal that names this template."""
     line = GRAMMAR.count("\n") + 1 + [it.startswith(f"template {name}:") for it in lines].index(True)
@@ -82,3 +113,22 @@ expect((code, report.splitlines()[1]), (1, "  the sentence from `t100` is too lo
 # Nesting is limited to 10,000 levels.
 chain = ["word w: noun m", "template t1: {w}"] + [f"template t{n}: {{t{n - 1}}}" for n in range(2, 80_001)]
 expect(check(chain + ["lesson one", "  exercise t80000"]), too_deep(chain, "t10001"))
+
+# However the levels are joined, 10,000 are checked down to the last, and more are refused, used or not.
+for seed in range(3):
+    rng = random.Random(seed)
+    lines, sentence = random_nesting(rng, 10_000)
+    code, report = check(lines + ["lesson one", "  teaches the w", "  exercise t10000: sg"])
+    expect((code, report.splitlines()[1:]), (1, [f"  sentence from `t10000`: {sentence}", "  no lesson teaches it", "1 problem."]))
+    expect(check(lines), (0, "No problems in 0 lessons, with 0 ways to fill the exercises.\n"))
+
+    for depth in [10_001, rng.randrange(10_002, 20_000)]:
+        lines, _ = random_nesting(rng, depth)
+        for lesson in [[], ["lesson one", "  exercise t1"], ["lesson one", f"  exercise t{depth}"]]:
+            expect(check(lines + lesson), too_deep(lines, "t10001"))
+
+# Lists and lessons can form chains too, and those have no limit.
+chain = ["word w: noun m", "  form: w", "list l0: w", "template t: {l100000}", "lesson s0", "  teaches w"]
+for n in range(1, 100_001):
+    chain += [f"list l{n}: l{n - 1}", f"lesson s{n}", f"  requires s{n - 1}"]
+expect(check(chain + ["  exercise t"]), (0, "No problems in 100,001 lessons, with 8 ways to fill the exercises.\n"))
