@@ -1,7 +1,7 @@
 # Notes
 
 ## Open questions about the spec
-- **Should there be a limit on nesting?** There's none: 40,000 levels work, and 80,000 stop with a panic.
+None.
 
 ## Rules that must always hold
 1. A word or form counts as taught only if every permitted route to the lesson introduces it, or the

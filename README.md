@@ -73,7 +73,7 @@ Wherever values are listed, two of the same feature mean either, and a feature t
 | **`word NAME: CLASS VALUE...`** | The values may also limit its forms, as `noun f pl` does for a word with no singular. |
 | `form VALUE...: SPELLING` | `form sg: grande` covers both genders, and `form: muy` covers everything. Two lines may not overlap. |
 | **`list NAME: NAME...`** | Words, templates and other lists. It may go on over indented lines. |
-| **`template NAME: TEXT`** | `{SLOT: NAME...}` draws from words, lists and templates, and `{NAME}` is short for `{NAME: NAME}`. There may be no letters, accents or vowel signs outside the slots. |
+| **`template NAME: TEXT`** | `{SLOT: NAME...}` draws from words, lists and templates, and `{NAME}` is short for `{NAME: NAME}`. There may be no letters, accents or vowel signs outside the slots. Digits there aren't checked, so `3 {gato}` can pass, and yield "3 gato". |
 | `agree SLOT... with SLOT` | The first slots follow the last, in the features that their class `agrees` in. Add `: FEATURE...` to name the features yourself. |
 | `only SLOT...: VALUE...` | Narrows the slots, and all that are linked to them. |
 | `alone SLOT...` | Lets these slots follow nothing, as a verb with no subject does. |
@@ -87,6 +87,9 @@ Wherever values are listed, two of the same feature mean either, and a feature t
 Leaders are filled first, in every way that the `only` lines allow, and each of those ways needs a fitting
 word in every slot that follows. A nested template fits if the slots that are asked for a value have a
 filler with it.
+
+Templates may be nested up to 10,000 levels deep. A course with a deeper one is refused, whether or not a
+lesson uses it. A template with no template among its fillers is at level 1, and lists add no level.
 
 The time doesn't grow with the number of sentences, but each exercise goes through all the forms of the
 words that it draws from. A course with 10,000 words, 1,500 lessons and 400 billion ways to fill its

@@ -105,6 +105,16 @@ pub fn Grammar.name_of(self, filler: Filler) -> Str {
   }
 }
 
+// Returns 0 if none of the fillers is a template.
+pub fn Grammar.highest_level(self, fillers: [Filler]) -> Int {
+  var highest = 0
+  for filler in fillers {
+    if filler is :template(id) { highest = max(highest, @templates[id].level) }
+  }
+
+  highest
+}
+
 fn Grammar.features_of(self, filler: Filler) -> List<Feature> {
   match filler {
     :word(word) => @lexicon.words[word].features

@@ -11,6 +11,12 @@ import ./outline { Declaration, Line, Place }
 import ./rules { Agreement, Gift, Restriction, Rules, value_at }
 import ./wording { Part, Wording }
 
+// The search and its examples recurse once for each level, so this keeps them within the stack.
+const max_level = 10_000
+
+// A template is one level above the highest template among its fillers.
+pub type Level = Int where 1 <= it <= max_level
+
 // A feature's value comes from the slot at this position.
 pub data Link { feature: Feature, origin: Size }
 
@@ -26,6 +32,7 @@ pub type Template {
   pub readonly place: Place,
   pub readonly parts: List<Part>,
   pub readonly slots: List<Slot>,
+  pub readonly level: Level,
   pub readonly rules: Rules = Rules {},
   pub readonly order: List<Size> = [],  // the order to fill the slots in
   // When the template fills another's slot, its features are its own values and its heads'.
@@ -127,11 +134,17 @@ pub fn Template.read(grammar: Grammar, declaration: Declaration) -> Template {
     fillers: grammar.fillers(declaration.line, slot.sources),
   })
 
+  level = Level.of(grammar.highest_level(slots.flat_map(slot => slot.fillers)) + 1)
+    else fail declaration.line.mistake(
+      "`{declaration.name}` has templates nested more than {max_level.with_commas()} levels deep"
+    )
+
   var template = Template {
     name: declaration.name,
     place: declaration.line.place,
     parts: wording.parts,
     slots,
+    level,
   }
 
   // The other lines need to know each feature's origin.
