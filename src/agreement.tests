@@ -23,3 +23,8 @@ test "a head hands its duty to agree to the outer template" {
   expect forgotten_counts([inner, "  head rojo", "  is sg"]) == [0, 1]
   expect forgotten_counts([inner, "  head rojo", `template t: {inner}`]) == [2]
 }
+
+test "each `alone` line of a template counts" {
+  expect forgotten_counts([`template t: {el} {rojo} {ser}`, "  alone el", "  alone ser"])
+    == [0, 2, 0]
+}

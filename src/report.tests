@@ -165,3 +165,23 @@ test "a count or a sentence that's too large is said to be" {
   expect report_on(["template t: {rows}\{y}", rest])[1]
     == "  the sentence from `t` is too long to show"
 }
+
+test "a nested template with three features is passed over if any of them doesn't fit" {
+  value = each("f", "pl", "dat")
+  expect report_on([
+    `template t: {np}`,
+    "  only np: {value}",
+    `template np: {mann}`,
+    "  head mann",
+    "word mann: german m sg nom",
+    "  form: Mann",
+    "feature case: nom dat",
+    "class german",
+    "  has gender number case",
+  ])
+    == [
+      "c:1: no fitting word: slot `np` of `t` has nothing that is {value}",
+      "  incomplete sentence from `t`: [np?]",
+      "1 problem.",
+    ]
+}
