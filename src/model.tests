@@ -466,5 +466,13 @@ fn uses_of_lines(sample: Sample) -> List<(Text, Bool)> {
     ("two heads", sample.templates.any(template => template.heads.size > 1)),
     ("own values", sample.templates.any(template => not template.own.is_empty())),
     ("two exercises", sample.lessons.any(lesson => Set.of(lesson.exercises).size > 1)),
+    ("two `agrees` lines", has_two_lines(sample, "agrees")),
+    ("two `head` lines", has_two_lines(sample, "head")),
+    ("two `alone` lines", has_two_lines(sample, "alone")),
   ]
+}
+
+fn has_two_lines(sample: Sample, keyword: Str) -> Bool {
+  declarations = sample.text.replace("\n  ", "|")
+  declarations.lines().any(it => it.count("|{keyword} ") > 1)
 }

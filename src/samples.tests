@@ -22,18 +22,40 @@ table Class | has: Str | inflects: Str | agrees: Str | fixed: Str {
 // Most words have both features, so that most slots can be linked.
 const class_odds: List<Class> = Class.all + [:noun, :noun, :article, :article, :modifier]
 
-fn Class.text(self) -> Text {
-  var text = "class {@name}\n"
+// Spreads what could go on one line over any number of lines, in the same order.
+fn spread(edit rng: Rng, items: [Text]) -> List<Text> {
+  var lines = List<Text>()
+  for item in items {
+    if lines.is_empty() or rng.below(2) == 0 {
+      lines.push(item)
+    } else {
+      lines[lines.size - 1] += " {item}"
+    }
+  }
+
+  lines
+}
+
+// Two values of one feature only mean "either" on the same line, so they stay together.
+fn spread_by_feature(edit rng: Rng, names: [Text]) -> List<Text> {
+  spread(edit rng, names.group_by(name => copy name[..1]).values().map(group => group.join(" ")))
+}
+
+fn Class.text(self, edit rng: Rng) -> Text {
+  var lines = List<Text>()
   for (keyword, names) in [
     ("has", @has),
     ("inflects", @inflects),
     ("agrees", @agrees),
     ("is", @fixed),
   ] {
-    if not names.is_empty() { text += "  {keyword} {names}\n" }
+    for line in spread_by_feature(edit rng, names.words().map(it => copy it)) {
+      lines.push("  {keyword} {line}\n")
+    }
   }
 
-  text
+  rng.shuffle(edit lines)
+  "class {@name}\n{lines.join("")}"
 }
 
 // `form` is the values that the word inflects for, and the spelling is none if it's missing.
@@ -120,7 +142,7 @@ const max_combinations = 600
 pub fn Sample.new(seed: u64) -> Sample {
   var rng = random.new(seed)
   var sample = Sample { is_careful: rng.below(2) == 0 }
-  for class in Class.all { sample.text += class.text() }
+  for class in Class.all { sample.text += class.text(edit rng) }
   for _ in 0..5 { sample.add_word(edit rng) }
   for _ in 0..=rng.below(3) {
     for _ in 0..rng.below(3) { sample.add_list(edit rng) }
@@ -226,7 +248,7 @@ fn Sample.draw(self, edit rng: Rng, count: Int) -> (List<Text>, List<Filler>) {
 fn Sample.add_list(edit self, edit rng: Rng) {
   count = [0, 1, 1, 2, 2, 2, 3, 3][rng.below(8)]
   (names, fillers) = @draw(edit rng, count)
-  @text += "list g{@lists.size}: {names.join(if rng.below(4) == 0 { "\n  " } else { " " })}\n"
+  @text += "list g{@lists.size}: {spread(edit rng, names).join("\n  ")}\n"
   @lists.push(fillers)
 }
 
@@ -267,8 +289,7 @@ fn Sample.add_template(edit self, edit rng: Rng) {
     }
   }
 
-  var details = @details(edit rng, template)
-  rng.shuffle(edit details)
+  details = @details(edit rng, template)
   @text += "template t{@templates.size}: {template.wording()}\n"
   for line in details { @text += "  {line}\n" }
   @templates.push(template)
@@ -288,29 +309,44 @@ fn Sample.constrain(self, edit rng: Rng, template: Template, edit slot: Slot) {
 
 fn Template.wording(self) -> Text { @shown.map(at => "\{s{at}: {@slots[at].sources}}").join(" ") }
 
-// Returns the lines below a template. Slots share a line where they can.
+// Returns the lines below a template, in any order. Slots may share a line, or each have their own.
 fn Sample.details(self, edit rng: Rng, template: Template) -> List<Text> {
-  var lines = Map<(Text, Text), List<Size>>()
-  for head in template.heads { lines.get_or_insert(("head", ""), []).push(head) }
+  var lines = Map<(Text, Text), List<Text>>()
   for at, slot in template.slots {
-    if slot.is_alone { lines.get_or_insert(("alone", ""), []).push(at) }
-    if not slot.only.is_empty() {
-      lines.get_or_insert(("only", ": {slot.only.join(" ")}"), []).push(at)
+    if slot.is_alone { lines.get_or_insert(("alone", ""), []).push("s{at}") }
+    for values in spread_by_feature(edit rng, slot.only) {
+      lines.get_or_insert(("only", ": {values}"), []).push("s{at}")
     }
 
     by_class = feature_names.filter(feature => slot.fillers.any(it => @agrees_in(it, feature)))
     for leader in Set.of(slot.leaders.values()) {
       features = feature_names.filter(feature => slot.leaders.get(feature) == leader)
-      named = if features == by_class and rng.below(4) > 0 { "" } else { ": {features.join(" ")}" }
-      lines.get_or_insert(("agree", " with s{leader}{named}"), []).push(at)
+      endings: List<Text> = if features == by_class and rng.below(4) > 0 {
+        [""]
+      } else {
+        spread(edit rng, features).map(named => ": {named}")
+      }
+
+      for ending in endings {
+        lines.get_or_insert(("agree", " with s{leader}{ending}"), []).push("s{at}")
+      }
     }
   }
 
-  var details = lines.map(((keyword, ending), slots) => {
-    "{keyword} {slots.map(at => "s{at}").join(" ")}{ending}"
-  })
+  var details = spread_by_feature(edit rng, template.own).map(values => "is {values}")
+  for (keyword, ending), slots in lines {
+    details += spread(edit rng, slots).map(names => "{keyword} {names}{ending}")
+  }
 
-  if not template.own.is_empty() { details.push("is {template.own.join(" ")}") }
+  // The first head with a feature gives it, so the `head` lines keep their order.
+  rng.shuffle(edit details)
+  var next = 0
+  for names in spread(edit rng, template.heads.map(at => "s{at}")) {
+    at = rng.between(next, details.size)
+    details.insert(at, "head {names}")
+    next = at + 1
+  }
+
   details
 }
 
