@@ -154,6 +154,6 @@ Only tested:
 - The count of ways, the report's wording, the exit code and the speed.
 
 Reports on thousands of random courses are compared with a model that lists every sentence and every
-route. Those courses use every kind of line, with two features and up to three templates and four
-lessons. Other tests look through their sentences for a word that disagrees unreported, and compare the
-fillings that the proofs are about with the model's sentences.
+route. Those courses use every kind of line, written as one line or as several, with two to eight
+features and up to three templates and four lessons. Other tests look through their sentences for a word
+that disagrees unreported, and compare the fillings that the proofs are about with the model's sentences.

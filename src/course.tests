@@ -66,7 +66,7 @@ test "a malformed lesson is refused" {
 }
 
 test "a generated course can be read" (seed: u64) {
-  sample = Sample(seed)
+  sample = Sample(seed, each(2..=8))
   expect Course.read(outline_of(sample.text)).lessons.size == sample.lessons.size
 }
 

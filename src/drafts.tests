@@ -108,7 +108,8 @@ fn all_drafts(grammar: Grammar, template: TemplateId) -> List<Draft> {
 // The check is proved to accept just what fillings.stet calls valid. So this tests that the proofs
 // are about the right sentences, and that a template's lines are read as they were written.
 test "the drafts that pass the check are exactly the model's sentences" (seed: u64) {
-  generated = Sample(seed)
+  set_time_limit(120s)
+  generated = Sample(seed, each(2, 5))
   course = Course.read(outline_of(generated.text))
   for at, lesson in course.lessons {
     var texts = List<Text>()

@@ -4,7 +4,7 @@ import ./course { Course }
 import ./findings
 import ./helpers { outline_of }
 import ./report
-import ./samples { Exercise, Filler, Reading, Sample, Template, about, feature_names }
+import ./samples { Exercise, Filler, Reading, Sample, Template, about }
 
 // A filled slot or template. `blanks` has the headline of each slot that nothing fits.
 pub data Filling {
@@ -38,7 +38,7 @@ fn joined(
 ) -> Filling {
   Filling {
     text: template.shown.map(at => slots[at].text).join(" "),
-    values: feature_names.flat_map(feature => {
+    values: sample.feature_names().flat_map(feature => {
       head = sample.head(template, feature) else return about(template.own, feature)
       about(slots[source(head, feature)].values, feature)
     }),
@@ -131,11 +131,11 @@ fn slot_attempts(
 
   if not choices.is_empty() { return choices }
 
-  wanted = feature_names.map(feature => about(needed, feature).join("/")).join(" ")
+  wanted = sample.feature_names().map(feature => about(needed, feature).join("/"))
   why = if needed.is_empty() {
     "draws from an empty list"
   } else {
-    "has nothing that is {wanted.trim()}"
+    "has nothing that is {wanted.filter(it => it != "").join(" ")}"
   }
 
   [Filling { text: "[s{at}?]", blanks: ["no fitting word: slot `s{at}` of `t{id}` {why}"] }]
@@ -156,7 +156,7 @@ fn is_demanded(
 // Returns the values that a slot may choose from, or none if a feature has none left.
 fn restrictions(sample: Sample, template: Template, slot: Size, demand: [Text]) -> List<Text>? {
   var allowed = List<Text>()
-  for feature in feature_names {
+  for feature in sample.feature_names() {
     var limits = List<List<Text>>()
     for at, other in template.slots {
       if template.origin(at, feature) == slot { limits.push(about(other.only, feature)) }
@@ -179,7 +179,8 @@ fn fits(sample: Sample, filler: Filler, demand: [Text]) -> Bool {
   }
 
   for at, slot in template.slots {
-    if not feature_names.any(feature => is_demanded(sample, template, at, demand, feature)) {
+    if not sample.feature_names()
+        .any(feature => is_demanded(sample, template, at, demand, feature)) {
       continue
     }
 
@@ -291,7 +292,7 @@ fn expected_for(sample: Sample) -> (Expected, Int) {
       ways[exercise] = fillings.size
       expected.add_unlinked(
         "`t{template}` is an exercise, so nothing makes its head",
-        feature_names.filter(feature => sample.agrees_in(:template(template), feature)),
+        sample.feature_names().filter(feature => sample.agrees_in(:template(template), feature)),
       )
     }
   }
@@ -300,7 +301,7 @@ fn expected_for(sample: Sample) -> (Expected, Int) {
     for at, slot in template.slots {
       expected.add_unlinked(
         "nothing makes slot `s{at}` of `t{id}`",
-        feature_names.filter(feature => {
+        sample.feature_names().filter(feature => {
           sample.is_loose(slot, feature) and not speaks_for_heads(sample, template, at, feature)
         }),
       )
@@ -321,8 +322,19 @@ fn cost(example: Str) -> (Int, Int) {
   (example.count("["), example.count("w") + example.count("?"))
 }
 
+const feature_counts: List<Size> = [2, 2, 2, 2, 2, 2, 2, 2, 3, 4, 5, 8]
+
 // Some mixes of lines are rare, so each seed gives several courses.
-fn each_sample(seed: u64) -> Sample { Sample(seed +% u64(each(0..8))) }
+fn each_sample(seed: u64) -> Sample {
+  at = each(0..feature_counts.size)
+  Sample(seed +% u64(at), feature_counts[at])
+}
+
+// The report names features in the order that the slot's fillers have them.
+fn with_features_sorted(headline: Str) -> Text {
+  (start, some(features)) = headline.cut_text(" agree in ") else return headline
+  "{start} agree in {features.split_text(" and ").sorted().join(" and ")}"
+}
 
 test "the attempts with no blank are exactly the combinations that agree" (seed: u64) {
   set_time_limit(120s)
@@ -349,9 +361,7 @@ test "the report has just the model's problems, each with one of its best exampl
   var headlines = List<Text>()
   for at, line in lines {
     if not line.starts_with("c:") { continue }
-
-    // Features are named in the order that the slot's fillers have them.
-    headline = (try line.cut(' ').1).replace("in b and a", "in a and b")
+    headline = with_features_sorted(try line.cut(' ').1)
     headlines.push(headline)
     examples = expected.examples.get(headline) else continue
     if examples.is_empty() { continue }
@@ -388,6 +398,7 @@ fn is_blamed(sample: Sample, text: Str, id: Size) -> Bool {
 }
 
 test "no sentence disagrees unless the report says that an agreement is forgotten" (seed: u64) {
+  set_time_limit(120s)
   sample = each_sample(seed)
   text = report_on(sample)
   for id in 0..sample.templates.size {
@@ -405,6 +416,7 @@ test "no sentence disagrees unless the report says that an agreement is forgotte
 }
 
 test "a course that passes has sentences, and shows no learner a gap or a new form" (seed: u64) {
+  set_time_limit(120s)
   sample = each_sample(seed)
   if not report_on(sample).starts_with("No problems") { return }
   for at, lesson in sample.lessons {
@@ -439,6 +451,17 @@ test "random courses have every kind of problem, and pass with every kind of lin
 
   kinds = problem_kinds + uses_of_lines(Sample(0)).map(((kind, _)) => kind)
   expect kinds.filter(kind => (seen.get(kind) else 0) < 5) == []
+}
+
+test "random courses with many features pass, and have slots that nothing fits in all of them" {
+  set_time_limit(120s)
+  reports = List.filled_by(200, seed => report_on(Sample(u64(seed), 8)))
+  needs = reports.flat_map(text => text.lines().filter_map(line => {
+    (try line.cut_text("has nothing that is ").1).words().count()
+  }))
+
+  expect reports.count(text => text.starts_with("No problems")) >= 5
+  expect needs.count(features => features == 8) >= 5
 }
 
 const problem_kinds: List<Text> = [

@@ -1,25 +1,40 @@
 // Small random courses for the model's tests. They have their own types, and only reach the program
-// as text. A value is its name, whose first letter is its feature: a0, a1 and a2, or b0 and b1.
+// as text. A value is its name, whose first letter is its feature, such as a0, a1 and a2 for a.
 import random { Rng }
 
-pub const feature_names: List<Text> = ["a", "b"]
+// A class treats all the features of one kind alike.
+type Kind = gender | number
 
-fn values_of(feature: Str) -> List<Text> {
-  if feature == "a" { ["a0", "a1", "a2"] } else { ["b0", "b1"] }
+data Feature { kind: Kind, values: List<Text> }
+
+// The model lists every form, so the more features there are, the fewer values each has.
+fn random_features(edit rng: Rng, count: Size) -> Map<Text, Feature> {
+  var sizes: List<Int> = if count == 2 or rng.below(2) == 0 { [3, 2] } else { [2, 2, 2] }
+  sizes.grow_to(count, 1)
+  if count > 2 { rng.shuffle(edit sizes) }
+
+  var features = Map<Text, Feature>()
+  for at, size in sizes {
+    name = "abcdefgh"[at..at + 1]
+    kind = Kind.all[if at < 2 { at } else { rng.below(2) }]
+    features[name] = Feature { kind, values: List.filled_by(size, index => "{name}{index}") }
+  }
+
+  features
 }
 
-// Each column lists features, apart from `fixed`, which is the class's `is` line.
-table Class | has: Str | inflects: Str | agrees: Str | fixed: Str {
-  noun      | "a"      | "b"           | ""          | ""
-  modifier  | ""       | "a b"         | ""          | ""
-  article   | ""       | "a b"         | "a b"       | ""
-  verb      | ""       | "b"           | "b"         | ""
-  name      | ""       | "b"           | ""          | "a0 a1"
-  pronoun   | "a b"    | ""            | "a"         | ""
-  particle  | ""       | ""            | ""          | ""
+// Each column lists kinds of feature. The class's `is` lines narrow those that are `fixed`.
+table Class | has: Str        | inflects: Str   | agrees: Str     | fixed: Str {
+  noun      | "gender"        | "number"        | ""              | ""
+  modifier  | ""              | "gender number" | ""              | ""
+  article   | ""              | "gender number" | "gender number" | ""
+  verb      | ""              | "number"        | "number"        | ""
+  name      | ""              | "number"        | ""              | "gender"
+  pronoun   | "gender number" | ""              | "gender"        | ""
+  particle  | ""              | ""              | ""              | ""
 }
 
-// Most words have both features, so that most slots can be linked.
+// Most words have every feature, so that most slots can be linked.
 const class_odds: List<Class> = Class.all + [:noun, :noun, :article, :article, :modifier]
 
 // Spreads what could go on one line over any number of lines, in the same order.
@@ -39,23 +54,6 @@ fn spread(edit rng: Rng, items: [Text]) -> List<Text> {
 // Two values of one feature only mean "either" on the same line, so they stay together.
 fn spread_by_feature(edit rng: Rng, names: [Text]) -> List<Text> {
   spread(edit rng, names.group_by(name => copy name[..1]).values().map(group => group.join(" ")))
-}
-
-fn Class.text(self, edit rng: Rng) -> Text {
-  var lines = List<Text>()
-  for (keyword, names) in [
-    ("has", @has),
-    ("inflects", @inflects),
-    ("agrees", @agrees),
-    ("is", @fixed),
-  ] {
-    for line in spread_by_feature(edit rng, names.words().map(it => copy it)) {
-      lines.push("  {keyword} {line}\n")
-    }
-  }
-
-  rng.shuffle(edit lines)
-  "class {@name}\n{lines.join("")}"
 }
 
 // `form` is the values that the word inflects for, and the spelling is none if it's missing.
@@ -90,12 +88,15 @@ pub data Lesson {
 
 pub data Sample {
   is_careful: Bool,  // Its author seldom slips, so it may well pass.
+  features: Map<Text, Feature>,
   words: List<List<Reading>> = [],
   lists: List<List<Filler>> = [],
   templates: List<Template> = [],
   lessons: List<Lesson> = [],
-  text: Text = "feature a: a0 a1 a2\nfeature b: b0 b1\n",
+  text: Text = "",
 }
+
+pub fn Sample.feature_names(self) -> List<Text> { @features.keys() }
 
 pub fn about(values: [Text], feature: Str) -> List<Text> {
   values.filter(it => it.starts_with(feature))
@@ -139,10 +140,15 @@ pub fn Sample.agrees_in(self, filler: Filler, feature: Str) -> Bool {
 // The model lists every combination of fillers, so a template may only have this many.
 const max_combinations = 600
 
-pub fn Sample.new(seed: u64) -> Sample {
+pub fn Sample.new(seed: u64, feature_count: Size = 2) -> Sample {
   var rng = random.new(seed)
-  var sample = Sample { is_careful: rng.below(2) == 0 }
-  for class in Class.all { sample.text += class.text(edit rng) }
+  features = random_features(edit rng, feature_count)
+  var sample = Sample { is_careful: rng.below(2) == 0, features }
+  for name, feature in features {
+    sample.text += "feature {name}: {feature.values.join(" ")}\n"
+  }
+
+  for class in Class.all { sample.add_class(edit rng, class) }
   for _ in 0..5 { sample.add_word(edit rng) }
   for _ in 0..=rng.below(3) {
     for _ in 0..rng.below(3) { sample.add_list(edit rng) }
@@ -159,34 +165,60 @@ fn Sample.slips(self, edit rng: Rng, odds: Int) -> Bool {
   rng.below(if @is_careful { odds * 20 } else { odds }) == 0
 }
 
-fn some_values(edit rng: Rng, feature: Str) -> List<Text> {
-  var values = values_of(feature)
+fn Sample.some_values(self, edit rng: Rng, feature: Str) -> List<Text> {
+  var values = copy @features[feature].values
   rng.shuffle(edit values)
   values.truncate(1 + rng.below(values.size))
   values.sorted()
 }
 
 // Returns some of the feature's values, always with the one that's in `safe`.
-fn safe_values(edit rng: Rng, feature: Str, safe: [Text]) -> List<Text> {
-  chosen = some_values(edit rng, feature)
-  values_of(feature).filter(value => safe.has(value) or chosen[1..].has(value))
+fn Sample.safe_values(self, edit rng: Rng, feature: Str, safe: [Text]) -> List<Text> {
+  chosen = @some_values(edit rng, feature)
+  @features[feature].values.filter(value => safe.has(value) or chosen[1..].has(value))
+}
+
+// Returns the features that a column of `Class` stands for.
+fn Sample.features_in(self, column: Str) -> List<Text> {
+  @feature_names().filter(feature => column.contains(@features[feature].kind.name))
+}
+
+fn Sample.fixed_values(self, class: Class) -> List<Text> {
+  @features_in(class.fixed).flat_map(feature => copy @features[feature].values.first_items(2))
+}
+
+fn Sample.add_class(edit self, edit rng: Rng, class: Class) {
+  var lines = List<Text>()
+  for (keyword, names) in [
+    ("has", @features_in(class.has)),
+    ("inflects", @features_in(class.inflects)),
+    ("agrees", @features_in(class.agrees)),
+    ("is", @fixed_values(class)),
+  ] {
+    lines += spread_by_feature(edit rng, names).map(line => "  {keyword} {line}\n")
+  }
+
+  rng.shuffle(edit lines)
+  @text += "class {class.name}\n{lines.join("")}"
 }
 
 fn Sample.add_word(edit self, edit rng: Rng) {
   word = "w{@words.size}"
   class = class_odds[rng.below(class_odds.size)]
+  inflects = @features_in(class.inflects)
+  agrees = @features_in(class.agrees)
   var stated = List<Text>(), rows: List<List<Text>> = [[]]
-  for feature in feature_names {
-    var values = about(class.fixed.words().map(it => copy it), feature)
+  for feature in @feature_names() {
+    var values = about(@fixed_values(class), feature)
     if not values.is_empty() {
-      if rng.below(2) == 0 {
-        stated += ["a1", "a2"]
-        values = ["a1"]
+      if values.size > 1 and rng.below(2) == 0 {
+        stated.extend(@features[feature].values[1..])
+        values = [values[1]]
       }
-    } else if class.inflects.contains(feature) and not @slips(edit rng, 2) {
-      values = values_of(feature)
-    } else if class.inflects.contains(feature) or class.has.contains(feature) {
-      values = some_values(edit rng, feature)
+    } else if inflects.has(feature) and not @slips(edit rng, 2) {
+      values = @features[feature].values
+    } else if inflects.has(feature) or @features_in(class.has).has(feature) {
+      values = @some_values(edit rng, feature)
       stated += values
     } else {
       continue
@@ -198,13 +230,12 @@ fn Sample.add_word(edit self, edit rng: Rng) {
   @text += "word {word}: {class.name} {stated.join(" ")}\n"
   var readings = List<Reading>(), spellings = Map<Text, Text?>()
   for values in rows {
-    form = values.filter(value => class.inflects.contains(value[..1])).join(" ")
+    form = values.filter(value => inflects.has(value[..1])).join(" ")
     if not spellings.has(form) {
       spellings[form] = if @slips(edit rng, 8) { none } else { "{word}_{form.replace(" ", "")}" }
       if spellings[form] is some(spelling) { @text += "  form {form}: {spelling}\n" }
     }
 
-    agrees = feature_names.filter(feature => class.agrees.contains(feature))
     readings.push(Reading { word, values, form, spelling: spellings[form], agrees })
   }
 
@@ -262,7 +293,7 @@ fn Sample.sources(self) -> List<(Text, List<Filler>)> {
 }
 
 fn Sample.add_template(edit self, edit rng: Rng) {
-  var template = Template { safe: feature_names.map(it => some_values(edit rng, it)[0]) }
+  var template = Template { safe: @feature_names().map(it => @some_values(edit rng, it)[0]) }
   var combinations = 1
   for _ in 0..=rng.below(5) {
     count = 1 + rng.below(2)
@@ -283,7 +314,7 @@ fn Sample.add_template(edit self, edit rng: Rng) {
   rng.shuffle(edit template.shown)
 
   for at in 0..template.slots.size {
-    is_loose = feature_names.any(feature => @is_loose(template.slots[at], feature))
+    is_loose = @feature_names().any(feature => @is_loose(template.slots[at], feature))
     if is_loose and not template.heads.has(at) and not @slips(edit rng, 1) {
       template.slots[at].is_alone = true
     }
@@ -298,9 +329,9 @@ fn Sample.add_template(edit self, edit rng: Rng) {
 // Narrows the template's next slot, and links it to earlier ones.
 fn Sample.constrain(self, edit rng: Rng, template: Template, edit slot: Slot) {
   var leader = rng.below(max(template.slots.size, 1))
-  for feature in feature_names {
+  for feature in @feature_names() {
     if not @all_have(slot.fillers, feature) { continue }
-    if rng.below(8) == 0 { slot.only += safe_values(edit rng, feature, template.safe) }
+    if rng.below(8) == 0 { slot.only += @safe_values(edit rng, feature, template.safe) }
     if template.slots.is_empty() or rng.below(3) == 0 { continue }
     if rng.below(2) == 0 { leader = rng.below(template.slots.size) }
     if @all_have(template.slots[leader].fillers, feature) { slot.leaders[feature] = leader }
@@ -318,9 +349,9 @@ fn Sample.details(self, edit rng: Rng, template: Template) -> List<Text> {
       lines.get_or_insert(("only", ": {values}"), []).push("s{at}")
     }
 
-    by_class = feature_names.filter(feature => slot.fillers.any(it => @agrees_in(it, feature)))
+    by_class = @feature_names().filter(feature => slot.fillers.any(it => @agrees_in(it, feature)))
     for leader in Set.of(slot.leaders.values()) {
-      features = feature_names.filter(feature => slot.leaders.get(feature) == leader)
+      features = @feature_names().filter(feature => slot.leaders.get(feature) == leader)
       endings: List<Text> = if features == by_class and rng.below(4) > 0 {
         [""]
       } else {
@@ -369,9 +400,9 @@ fn Sample.add_lesson(edit self, edit rng: Rng, lesson_count: Size) {
     words = fillers.filter_map(filler => if filler is :word(at) { at } else { none })
     if words.size < fillers.size or @slips(edit rng, 3) { continue }
     var values = List<Text>()
-    for feature in feature_names {
+    for feature in @feature_names() {
       if words.all(word => @words[word][0].form.contains(feature)) and @slips(edit rng, 2) {
-        values += some_values(edit rng, feature)
+        values += @some_values(edit rng, feature)
       }
     }
 
@@ -388,9 +419,9 @@ fn Sample.add_exercise_line(edit self, edit rng: Rng) -> List<Exercise> {
   (name, fillers) = choices[rng.below(choices.size)]
   templates = fillers.filter_map(filler => if filler is :template(at) { at } else { none })
   var demand = List<Text>()
-  for feature in feature_names {
+  for feature in @feature_names() {
     if @all_have(fillers, feature) and rng.below(3) == 0 {
-      demand += safe_values(edit rng, feature, templates.flat_map(at => @templates[at].safe))
+      demand += @safe_values(edit rng, feature, templates.flat_map(at => @templates[at].safe))
     }
   }
 
