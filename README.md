@@ -132,6 +132,8 @@ Proved, for all inputs:
 - In a word's table of forms, each spelling is from a `form` line that covers those values, and a form
   is missing exactly when no line does. A word is never spelled by a form with a value that it doesn't
   have there. That the table has a form for each combination of values is only tested.
+- No course that has been read nests its templates more than 10,000 levels deep. That one with 10,000
+  levels is read, and fits on the stack, is only tested.
 
 A word only has to agree with the slots that a template's lines tie it to. If `{el} {noun}` has `head el`
 and no `agree` line, `el` follows the outer template and not the noun, so "el vaca" passes.

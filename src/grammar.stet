@@ -3,7 +3,7 @@ import graph
 import ./features { Feature, Features }
 import ./lexicon { Lexicon, WordId }
 import ./outline { Declaration, Kind, Line, Names, Outline }
-import ./templates { Template }
+import ./templates { Template, is_below }
 import ./wording { Wording }
 
 pub type TemplateId = index of Grammar.templates
@@ -17,6 +17,9 @@ pub type Grammar {
   sources: Names<List<Filler>>,
 }
   claim every template in @templates { template.is_ordered() }
+
+  // Each step inward goes down a level, so nothing is nested deeper than a `Level` allows.
+  claim every template in @templates { template.is_above_its_fillers(@templates) }
 
 pub fn Grammar.read(parsed: Outline) -> Grammar {
   features = Features.read(parsed.all(:feature))
@@ -107,6 +110,8 @@ pub fn Grammar.name_of(self, filler: Filler) -> Str {
 
 // Returns 0 if none of the fillers is a template.
 pub fn Grammar.highest_level(self, fillers: [Filler]) -> Int {
+  claim every filler in fillers { is_below(@templates, filler, result + 1) }
+
   var highest = 0
   for filler in fillers {
     if filler is :template(id) { highest = max(highest, @templates[id].level) }

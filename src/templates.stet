@@ -80,6 +80,17 @@ pub spec fn all_allow(patterns: [Pattern], rows: [List<Value>]) -> Bool {
   }
 }
 
+pub spec fn is_below(templates: [Template], filler: Filler, level: Int) -> Bool {
+  :template(id) = filler else return true
+  templates.get(Int(id)) is some(template) and template.level < level
+}
+
+pub spec fn Template.is_above_its_fillers(self, templates: [Template]) -> Bool {
+  every slot in @slots {
+    every filler in slot.fillers { is_below(templates, filler, @level) }
+  }
+}
+
 // Says that the order has every slot, each after its origins.
 pub fn Template.is_ordered(self) -> Bool {
   (every slot in 0..@slots.size { @order.has(slot) }) and every turn, slot in @order {
@@ -126,7 +137,9 @@ pub fn Template.slot_patterns(self, demand: Pattern) -> List<Pattern>? {
 
 // The grammar has to have all that the template draws from already.
 pub fn Template.read(grammar: Grammar, declaration: Declaration) -> Template {
-  claim if succeeds { result.is_ordered() }
+  claim if succeeds {
+    result.is_ordered() and result.is_above_its_fillers(grammar.templates)
+  }
 
   wording = Wording.read(declaration.line)
   slots = wording.slots.map(slot => Slot {
