@@ -123,6 +123,8 @@ Proved, for all inputs:
   untaught word is.
 - A word or form counts as taught exactly when every permitted route to the lesson has a `teaches` line
   for it, counting the lesson's own. That includes the answers that are remembered.
+- When the search comes to a slot and nothing in it fits what's needed, it marks the slot, and each mark
+  becomes a problem. That holds for any number of features, and for nested templates as fillers.
 - What's found to be untaught is untaught, and a form that's found to be missing has no spelling. That
   some template needs it is only tested.
 - A lesson counts as having no route exactly when it has none. A route that's worked out for the report
@@ -148,8 +150,9 @@ Checked on every run, which stops with a panic if one fails:
 Only tested:
 - Reading a course. That includes which fillers a slot has, which features an `agree` line is about,
   which head gives a feature, which forms a `teaches` line covers, and that no word is outside a slot.
-- Finding the slots with no fitting word. So it isn't proved that every leader has a partner, or that an
-  exercise which passes has any filling at all.
+- That the search comes to each slot with all that its leaders could need of it, and that no slot is
+  wrongly reported as having no fitting word. So it isn't proved that every leader has a partner, or that
+  an exercise which passes has any filling at all.
 - That no forgotten agreement is reported wrongly, and the checks on a template that no lesson reaches.
 - That an example has the word that it's about and is the best one, and the text of an incomplete
   sentence, with its gaps in brackets.

@@ -77,6 +77,11 @@ spec fn Findings.account_for_teaching(
       or @by_fault.has(:untaught(lesson, :word(word))))
 }
 
+spec fn Findings.account_for_fit(self, leaf: Leaf) -> Bool {
+  :no_fit(site, needed) = leaf else return true
+  @by_fault.has(:no_fit(site, needed))
+}
+
 spec fn Findings.cover(self, course: Course, lesson: Size, exercise: Exercise) -> Bool {
   every fill: Fill {
     every word: WordId {
@@ -261,9 +266,15 @@ fn Findings.check_fillers(edit self, course: Course, exercise: Exercise, expansi
     }
   }
 
+  // Each slot that the search marks as having no fitting word is reported.
+  claim every leaf: Leaf {
+    if expansion.has(leaf) { @account_for_fit(leaf) }
+  }
+
   grammar = course.grammar
   leaves = expansion.leaves()
   for index, (leaf, cost) in leaves {
+    invariant every done in leaves[..index] { @account_for_fit(done.0) }
     invariant every done in leaves[..index] {
       if done.0 is :word(word, at) { @account_for_spelling(grammar, word, at) }
     }

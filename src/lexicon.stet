@@ -68,6 +68,7 @@ pub fn Word.form_of(self, reading: Size) -> read Form { @forms[@readings[reading
 pub fn Word.readings_that_fit(self, pattern: Pattern) -> List<Size> {
   claim every at in result { at < @readings.size }
   claim every at, reading in @readings { result.has(at) == pattern.allows_all(reading.values) }
+  claim result.is_empty() or any reading in @readings { pattern.allows_all(reading.values) }
 
   var fitting = List<Size>()
   for at, reading in @readings {

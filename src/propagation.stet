@@ -13,7 +13,7 @@ import ./forest { Expansion, Forest, Leaf, NodeId, Site }
 import ./grammar { Filler, Grammar, TemplateId }
 import ./lexicon { WordId }
 import ./rules { value_at }
-import ./templates { Filled, Link, Slot, Template, all_allow }
+import ./templates { Filled, Link, Slot, Template, all_allow, is_below }
 
 // A node for all the ways to fill a slot or a template that give it these values. A value is absent
 // if its origin has no word.
@@ -300,6 +300,11 @@ fn Search.fill_slot(
     covers_slot(grammar, @forest, Site { template: plan.template, slot }, pattern, result)
   }
 
+  // A slot that nothing fits is always marked.
+  claim if needed is some(pattern) {
+    is_fit_or_marked(grammar, @forest, Site { template: plan.template, slot }, pattern)
+  }
+
   pattern = needed else return [Outcome { values: [], node: @forest.leaf(:skipped, true) }]
   site = Site { template: plan.template, slot }
   if @choices.get((site, pattern)) is some(known) { return known }
@@ -308,6 +313,7 @@ fn Search.fill_slot(
   fillers = template.slots[slot].fillers
   var groups = Map<List<Value>, List<NodeId>>()
   for at, filler in fillers {
+    invariant groups.is_empty() or any done in fillers[..at] { can_fit(grammar, done, pattern) }
     invariant @is_sound(grammar) and grew(old @forest, @forest)
     invariant every fill: Fill {
       if any done in fillers[..at] { is_use_of(grammar, done, pattern, fill) } {
@@ -337,6 +343,7 @@ fn add_to_groups(
 ) {
   proved require plan.is_ready(grammar)
   claim every values, _ in old groups { groups.has(values) }
+  claim if outcomes.is_empty() { groups.size == (old groups).size }
   claim every outcome in outcomes {
     any values, _ in groups {
       supplies(grammar.templates[plan.template], slot, outcome.values, values)
@@ -388,6 +395,7 @@ fn Search.use_filler(
   proved require @is_sound(grammar)
   claim @is_sound(grammar) and grew(old @forest, @forest)
   claim covers_filler(grammar, @forest, filler, pattern, result)
+  claim result.is_empty() or can_fit(grammar, filler, pattern)
 
   match filler {
     :word(id) => use_word(edit @forest, grammar, id, pattern)
@@ -402,6 +410,7 @@ fn Search.use_filler(
 fn use_word(edit forest: Forest, grammar: Grammar, id: WordId, pattern: Pattern) -> List<Outcome> {
   claim grew(old forest, forest)
   claim covers_filler(grammar, forest, :word(id), pattern, result)
+  claim result.is_empty() or can_fit(grammar, :word(id), pattern)
 
   word = grammar.lexicon.words[id]
   readings = word.readings_that_fit(pattern)
@@ -428,9 +437,10 @@ fn template_fits(
   id: TemplateId,
   demand: Pattern,
 ) -> Bool {
-  proved require passes_over_nothing(grammar, fitting)
-  claim passes_over_nothing(grammar, fitting)
+  proved require are_fair(grammar, fitting)
+  claim are_fair(grammar, fitting)
   claim result or has_no_use(grammar, :template(id), demand)
+  claim if result { can_fit(grammar, :template(id), demand) }
 
   if fitting.get((id, demand)) is some(known) { return known }
 
@@ -438,8 +448,15 @@ fn template_fits(
   patterns = template.slot_patterns(demand) else return false
 
   var fits = true
-  for link in template.exports {
+  for at, link in template.exports {
     invariant fits or has_no_use(grammar, :template(id), demand)
+    invariant not fits or every done in template.exports[..at] {
+      if demand.mentions(done.feature) {
+        any inner in template.slots[done.origin].fillers {
+          can_fit(grammar, inner, patterns[done.origin])
+        }
+      }
+    }
 
     if not fits or not demand.mentions(link.feature) { continue }
     fits =
@@ -449,6 +466,8 @@ fn template_fits(
     }
   }
 
+  prove template.is_above_its_fillers(grammar.templates)
+  prove if fits { can_fit(grammar, :template(id), demand) }
   fitting[(id, demand)] = fits
   fits
 }
@@ -459,9 +478,12 @@ fn any_fits(
   fillers: [Filler],
   pattern: Pattern,
 ) -> Bool {
-  proved require passes_over_nothing(grammar, fitting)
-  claim passes_over_nothing(grammar, fitting)
+  proved require are_fair(grammar, fitting)
+  claim are_fair(grammar, fitting)
   claim result or every filler in fillers { has_no_use(grammar, filler, pattern) }
+  claim if result {
+    any filler in fillers { can_fit(grammar, filler, pattern) }
+  }
 
   for filler in fillers {
     fits = match filler {

@@ -91,6 +91,18 @@ pub spec fn Template.is_above_its_fillers(self, templates: [Template]) -> Bool {
   }
 }
 
+// Says that the pattern holds a slot to its own lines, and to the demand on each value that it
+// gives.
+pub spec fn Template.narrows(self, slot: Int, demand: Pattern, pattern: Pattern) -> Bool {
+  @slots.get(slot) is some(its) and every value: Value {
+    if pattern.allows(value) {
+      its.pattern.allows(value) and every link in @exports {
+        link.origin != slot or link.feature != value.feature or demand.allows(value)
+      }
+    }
+  }
+}
+
 // Says that the order has every slot, each after its origins.
 pub fn Template.is_ordered(self) -> Bool {
   (every slot in 0..@slots.size { @order.has(slot) }) and every turn, slot in @order {
@@ -103,6 +115,12 @@ pub fn Template.is_ordered(self) -> Bool {
 pub fn Template.slot_patterns(self, demand: Pattern) -> List<Pattern>? {
   claim if result is some(patterns) { patterns.size == @slots.size }
 
+  // No part of the demand is lost.
+  claim if result is some(patterns) {
+    demand.allows_all(@rules.own)
+      and every at, pattern in patterns { @narrows(at, demand, pattern) }
+  }
+
   // No filling that matches the demand is ruled out.
   claim every filled: Filled {
     if @rules.are_met_by(filled.rows)
@@ -113,8 +131,18 @@ pub fn Template.slot_patterns(self, demand: Pattern) -> List<Pattern>? {
 
   if not demand.allows_all(@rules.own) { return none }
   var patterns = @slots.map(slot => slot.pattern)
-  for link in @exports {
+  for index, link in @exports {
     invariant patterns.size == @slots.size
+    invariant every at, pattern in patterns {
+      every value: Value {
+        if pattern.allows(value) {
+          @slots[at].pattern.allows(value) and every done in @exports[..index] {
+            done.origin != at or done.feature != value.feature or demand.allows(value)
+          }
+        }
+      }
+    }
+
     invariant every filled: Filled {
       if @rules.are_met_by(filled.rows)
           and every value in @rules.values(filled.rows) { demand.allows(value) } {

@@ -1,6 +1,8 @@
 // Why the search misses nothing. Take any valid way to fill a template. After each turn, some state
 // *tracks* it, by holding its values. So its next slot is searched with a pattern that its filler
 // matches, that filler's words are seen, and one of the slot's outcomes leads to the next state.
+//
+// A slot only gets a filler that can fit, so a slot with no such filler is always marked.
 part of propagation
 
 spec fn is_use_of(grammar: Grammar, filler: Filler, pattern: Pattern, fill: Fill) -> Bool {
@@ -81,13 +83,57 @@ spec fn covers_slot(
   }
 }
 
-spec fn passes_over_nothing(grammar: Grammar, fitting: Map<(TemplateId, Pattern), Bool>) -> Bool {
-  every key, fits in fitting { fits or has_no_use(grammar, :template(key.0), key.1) }
+spec fn level_of(grammar: Grammar, filler: Filler) -> Int {
+  :template(id) = filler else return 0
+  grammar.templates.get(Int(id))?.level else 0
+}
+
+// A word fits if it has a reading that the pattern allows. A template fits if each slot that's
+// asked for a value has a filler that fits.
+spec fn can_fit(grammar: Grammar, filler: Filler, pattern: Pattern) -> Bool {
+  decreases level_of(grammar, filler)
+
+  match filler {
+    :word(id) => grammar.lexicon.words.get(Int(id)) is some(word)
+      and any reading in word.readings { pattern.allows_all(reading.values) }
+    :template(id) => grammar.templates.get(Int(id)) is some(template)
+      and pattern.allows_all(template.rules.own)
+      and every link in template.exports {
+        if pattern.mentions(link.feature) {
+          template.slots.get(link.origin) is some(slot) and any narrowed: Pattern {
+            template.narrows(link.origin, pattern, narrowed) and any inner in slot.fillers {
+              is_below(grammar.templates, inner, template.level)
+                and can_fit(grammar, inner, narrowed)
+            }
+          }
+        }
+      }
+  }
+}
+
+// Says that a template only counts as fitting if it can, and is only passed over if it has no use.
+spec fn are_fair(grammar: Grammar, fitting: Map<(TemplateId, Pattern), Bool>) -> Bool {
+  every key, fits in fitting {
+    if fits {
+      can_fit(grammar, :template(key.0), key.1)
+    } else {
+      has_no_use(grammar, :template(key.0), key.1)
+    }
+  }
+}
+
+// Says that the slot has a filler that fits, or else is marked as having none.
+spec fn is_fit_or_marked(grammar: Grammar, forest: Forest, site: Site, pattern: Pattern) -> Bool {
+  forest.has(:no_fit(site, pattern))
+    or (grammar.templates.get(Int(site.template)) is some(template)
+      and template.slots.get(site.slot) is some(slot)
+      and any filler in slot.fillers { can_fit(grammar, filler, pattern) })
 }
 
 // Says that no remembered answer leaves anything out.
 spec fn Search.is_sound(self, grammar: Grammar) -> Bool {
-  passes_over_nothing(grammar, @fitting)
+  are_fair(grammar, @fitting)
+    and (every key, _ in @choices { is_fit_or_marked(grammar, @forest, key.0, key.1) })
     and (every key, outcomes in @phrases {
       covers_filler(grammar, @forest, :template(key.0), key.1, outcomes)
     })
