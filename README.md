@@ -110,8 +110,8 @@ may not hold a `{`. Otherwise the course is refused. Everywhere else, any `#` st
 ## How far to trust it
 
 A *filling* of an exercise gives each slot one of its own fillers, at every depth, so that every `agree`
-and `only` line holds as it was written. src/fillings.stet defines it. The proofs start from the course
-once it has been read, and end at the problems and examples that are handed to the report.
+and `only` line holds as it was written. src/fillings.stet defines it. The proofs mostly start from the
+course once it has been read, and end at the problems and examples that are handed to the report.
 
 Proved, for all inputs:
 - If no problem is found, every lesson has a route, and in every filling of its exercises:
@@ -134,6 +134,8 @@ Proved, for all inputs:
 - In a word's table of forms, each spelling is from a `form` line that covers those values, and a form
   is missing exactly when no line does. A word is never spelled by a form with a value that it doesn't
   have there. That the table has a form for each combination of values is only tested.
+- A class keeps each feature that any of its `agrees` lines names, and a template keeps each slot that
+  any of its `head` or `alone` lines names.
 - No course that has been read nests its templates more than 10,000 levels deep. That one with 10,000
   levels is read, and fits on the stack, is only tested.
 
@@ -148,8 +150,9 @@ Checked on every run, which stops with a panic if one fails:
   of some way through the template. The first two proofs above rely on both.
 
 Only tested:
-- Reading a course. That includes which fillers a slot has, which features an `agree` line is about,
-  which head gives a feature, which forms a `teaches` line covers, and that no word is outside a slot.
+- The rest of reading a course. That includes where a comment starts, that a word gets its class's
+  features, which fillers a slot has, which features an `agree` line is about, which head gives a
+  feature, which forms a `teaches` line covers, and that no word is outside a slot.
 - That the search comes to each slot with all that its leaders could need of it, and that no slot is
   wrongly reported as having no fitting word. So it isn't proved that every leader has a partner, or that
   an exercise which passes has any filling at all.

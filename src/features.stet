@@ -96,7 +96,15 @@ pub fn Features.all(self) -> List<Feature> {
   List.filled_by(@declared.size, at => Feature.at(@declared, at))
 }
 
+pub spec fn Features.are_among(self, names: [Text], features: [Feature]) -> Bool {
+  every name in names {
+    @by_name.meaning(name) is some(feature) and features.has(feature)
+  }
+}
+
 pub fn Features.find_all(self, line: Line, names: [Text]) -> List<Feature> {
+  claim if succeeds { @are_among(names, result) }
+
   Set.of(names.map(name => copy @by_name.find(line, name))).into_list()
 }
 

@@ -10,6 +10,13 @@ type Class {
 }
 
 fn read_class(features: Features, declaration: Declaration) -> Class {
+  // Every `agrees` line counts.
+  claim if succeeds {
+    every line in declaration.details {
+      if line.keyword == "agrees" { features.are_among(line.names, result.agrees) }
+    }
+  }
+
   var class = Class {}
   for line in declaration.details {
     match line.keyword {

@@ -156,6 +156,8 @@ pub fn Names.declare(edit self, line: Line, name: Str, take meaning: T) {
   @entries[name] = (line.place, meaning)
 }
 
+pub spec fn Names.meaning(self, name: Str) -> T? { @entries.get(name)?.1 }
+
 // `line` is where the name is used.
 pub fn Names.find(self, line: Line, name: Str) -> read T {
   from self

@@ -163,11 +163,28 @@ pub fn Template.slot_patterns(self, demand: Pattern) -> List<Pattern>? {
   patterns
 }
 
+// Says that `kept` has each slot that any line with this keyword names.
+spec fn has_named_slots(kept: [Size], slots: [Slot], lines: [Line], keyword: Str) -> Bool {
+  every line in lines {
+    line.keyword != keyword or every name in line.names {
+      any at in kept { slots.get(at) is some(slot) and slot.name == name }
+    }
+  }
+}
+
+spec fn Template.keeps_lines(self, lines: [Line]) -> Bool {
+  has_named_slots(@rules.heads, @slots, lines, "head")
+    and has_named_slots(@rules.alone, @slots, lines, "alone")
+}
+
 // The grammar has to have all that the template draws from already.
 pub fn Template.read(grammar: Grammar, declaration: Declaration) -> Template {
   claim if succeeds {
     result.is_ordered() and result.is_above_its_fillers(grammar.templates)
   }
+
+  // Every `head` and `alone` line counts.
+  claim if succeeds { result.keeps_lines(declaration.details) }
 
   wording = Wording.read(declaration.line)
   slots = wording.slots.map(slot => Slot {
@@ -195,7 +212,9 @@ pub fn Template.read(grammar: Grammar, declaration: Declaration) -> Template {
 
   template.resolve_origins(declaration.line)
 
-  for line in declaration.details {
+  for at, line in declaration.details {
+    invariant template.keeps_lines(declaration.details[..at])
+
     match line.keyword {
       "agree" => {}
       "only" => template.read_restriction(grammar, line)
@@ -224,6 +243,12 @@ fn Template.find_slot(self, line: Line, name: Str) -> Size {
 }
 
 fn Template.find_slots(self, line: Line, names: [Text]) -> List<Size> {
+  claim if succeeds {
+    every name in names {
+      any at in result { @slots.get(at) is some(slot) and slot.name == name }
+    }
+  }
+
   names.map(name => @find_slot(line, name))
 }
 
@@ -326,6 +351,10 @@ fn depth_first_order(origins: [List<Int>]) -> List<Size> {
 }
 
 fn Template.read_restriction(edit self, grammar: Grammar, line: Line) {
+  claim @slots.size == (old @slots).size
+    and every at, slot in @slots { slot.name == (old @slots)[at].name }
+  claim @rules.heads == old @rules.heads and @rules.alone == old @rules.alone
+
   pattern = grammar.features.pattern(line, line.names_after_colon())
   if line.names.is_empty() or pattern.values.is_empty() {
     fail line.expected("only SLOT...: VALUE...")
