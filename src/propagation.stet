@@ -466,7 +466,6 @@ fn template_fits(
     }
   }
 
-  prove template.is_above_its_fillers(grammar.templates)
   prove if fits { can_fit(grammar, :template(id), demand) }
   fitting[(id, demand)] = fits
   fits

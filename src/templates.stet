@@ -213,6 +213,7 @@ pub fn Template.read(grammar: Grammar, declaration: Declaration) -> Template {
   template.resolve_origins(declaration.line)
 
   for at, line in declaration.details {
+    // No line undoes an earlier one.
     invariant template.keeps_lines(declaration.details[..at])
 
     match line.keyword {

@@ -311,6 +311,8 @@ proof fn exports_read_back(grammar: Grammar, draft: Draft, chosen: Chosen) {
   } by {
     // By the last turn the export's origin has been filled, so its value was chosen and kept.
     has_a_turn(template, link.origin)
+
+    // What was kept is the draft's own value.
     reads_back(template, filled, chosen, template.order.size, link)
   }
 }
