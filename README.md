@@ -104,6 +104,7 @@ an ordinary character. There the first other `#` has to start a comment that's s
 or a tab before it, and a space, a tab or the line's end after it. After a template's text, the comment
 may not hold a `{`. Otherwise the course is refused. Everywhere else, any `#` starts a comment.
 
+    word csharp: plain
       form: C\#                       # spelled C#
     template t: {room} \#{number}     # as in "room #five"
 
@@ -123,8 +124,9 @@ Proved, for all inputs:
   untaught word is.
 - A word or form counts as taught exactly when every permitted route to the lesson has a `teaches` line
   for it, counting the lesson's own. That includes the answers that are remembered.
-- When the search comes to a slot and nothing in it fits what's needed, it marks the slot, and each mark
-  becomes a problem. That holds for any number of features, and for nested templates as fillers.
+- When the search comes to a slot and nothing in it fits what's needed, it marks the slot, and the
+  check of what it found makes each mark a problem. That holds for any number of features, and for nested
+  templates as fillers. That the one hands all its marks to the other is only tested.
 - What's found to be untaught is untaught, and a form that's found to be missing has no spelling. That
   some template needs it is only tested.
 - A lesson counts as having no route exactly when it has none. A route that's worked out for the report
