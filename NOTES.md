@@ -1,19 +1,24 @@
 # Notes
 
 ## Open questions about the spec
-None.
+- Does a change count if it only applies in an incomplete sentence? It does for now, as a word does. So "de le [noun?]" uses the merge "du", though a noun with a vowel might have stopped it.
+- Is a no-break space a space between neighbors? Not for now: it parts them, as punctuation does.
 
 ## Rules that must always hold
-1. A word or form counts as taught only if every permitted route to the lesson introduces it, or the
-   lesson itself does.
+1. A word, form or change counts as taught only if every permitted route to the lesson introduces it,
+   or the lesson itself does.
 2. Every example sentence can really come from its template.
 3. A missing form is never replaced with a guessed one.
 4. If a course passes, every way of filling its exercises agrees, and uses only forms that are written
-   down and taught.
+   down and taught, and changes that are taught.
 5. Nothing is reported that no way of filling a template runs into.
-6. Checking doesn't generate every sentence, so a template that yields billions is still quick.
+6. Checking doesn't generate every sentence, so a template that yields billions is still quick, with
+   changes too.
 7. No slot, and no part of a spelling, is lost to a comment unless that comment is set apart as README.md
    says.
+8. An untaught change is reported exactly when it applies in some filling of that lesson's exercises. Words
+   that never really stand together don't count.
+9. A course with no `sound` or `change` gets the report that it got before there were any, as quickly.
 
 ## Other rules
 - Agreement has a direction. Every filler of a leading slot needs a partner in each slot that follows it, so a feminine noun with only masculine articles is reported. A spare follower, such as a feminine article with only masculine nouns, isn't.
@@ -25,7 +30,7 @@ None.
 - A forgotten agreement is judged from a slot's lists and its template's lines. So it's reported even where the words match by chance, or the filler that has to agree never fits. That meets rule 5, since the slot itself is in every filling.
 - The speed that README.md gives is enough, so exercises needn't share work.
 - Reading stops at the first mistake in a course, and nothing is checked until it's mended.
-- Words, lists and templates share one set of names. Names match by case, but not by how an accent was typed.
+- Words, lists, templates and changes share one set of names, and sounds have their own. Names match by case, but not by how an accent was typed.
 - A word's name is never used as its spelling, and spellings are shown as written, with no capitals added.
 - Lines end in LF or CR LF. Any other line break, or a control character other than a tab, is refused, even in a comment.
 - An `agree` or `only` line is refused if any of its slots' fillers lacks the feature.
@@ -36,6 +41,10 @@ None.
 - A slot with no fitting word is left blank, with the slots that take a value that it would have chosen. A value that it only passes on still reaches them. The rest of that sentence is still checked.
 - A template that no lesson reaches is checked by itself, for all but untaught material.
 - A lesson with no route isn't checked for untaught material, and is no route to other lessons.
-- Each problem is reported once, in order of file name and line. Its example has the fewest gaps, and then the fewest words.
+- Each problem is reported once, in order of file name and line. Its example has the fewest gaps, and then the fewest words. A merge counts as two words.
+- An exercise's untaught changes come after its other problems on the same line, in the order that they're declared.
 - An example of more than 10,000 words isn't shown, but its problem is reported.
 - The count of ways tells apart fillings that are spelled alike, such as "yo" as masculine and as feminine.
+- A sound needs at least one beginning. A beginning doesn't cover a spelling that puts another accent on its last letter, even one that Unicode has no single character for. A vowel sign, as in Hindi or Arabic, isn't an accent.
+- A `spell` or `merge` line names single words, and not lists. Its words may be named `with` or `before`: the first `with` after a merge's first word is the keyword, and so is a `before` that's last but one, unless it's the second word.
+- Two lines that cover the same form clash even if that form is missing. A line may cover no form at all, as a `teaches` line may.
