@@ -1,8 +1,9 @@
-// Everything that a course says about its language: features, words, lists and templates.
+// Everything that a course says about its language: features, words, lists, templates and sounds.
 import graph
 import ./features { Feature, Features }
 import ./lexicon { Lexicon, WordId }
 import ./outline { Declaration, Kind, Line, Names, Outline }
+import ./sounds { Sounds }
 import ./templates { Template, is_below }
 import ./wording { Wording }
 
@@ -14,6 +15,7 @@ pub type Grammar {
   pub readonly features: Features,
   pub readonly lexicon: Lexicon,
   pub readonly templates: List<Template> = [],  // each after those that it contains
+  pub readonly sounds: Sounds = Sounds.none_declared(),
   sources: Names<List<Filler>>,
 }
   claim every template in @templates { template.is_ordered() }
@@ -46,6 +48,7 @@ pub fn Grammar.read(parsed: Outline) -> Grammar {
     grammar.sources.declare(declaration.line, declaration.name, fillers)
   }
 
+  grammar.sounds = Sounds.read(grammar, parsed.all(:sound))
   grammar
 }
 

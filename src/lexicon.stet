@@ -192,6 +192,10 @@ fn read_word(features: Features, classes: Names<Class>, declaration: Declaration
 }
 
 pub type WordId = index of Lexicon.words
+
+// One form of one word, by its position among the word's forms.
+pub data WordForm { word: WordId, form: Size }
+
 pub type Lexicon { pub readonly words: List<Word> }
 
 pub fn Lexicon.read(features: Features, classes: [Declaration], words: [Declaration]) -> Lexicon {

@@ -28,6 +28,7 @@ pub table Kind | shape: Str {
   word         | "word NAME: CLASS VALUE..."
   list         | "list NAME: NAME..."
   template     | "template NAME: TEXT"
+  sound        | "sound NAME: BEGINNING..."
   lesson       | "lesson NAME"
 }
 
@@ -116,7 +117,7 @@ fn without_comment(text: Str, has_slots: Bool) -> Str? {
 
 fn read_heading(line: Line) -> (Kind, Declaration) {
   kind = Kind.from_name(line.keyword)
-    else fail line.unknown_keyword("feature, class, word, list, template or lesson")
+    else fail line.unknown_keyword("feature, class, word, list, template, sound or lesson")
   [name] = line.names else fail line.expected(kind.shape)
   if (line.rest is none) != (kind is :class | :lesson) { fail line.expected(kind.shape) }
   (kind, Declaration { name, line, details: [] })
