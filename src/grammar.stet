@@ -1,5 +1,6 @@
-// Everything that a course says about its language: features, words, lists, templates and sounds.
+// Everything that a course says about its language: its words, templates, sounds and changes.
 import graph
+import ./changes { ChangeId, Changes, Rule }
 import ./features { Feature, Features }
 import ./lexicon { Lexicon, WordId }
 import ./outline { Declaration, Kind, Line, Names, Outline }
@@ -11,12 +12,16 @@ pub type TemplateId = index of Grammar.templates
 
 pub type Filler = word(WordId) | template(TemplateId)
 
+// What a name stands for.
+type Source = fillers(List<Filler>) | change(ChangeId)
+
 pub type Grammar {
   pub readonly features: Features,
   pub readonly lexicon: Lexicon,
   pub readonly templates: List<Template> = [],  // each after those that it contains
   pub readonly sounds: Sounds = Sounds.none_declared(),
-  sources: Names<List<Filler>>,
+  pub readonly changes: Changes,
+  sources: Names<Source>,
 }
   claim every template in @templates { template.is_ordered() }
 
@@ -27,14 +32,22 @@ pub fn Grammar.read(parsed: Outline) -> Grammar {
   features = Features.read(parsed.all(:feature))
   words = parsed.all(:word)
   lexicon = Lexicon.read(features, parsed.all(:class), words)
+  changes = parsed.all(:change)
   var grammar = Grammar {
     features,
     lexicon,
-    sources: Names<List<Filler>>.new("word, list or template"),
+    changes: Changes.new(changes.map(change => change.name)),
+    sources: Names<Source>.new("word, list or template"),
   }
 
   for at, word in words {
-    grammar.sources.declare(word.line, word.name, [:word(WordId.at(grammar.lexicon.words, at))])
+    filler = Filler.word(WordId.at(grammar.lexicon.words, at))
+    grammar.sources.declare(word.line, word.name, :fillers([filler]))
+  }
+
+  for at, change in changes {
+    id = ChangeId.at(grammar.changes.names, at)
+    grammar.sources.declare(change.line, change.name, :change(id))
   }
 
   for declaration in innermost_first(parsed.all(:list) + parsed.all(:template)) {
@@ -45,10 +58,15 @@ pub fn Grammar.read(parsed: Outline) -> Grammar {
       [Filler.template(TemplateId.at(grammar.templates, grammar.templates.size - 1))]
     }
 
-    grammar.sources.declare(declaration.line, declaration.name, fillers)
+    grammar.sources.declare(declaration.line, declaration.name, :fillers(fillers))
   }
 
   grammar.sounds = Sounds.read(grammar, parsed.all(:sound))
+  for at, change in changes {
+    id = ChangeId.at(grammar.changes.names, at)
+    for line in change.details { grammar.changes.add(Rule.read(grammar, id, line)) }
+  }
+
   grammar
 }
 
@@ -100,8 +118,22 @@ fn Grammar.read_list(self, list: Declaration) -> List<Filler> {
 // Returns the words and templates that these names stand for, with no repeats.
 pub fn Grammar.fillers(self, line: Line, names: [Text]) -> List<Filler> {
   var fillers = Set<Filler>()
-  for name in names { fillers.extend(@sources.find(line, name)) }
+  for name in names {
+    :fillers(found) = @sources.find(line, name)
+      else fail line.mistake("`{name}` is a change, and not a word, list or template")
+    fillers.extend(found)
+  }
+
   fillers.into_list()
+}
+
+// Refuses a list, even if it has just one word.
+pub fn Grammar.find_word(self, line: Line, name: Str) -> WordId {
+  if @sources.find(line, name) is :fillers([:word(id)]) and @lexicon.words[id].name == name {
+    return id
+  }
+
+  fail line.mistake("`{name}` isn't a word")
 }
 
 pub fn Grammar.name_of(self, filler: Filler) -> Str {

@@ -29,6 +29,7 @@ pub table Kind | shape: Str {
   list         | "list NAME: NAME..."
   template     | "template NAME: TEXT"
   sound        | "sound NAME: BEGINNING..."
+  change       | "change NAME"
   lesson       | "lesson NAME"
 }
 
@@ -54,12 +55,18 @@ pub fn Outline.add_file(edit self, file: Str, text: Str) {
       @declarations.push(read_heading(line))
     } else if @declarations.size > first_of_file {
       edit above = @declarations[@declarations.size - 1]
-      if above.0 is :word and line.keyword == "form" { line.read_text(written, has_slots: false) }
+      if has_spelling(above.0, line.keyword) { line.read_text(written, has_slots: false) }
       above.1.details.push(line)
     } else {
       fail line.mistake("this line is indented, but there's no declaration above it")
     }
   }
+}
+
+table has_spelling(above: Kind, keyword: Str) -> Bool {
+  :word   | "form"             => true
+  :change | "spell" or "merge" => true
+  _       | _                  => false
 }
 
 // This has to see the comment too, or the comment could take in what an editor shows as more lines.
@@ -117,9 +124,9 @@ fn without_comment(text: Str, has_slots: Bool) -> Str? {
 
 fn read_heading(line: Line) -> (Kind, Declaration) {
   kind = Kind.from_name(line.keyword)
-    else fail line.unknown_keyword("feature, class, word, list, template, sound or lesson")
+    else fail line.unknown_keyword("feature, class, word, list, template, sound, change or lesson")
   [name] = line.names else fail line.expected(kind.shape)
-  if (line.rest is none) != (kind is :class | :lesson) { fail line.expected(kind.shape) }
+  if (line.rest is none) != (kind is :class | :change | :lesson) { fail line.expected(kind.shape) }
   (kind, Declaration { name, line, details: [] })
 }
 

@@ -17,7 +17,7 @@ test "a name is the same however its accent was typed" {
 
 test "a malformed line is refused" {
   expect refusal("\nwrod a: b")
-    == "2: expected feature, class, word, list, template, sound or lesson, but found `wrod`"
+    == "2: expected feature, class, word, list, template, sound, change or lesson, but found `wrod`"
   expect refusal("word a b: noun") == "1: expected `word NAME: CLASS VALUE...`"
   expect refusal("word a") == "1: expected `word NAME: CLASS VALUE...`"
   expect refusal("lesson a: b") == "1: expected `lesson NAME`"

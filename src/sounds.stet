@@ -5,7 +5,7 @@ import ./lexicon { WordForm, WordId }
 import ./outline { Declaration, Kind, Line, Names }
 
 // A sound is its position among the course's sounds.
-pub type SoundId = Size
+type SoundId = Size
 
 // All the sounds that a form has. Forms with the same sounds have the same onset.
 pub type Onset = index of Sounds.onsets
@@ -88,12 +88,16 @@ fn is_accent(c: Char) -> Bool {
   c is '\u{300}'..='\u{36f}' | '\u{1ab0}'..='\u{1aff}' | '\u{1dc0}'..='\u{1dff}'
 }
 
-// `line` is where the name is used.
-pub fn Sounds.find(self, line: Line, name: Str) -> SoundId { @by_name.find(line, name) }
+// Returns the onsets that include the sound. Each is that of some written form.
+pub fn Sounds.onsets_with(self, line: Line, name: Str) -> List<Onset> {
+  sound = @by_name.find(line, name)
+  var found = List<Onset>()
+  for id: Onset, sounds in @onsets {
+    if sounds.has(sound) { found.push(id) }
+  }
+
+  found
+}
 
 // Returns none if the form has no sound, as a missing one never does.
 pub fn Sounds.onset(self, form: WordForm) -> Onset? { @by_form.get(form) }
-
-pub fn Sounds.has(self, onset: Onset?, sound: SoundId) -> Bool {
-  onset is some(id) and @onsets.get(Int(id)) is some(sounds) and sounds.has(sound)
-}

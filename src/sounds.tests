@@ -1,11 +1,16 @@
 import ./helpers { mistake_in, outline_of, with_spanish }
 
+fn has_sound(grammar: Grammar, form: WordForm) -> Bool {
+  line = outline_of("lesson one").all(:lesson)[0].line
+  grammar.sounds.onset(form) is some(onset) and grammar.sounds.onsets_with(line, "s").has(onset)
+}
+
 // Says whether a form with this spelling has a sound with these beginnings.
 fn covers(beginnings: Str, spelling: Str) -> Bool {
   grammar =
     Grammar.read(outline_of("sound s: {beginnings}\nclass c\nword w: c\n  form: {spelling}"))
   form = WordForm { word: WordId.at(grammar.lexicon.words, 0), form: 0 }
-  grammar.sounds.has(grammar.sounds.onset(form), 0)
+  has_sound(grammar, form)
 }
 
 test "a form has a sound if it starts with any of its beginnings" {
@@ -31,13 +36,13 @@ test "a letter covers itself with a vowel sign" {
   expect covers("क", "किताब") and covers("ش", "ش\u{64e}مس")
 }
 
-// Returns the spellings that have the first sound.
+// Returns the spellings that have the sound s.
 fn spellings_with_sound(lines: [Str]) -> List<Text> {
   grammar = Grammar.read(with_spanish(lines))
   var spellings = List<Text>()
   for id: WordId, word in grammar.lexicon.words {
     for at, form in word.forms {
-      if grammar.sounds.has(grammar.sounds.onset(WordForm { word: id, form: at }), 0) {
+      if has_sound(grammar, WordForm { word: id, form: at }) {
         spellings.push(form.spelling else "missing")
       }
     }

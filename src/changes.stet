@@ -1,0 +1,133 @@
+// The changes that words go through beside their neighbors, such as "le ami" to "l'ami".
+import ./grammar { Grammar }
+import ./lexicon { WordId }
+import ./outline { Line, Mistake, Place }
+import ./sounds { Onset }
+
+pub type ChangeId = index of Changes.names
+
+// Some of a word's forms, by their positions.
+data Forms { word: WordId, positions: List<Size> }
+
+// A `spell` or a `merge` line.
+pub type Rule {
+  pub readonly change: ChangeId,
+  pub readonly spelling: Text,
+  place: Place,
+  first: Forms,
+  second: Forms?,        // only in a merge
+  before: List<Onset>?,  // the onsets that have its sound, if it names one
+}
+
+const spell_shape = "spell WORD VALUE... before SOUND: SPELLING"
+const merge_shape = "merge WORD VALUE... with WORD VALUE... [before SOUND]: SPELLING"
+
+// The grammar has to have its sounds already. `with` and `before` are found by where they stand,
+// since English has words of those names.
+pub fn Rule.read(grammar: Grammar, change: ChangeId, line: Line) -> Rule {
+  shape = match line.keyword {
+    "spell" => spell_shape
+    "merge" => merge_shape
+    else => fail line.unknown_keyword("spell or merge")
+  }
+
+  spelling = line.rest else ""
+  if spelling.is_empty() { fail line.expected(shape) }
+
+  var first = line.names[..], second: Forms? = none, sound: Text? = none
+  if line.keyword == "spell" {
+    (first, sound) = cut_sound(line.names)
+    if sound is none { fail line.expected(shape) }
+  } else {
+    at = line.names.slice(1, line.names.size - 1)?.find("with") else fail line.expected(shape)
+    (names, its_sound) = cut_sound(line.names[at + 2..])
+    first = line.names[..at + 1]
+    second = read_forms(grammar, line, names)
+    sound = its_sound
+  }
+
+  Rule {
+    change,
+    spelling,
+    place: line.place,
+    first: read_forms(grammar, line, first),
+    second,
+    before: sound.map(name => grammar.sounds.onsets_with(line, name)),
+  }
+}
+
+// Splits `WORD VALUE... before SOUND` into the word with its values, and the sound if there is one.
+fn cut_sound(names: [Text]) -> ([Text], Text?) {
+  if names.size < 3 or names[names.size - 2] != "before" { return (names, none) }
+  (names[..names.size - 2], names[names.size - 1])
+}
+
+fn read_forms(grammar: Grammar, line: Line, names: [Text]) -> Forms {
+  id = grammar.find_word(line, names[0])
+  word = grammar.lexicon.words[id]
+  pattern = grammar.features.pattern(line, names[1..])
+  word.check_inflects(grammar.features, line, pattern)
+
+  var positions = List<Size>()
+  for at, form in word.forms {
+    if pattern.allows_all(form.values) { positions.push(at) }
+  }
+
+  Forms { word: id, positions }
+}
+
+fn Forms.overlap(self, other: Forms) -> Bool {
+  @word == other.word and @positions.any(at => other.positions.has(at))
+}
+
+// Says that the two lines are of one kind, and could both fit in one place.
+fn Rule.clashes_with(self, other: Rule) -> Bool {
+  shares_second = match (@second, other.second) {
+    (some(ours), some(theirs)) => ours.overlap(theirs)
+    (ours, theirs) => ours is none and theirs is none
+  }
+
+  shares_next = match (@before, other.before) {
+    (some(ours), some(theirs)) => ours.any(onset => theirs.has(onset))
+    (ours, theirs) => ours is none and theirs is none
+  }
+
+  @first.overlap(other.first) and shares_second and shares_next
+}
+
+pub type Changes {
+  pub readonly names: List<Text>,
+  by_words: Map<(WordId, WordId?), List<Rule>> = Map(),
+  // The words that come first in a merge, and those that come second, each with such a line.
+  firsts: Map<WordId, Place> = Map(),
+  seconds: Map<WordId, Place> = Map(),
+}
+
+// These changes have no lines yet.
+pub fn Changes.new(take names: List<Text>) -> Changes { Changes { names } }
+
+pub fn Changes.add(edit self, take rule: Rule) {
+  first = rule.first.word
+  second = rule.second?.word
+  if second is some(word) {
+    // Otherwise two merges could want the same word.
+    both = if word == first { rule.place } else { @seconds.get(first) else @firsts.get(word) }
+    if both is some(other) {
+      fail rule.mistake("a word can't come both first and second in merges, here and at {other}")
+    }
+
+    @firsts[first] = rule.place
+    @seconds[word] = rule.place
+  }
+
+  edit rules = @by_words.get_or_insert((first, second), [])
+  if rules.first_where(other => other.clashes_with(rule)) is some(other) {
+    fail rule.mistake(
+      "this line overlaps the one at {other.place}, so one of them would be a guess"
+    )
+  }
+
+  rules.push(rule)
+}
+
+fn Rule.mistake(self, message: Str) -> Mistake { Mistake { place: @place, message } }
