@@ -1,10 +1,16 @@
 // The changes that words go through beside their neighbors, such as "le ami" to "l'ami".
 import ./grammar { Grammar }
-import ./lexicon { WordId }
+import ./lexicon { WordForm, WordId }
 import ./outline { Line, Mistake, Place }
 import ./sounds { Onset }
 
 pub type ChangeId = index of Changes.names
+
+// All that a change can tell about a word in a sentence.
+pub data Neighbor { form: WordForm?, onset: Onset? }
+
+// This stands for a gap, some punctuation or an end of the sentence. No line fits it.
+pub const nobody = Neighbor { form: none, onset: none }
 
 // Some of a word's forms, by their positions.
 data Forms { word: WordId, positions: List<Size> }
@@ -131,3 +137,41 @@ pub fn Changes.add(edit self, take rule: Rule) {
 }
 
 fn Rule.mistake(self, message: Str) -> Mistake { Mistake { place: @place, message } }
+
+fn Forms.has(self, word: Neighbor) -> Bool {
+  word.form is some(it) and it.word == @word and @positions.has(it.form)
+}
+
+// A `spell` line fits only where there's no second word, and a merge only where there is one.
+fn Rule.fits(self, first: Neighbor, second: Neighbor?, next: Neighbor) -> Bool {
+  fits_second = match (@second, second) {
+    (some(forms), some(word)) => forms.has(word)
+    (forms, word) => forms is none and word is none
+  }
+
+  @first.has(first) and fits_second and match @before {
+    some(onsets) => next.onset is some(onset) and onsets.has(onset)
+    none => true
+  }
+}
+
+// Returns the `spell` line that fits the word. It applies unless the word is merged.
+pub fn Changes.spell_for(self, word: Neighbor, next: Neighbor) -> read Rule? {
+  from self
+
+  rules = try @by_words.get(((try word.form).word, none))
+  rules.first_where(rule => rule.fits(word, none, next))
+}
+
+// Returns the merge that applies to the first two of these three.
+pub fn Changes.merge_for(self, first: Neighbor, second: Neighbor, next: Neighbor) -> read Rule? {
+  from self
+
+  rules = try @by_words.get(((try first.form).word, (try second.form).word))
+  for rule in rules {
+    if rule.before is not none and rule.fits(first, second, next) { return rule }
+  }
+
+  if @spell_for(second, next) is not none { return none }
+  rules.first_where(rule => rule.fits(first, second, next))
+}

@@ -5,6 +5,7 @@ import ./features { Value }
 import ./fillings { is_filling, is_spelled, is_valid, spelling_of, text_of, values_of }
 import ./grammar { Grammar, TemplateId }
 import ./lexicon { WordId }
+import ./pieces { Piece, add_text, changed_text, written_text }
 
 pub type Fill =
   | word(WordId, reading: Size)
@@ -21,14 +22,16 @@ pub fn Draft.example(self, grammar: Grammar, exercise: Exercise) -> Example {
   claim @comes_from(grammar, exercise)
   claim (result is :sketch(_)) == not is_spelled(grammar, :phrase(self))
 
-  // A sentence is a way to fill the exercise, in the spellings that were written for its forms.
+  // A sentence is a way to fill the exercise, in the spellings that were written for its forms,
+  // with the changes made to those.
   claim if result is :sentence(text) {
-    is_filling(grammar, exercise, :phrase(self)) and text.bytes == text_of(grammar, :phrase(self))
+    is_filling(grammar, exercise, :phrase(self))
+      and written_text(@pieces(grammar)) == text_of(grammar, :phrase(self))
+      and text == changed_text(grammar.changes, @pieces(grammar))
   }
 
   if not @comes_from(grammar, exercise) { panic("an example doesn't come from its template") }
-  var text = ""
-  @write(grammar, edit text)
+  text = changed_text(grammar.changes, @pieces(grammar))
   if @has_gap(grammar) { :sketch(text) } else { :sentence(text) }
 }
 
@@ -81,19 +84,28 @@ fn Draft.has_gap(self, grammar: Grammar) -> Bool {
   })
 }
 
-fn Draft.write(self, grammar: Grammar, edit text: Text) {
+fn Draft.pieces(self, grammar: Grammar) -> List<Piece> {
+  var pieces = List<Piece>()
+  @write(grammar, edit pieces)
+  pieces
+}
+
+fn Draft.write(self, grammar: Grammar, edit pieces: List<Piece>) {
   claim if is_spelled(grammar, :phrase(self)) {
-    text.bytes == (old text).bytes + text_of(grammar, :phrase(self))
+    written_text(pieces) == written_text(old pieces) + text_of(grammar, :phrase(self))
   }
 
   template = grammar.templates[@template]
   for part in template.parts {
     match part {
-      :text(fixed) => text.add(fixed)
+      :text(fixed) => add_text(edit pieces, fixed)
       :slot(at) => match @fills[at] {
-        :word(word, reading) => text.add(word_text(grammar, word, reading))
-        :phrase(inner) => inner.write(grammar, edit text)
-        :blank => text.add("[{template.slots[at].name}?]")
+        :word(word, reading) => pieces.push(Piece {
+          word: grammar.neighbor(word, reading),
+          text: word_text(grammar, word, reading),
+        })
+        :phrase(inner) => inner.write(grammar, edit pieces)
+        :blank => pieces.push(Piece { text: "[{template.slots[at].name}?]" })
       }
     }
   }

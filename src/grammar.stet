@@ -1,8 +1,8 @@
 // Everything that a course says about its language: its words, templates, sounds and changes.
 import graph
-import ./changes { ChangeId, Changes, Rule }
+import ./changes { ChangeId, Changes, Neighbor, Rule, nobody }
 import ./features { Feature, Features }
-import ./lexicon { Lexicon, WordId }
+import ./lexicon { Lexicon, WordForm, WordId }
 import ./outline { Declaration, Kind, Line, Names, Outline }
 import ./sounds { Sounds }
 import ./templates { Template, is_below }
@@ -134,6 +134,14 @@ pub fn Grammar.find_word(self, line: Line, name: Str) -> WordId {
   }
 
   fail line.mistake("`{name}` isn't a word")
+}
+
+// A missing form is nobody's neighbor.
+pub fn Grammar.neighbor(self, id: WordId, reading: Size) -> Neighbor {
+  word = @lexicon.words[id]
+  if word.form_of(reading).spelling is none { return nobody }
+  form = WordForm { word: id, form: word.readings[reading].form }
+  Neighbor { form, onset: @sounds.onset(form) }
 }
 
 pub fn Grammar.name_of(self, filler: Filler) -> Str {

@@ -57,3 +57,9 @@ const spanish = """
   """
 
 pub fn with_spanish(lines: [Str]) -> Outline { outline_of("{lines.join("\n")}\n{spanish}") }
+
+// Words that don't inflect, each spelled as its name, and one whose form is missing.
+pub fn plain_words(names: Str) -> Text {
+  words = names.words().map(name => "word {name}: plain\n  form: {name}\n")
+  "{words.join("")}word lost: plain\nclass plain"
+}

@@ -1,0 +1,56 @@
+// A sentence as a row of pieces, in which neighbors stand side by side, and its text once the
+// changes are made.
+import ./changes { Changes, Neighbor, Rule, nobody }
+
+// A word, a gap or some punctuation, with the spaces and tabs that follow it.
+pub data Piece { word: Neighbor = nobody, text: Text, space: Text = "" }
+
+// The text with no changes made.
+pub spec fn written_text(pieces: [Piece]) -> [u8] {
+  pieces.flat_map(piece => piece.text.bytes + piece.space.bytes)
+}
+
+const spaces = ascii_set(" \t")
+
+pub fn add_text(edit pieces: List<Piece>, text: Str) {
+  size = text.bytes.skip(0, spaces)
+  if size > 0 {
+    // A template's text is trimmed, so something comes before any space.
+    pieces[pieces.size - 1].space.add(text[..size])
+  }
+
+  if size < text.size { pieces.push(Piece { text: text[size..] }) }
+}
+
+// There's nobody beyond either end.
+fn word_at(pieces: [Piece], at: Int) -> Neighbor { pieces.get(at)?.word else nobody }
+
+fn merge_at(changes: Changes, pieces: [Piece], at: Int) -> read Rule? {
+  from changes
+
+  changes.merge_for(word_at(pieces, at), word_at(pieces, at + 1), word_at(pieces, at + 2))
+}
+
+// Returns the line that applies to this piece. A merge applies to both of its words.
+fn rule_at(changes: Changes, pieces: [Piece], at: Size) -> read Rule? {
+  from changes
+
+  merge_at(changes, pieces, at - 1)
+    else merge_at(changes, pieces, at)
+    else changes.spell_for(word_at(pieces, at), word_at(pieces, at + 1))
+}
+
+// A merge is shown in place of its second word, and so has the space that follows that one.
+fn shown_at(changes: Changes, pieces: [Piece], at: Size) -> Text {
+  piece = pieces[at]
+  rule = rule_at(changes, pieces, at) else return piece.text + piece.space
+  if merge_at(changes, pieces, at) is not none { return "" }
+  if rule.spelling.ends_with("'") or rule.spelling.ends_with("’") { return rule.spelling }
+  rule.spelling + piece.space
+}
+
+pub fn changed_text(changes: Changes, pieces: [Piece]) -> Text {
+  var text = ""
+  for at in 0..pieces.size { text.add(shown_at(changes, pieces, at)) }
+  text
+}
