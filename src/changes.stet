@@ -175,3 +175,20 @@ pub fn Changes.merge_for(self, first: Neighbor, second: Neighbor, next: Neighbor
   if @spell_for(second, next) is not none { return none }
   rules.first_where(rule => rule.fits(first, second, next))
 }
+
+pub fn Changes.is_first_in_a_merge(self, word: Neighbor) -> Bool {
+  word.form is some(it) and @firsts.has(it.word)
+}
+
+pub fn Changes.is_second_in_a_merge(self, word: Neighbor) -> Bool {
+  word.form is some(it) and @seconds.has(it.word)
+}
+
+// This and `has_merge` say whether any line names the words, whatever its values and its sound.
+pub fn Changes.has_spell(self, word: Neighbor) -> Bool {
+  word.form is some(it) and @by_words.has((it.word, none))
+}
+
+pub fn Changes.has_merge(self, first: Neighbor, second: Neighbor) -> Bool {
+  first.form is some(a) and second.form is some(b) and @by_words.has((a.word, b.word))
+}

@@ -27,20 +27,20 @@ fn Cost.plus(self, other: Cost) -> Cost {
 
 pub type NodeId = index of Forest.nodes
 
-type Shape =
+pub type Shape =
   | leaf(Leaf)
-  | either(List<NodeId>)                             // any one of these, with the cheapest first
-  | step(before: NodeId?, slot: Size, fill: NodeId)  // some of a template's slots, and one more
+  | either(List<NodeId>)                       // any one of these, with the cheapest first
+  | step(before: NodeId?, Site, fill: NodeId)  // some of a template's slots, and one more
   | phrase(TemplateId, steps: NodeId)
 
-type Node {
-  shape: Shape,
+pub type Node {
+  pub readonly shape: Shape,
   cost: Cost,  // of its cheapest way
   ways: Int?,  // none if there are more than an Int holds
 }
 
 // A node comes after all of its children.
-pub type Forest { nodes: List<Node> = [], leaves: Map<Leaf, NodeId> = Map() }
+pub type Forest { pub readonly nodes: List<Node> = [], leaves: Map<Leaf, NodeId> = Map() }
 
 pub fn Forest.new() -> Forest { Forest {} }
 
@@ -74,14 +74,16 @@ fn Forest.total_ways(self, choices: [NodeId]) -> Int? {
   total
 }
 
-pub fn Forest.step(edit self, before: NodeId?, slot: Size, fill: NodeId) -> NodeId {
-  var cost = @nodes[fill].cost, ways = @nodes[fill].ways
-  if before is some(earlier) {
-    cost = cost.plus(@nodes[earlier].cost)
-    ways = product(ways, @nodes[earlier].ways)
-  }
+pub fn Forest.cost(self, id: NodeId) -> Cost { @nodes[id].cost }
 
-  @add(Node { shape: :step(before, slot, fill), cost, ways })
+pub fn Forest.cost_of_step(self, before: NodeId?, fill: NodeId) -> Cost {
+  if before is some(earlier) { @cost(fill).plus(@cost(earlier)) } else { @cost(fill) }
+}
+
+pub fn Forest.step(edit self, before: NodeId?, site: Site, fill: NodeId) -> NodeId {
+  var ways = @nodes[fill].ways
+  if before is some(earlier) { ways = product(ways, @nodes[earlier].ways) }
+  @add(Node { shape: :step(before, site, fill), cost: @cost_of_step(before, fill), ways })
 }
 
 fn product(a: Int?, b: Int?) -> Int? { (try a).checked_mul(try b) }
@@ -95,7 +97,11 @@ pub fn Forest.phrase(edit self, template: TemplateId, steps: NodeId) -> NodeId {
 data Context { cost: Cost, parent: NodeId? }
 
 // A finished forest, which knows the best example for each of its leaves.
-pub type Expansion { forest: Forest, root: NodeId, contexts: SideTable<NodeId, Context?> }
+pub type Expansion {
+  pub readonly forest: Forest,
+  pub readonly root: NodeId,
+  contexts: SideTable<NodeId, Context?>,
+}
 
 // The root has to be a choice among phrases.
 pub fn Forest.finish(take self, root: NodeId) -> Expansion {
@@ -166,6 +172,13 @@ pub fn Expansion.draft_with(self, leaf: Leaf) -> Draft? {
   draft
 }
 
+// Returns the cheapest way of a phrase, or none if it's too long to show.
+pub fn Forest.cheapest_draft(self, id: NodeId) -> Draft? {
+  if @cost(id).words > max_example_words { return none }
+  :phrase(draft) = @fill(id, []) else panic("the node is a phrase")
+  draft
+}
+
 // Returns the rest of a path that starts at this node, and nothing of a path that doesn't.
 fn below(id: NodeId, path: [NodeId]) -> [NodeId] {
   if path.first() == id { path[1..] } else { path[..0] }
@@ -194,9 +207,9 @@ fn Forest.add_fills(self, id: NodeId, path: [NodeId], edit fills: List<(Size, Fi
   rest = below(id, path)
   match @nodes[id].shape {
     :either(choices) => @add_fills(rest.first() else choices[0], rest, edit fills)
-    :step(before, slot, fill) => {
+    :step(before, site, fill) => {
       if before is some(earlier) { @add_fills(earlier, rest, edit fills) }
-      fills.push((slot, @fill(fill, rest)))
+      fills.push((site.slot, @fill(fill, rest)))
     }
     :leaf(_) | :phrase(_, _) => panic("a phrase is made of steps")
   }

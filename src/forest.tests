@@ -9,8 +9,8 @@ fn some_ids() -> (WordId, TemplateId) {
 
 // Returns a phrase with two slots, which are both filled by `fill`.
 fn Forest.twice(edit self, template: TemplateId, fill: NodeId) -> NodeId {
-  first = @step(none, 1, fill)
-  both = @step(first, 0, fill)
+  first = @step(none, Site { template, slot: 1 }, fill)
+  both = @step(first, Site { template, slot: 0 }, fill)
   @phrase(template, both)
 }
 

@@ -12,6 +12,9 @@ pub spec fn written_text(pieces: [Piece]) -> [u8] {
 
 const spaces = ascii_set(" \t")
 
+// Says whether the words on either side of this text of a template are neighbors.
+pub fn is_space(text: Str) -> Bool { text.bytes.skip(0, spaces) == text.size }
+
 pub fn add_text(edit pieces: List<Piece>, text: Str) {
   size = text.bytes.skip(0, spaces)
   if size > 0 {

@@ -212,7 +212,7 @@ fn add_steps(
     }
   }
 
-  at = grammar.templates[plan.template].order[turn]
+  site = Site { template: plan.template, slot: grammar.templates[plan.template].order[turn] }
   for index, outcome in outcomes {
     invariant grew(old forest, forest)
     invariant every chosen, _ in old next { next.has(chosen) }
@@ -225,7 +225,7 @@ fn add_steps(
     }
 
     after = state.chosen.after(grammar, plan, turn, outcome.values)
-    next.get_or_insert(after, []).push(forest.step(state.node, at, outcome.node))
+    next.get_or_insert(after, []).push(forest.step(state.node, site, outcome.node))
   }
 }
 

@@ -1,0 +1,94 @@
+import ./course { Course }
+import ./helpers { with_spanish }
+import ./propagation { expand }
+
+const declared = """
+  sound back: c
+  change stress
+    spell el f sg before back: ell'
+    spell el m sg before back: never
+  change joined
+    merge y with el sg: yel
+  change vowel
+    spell y before front: e
+  sound front: e l
+  change intense
+    spell muy before back: mui
+  """
+
+// Returns each change that applies in template t, with its best example.
+fn uses(lines: [Str]) -> List<Text> {
+  course = Course.read(with_spanish([lines.join("\n"), "lesson one", "  exercise t", declared]))
+  grammar = course.grammar
+  exercise = course.lessons[0].assignments[0].exercise
+  var reached = Set<TemplateId>(), examples = List<Text>()
+  found = find_uses(grammar, expand(grammar, exercise, edit reached))
+  for id: ChangeId, name in grammar.changes.names {
+    if found.cost_with(id) is none { continue }
+    examples.push(match found.draft_with(id).map(draft => draft.example(grammar, exercise)) {
+      some(:sentence(text) | :sketch(text)) => "{name}: {text}"
+      none => "{name}: too long"
+    })
+  }
+
+  examples
+}
+
+test "words that agreement keeps apart don't count" {
+  phrase = `template t: {el} {noun: gato casa}` + "\n  agree el with noun"
+  expect uses([phrase]) == ["stress: ell'casa"]
+  expect uses([phrase, each("  only el: m", "  only noun: pl")]) == []
+}
+
+test "words that a slot far away keeps apart don't count" {
+  lines = `template t: {muy} {noun: gato casa}, {y}, {x: el}` + "\n  agree x with noun"
+  expect uses([lines, "  only x: f sg"]) == ["intense: mui casa, y, la"]
+  expect uses([lines, "  only x: m"]) == []
+}
+
+test "a line that's always overruled doesn't count" {
+  start = `template t: {y} {el} {noun: gato casa}` + "\n  agree el with noun"
+  expect uses([start, "  only noun: m sg"]) == ["joined: yel gato"]
+  expect uses([start, "  only noun: f sg"]) == ["stress: e ell'casa", "vowel: e ell'casa"]
+}
+
+test "three words in a row are found however templates divide them" {
+  expect uses([
+    each(
+      `template t: {a} {b} {c}`,
+      `template t: {x: ab} {c}`,
+      `template t: {a} {x: bc}`,
+      `template t: {x: abc}`,
+    ),
+    `template a: {y}`,
+    `template b: {el}` + "\n  only el: f sg\n  alone el",
+    `template c: {casa}` + "\n  only casa: sg",
+    `template ab: {a}{b}`,
+    `template bc: {b} {c}`,
+    `template abc: {a} {bc}`,
+  ]).map(it => copy it.cut(':').0) == ["stress", "vowel"]
+}
+
+test "punctuation at a nested template's end parts its word from the next" {
+  inner = `template x: ({casa}` + "\n  only casa: sg"
+  expect uses([`template t: {muy} {x}`, inner]) == []
+  expect uses([`template t: {x} {casa}`, `template x: {muy})`]) == []
+  expect uses([`template t: {y} {el} {x}`, "  only el: f sg", inner]) == ["joined: yel (casa"]
+  expect uses([`template t: {x} {el} {casa}`, "  only el casa: sg", `template x: {y})`])
+    == ["stress: y) never casa"]
+}
+
+test "the example has the fewest gaps, and then the fewest words" {
+  expect uses([
+    `template t: {x: broken long short y} {casa}`,
+    "  only casa: sg",
+    `template broken: {pez} {muy}` + "\n  only pez: pl",
+    `template long: {a: y} {b: y} {c: y} {muy}`,
+    `template short: {a: y} {b: y} {muy}`,
+  ]) == ["intense: y y mui casa"]
+}
+
+test "a change is found in a sentence of 2^100 words, where its two halves meet" {
+  levels = List.filled_by(100, n => "template t{n + 1}: \{a: t{n}} \{b: t{n}}").join("\n")
+  expect uses([`template t0: {casa} {muy}`, levels, `template t: {t100}`]) == ["intense: too long"]
+}
