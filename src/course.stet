@@ -1,4 +1,5 @@
 // A whole course: its grammar, and its lessons with what they require, teach and practice.
+import ./changes { ChangeId }
 import ./features { Pattern }
 import ./grammar { Grammar, TemplateId }
 import ./lexicon { WordId }
@@ -13,7 +14,7 @@ pub data Assignment { exercise: Exercise, place: Place }
 pub data Lesson { name: Text, place: Place, assignments: List<Assignment> = [] }
 
 // Something that can be taught. A form is its position among its word's forms.
-pub type Material = word(WordId) | form(WordId, Size)
+pub type Material = word(WordId) | form(WordId, Size) | change(ChangeId)
 
 // A lesson introduces the forms of a word that the pattern allows.
 data Teaching { lesson: Size, pattern: Pattern }
@@ -23,6 +24,7 @@ pub type Course {
   pub readonly lessons: List<Lesson>,
   pub readonly routes: Routes,
   teachings: Map<WordId, List<Teaching>>,
+  change_teachers: Map<ChangeId, List<Size>>,
 }
 
 pub fn Course.read(parsed: Outline) -> Course {
@@ -32,15 +34,21 @@ pub fn Course.read(parsed: Outline) -> Course {
   for at, declaration in declarations { by_name.declare(declaration.line, declaration.name, at) }
 
   var lessons = List<Lesson>(), prerequisites = List<Prerequisites>()
-  var teachings = Map<WordId, List<Teaching>>()
+  var teachings = Map<WordId, List<Teaching>>(), change_teachers = Map<ChangeId, List<Size>>()
   for at, declaration in declarations {
     var lesson = Lesson { name: declaration.name, place: declaration.line.place }
     var requirements = List<List<Size>>()
     for line in declaration.details {
       match line.keyword {
         "requires" => requirements.push(read_requirement(by_name, line))
-        "teaches" => for (word, pattern) in read_teachings(grammar, line) {
-          teachings.get_or_insert(word, []).push(Teaching { lesson: at, pattern })
+        "teaches" => {
+          for (word, pattern) in read_teachings(grammar, line) {
+            teachings.get_or_insert(word, []).push(Teaching { lesson: at, pattern })
+          }
+
+          for change in read_taught_changes(grammar, line) {
+            change_teachers.get_or_insert(change, []).push(at)
+          }
         }
         "exercise" => lesson.assignments += read_assignments(grammar, line)
         else => fail line.unknown_keyword("requires, teaches or exercise")
@@ -51,7 +59,7 @@ pub fn Course.read(parsed: Outline) -> Course {
     prerequisites.push(Prerequisites { requirements })
   }
 
-  Course { grammar, lessons, routes: Routes.new(prerequisites), teachings }
+  Course { grammar, lessons, routes: Routes.new(prerequisites), teachings, change_teachers }
 }
 
 fn read_requirement(lessons: Names<Size>, line: Line) -> List<Size> {
@@ -81,11 +89,23 @@ fn read_narrowing(grammar: Grammar, line: Line) -> Pattern {
 
 fn read_teachings(grammar: Grammar, line: Line) -> List<(WordId, Pattern)> {
   pattern = read_narrowing(grammar, line)
-  grammar.fillers(line, line.names).map(filler => {
+  names = line.names.filter(name => grammar.change_named(line, name) is none)
+  grammar.fillers(line, names).map(filler => {
     :word(word) = filler
       else fail line.mistake("`{grammar.name_of(filler)}` is a template, and only words are taught")
     grammar.lexicon.words[word].check_inflects(grammar.features, line, pattern)
     (word, pattern)
+  })
+}
+
+fn read_taught_changes(grammar: Grammar, line: Line) -> List<ChangeId> {
+  line.names.filter_map(name => {
+    change = try grammar.change_named(line, name)
+    if line.rest is not none {
+      fail line.mistake("`{name}` is a change, so it's taught on a line with no values")
+    }
+
+    change
   })
 }
 
@@ -116,6 +136,7 @@ pub spec fn Course.introduces(self, lesson: Size, material: Material) -> Bool {
   match material {
     :word(id) => any form: Size { @teaches_form(lesson, id, form) }
     :form(id, form) => @teaches_form(lesson, id, form)
+    :change(id) => @change_teachers.get(id) is some(lessons) and lessons.has(lesson)
   }
 }
 
@@ -135,6 +156,11 @@ pub fn Course.teachers(self, material: Material) -> List<Size> {
   (word, forms) = match material {
     :word(id) => (id, @grammar.lexicon.words[id].forms[..])
     :form(id, at) => (id, @grammar.lexicon.words[id].forms[at..at + 1])
+    :change(id) => {
+      var lessons = copy (@change_teachers.get(id) else return [])
+      lessons.dedup()
+      return lessons
+    }
   }
 
   teachings = @teachings.get(word) else return []

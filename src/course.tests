@@ -82,3 +82,21 @@ test "a damaged course is refused or checked, and never panics" (
   course = Course.read(outline_of(bytes.utf8_lossy())) catch _ { return }
   expect report.render(course, findings.check(course)).ends_with(".\n")
 }
+
+test "a lesson teaches changes beside words, on a line with no values" {
+  course = Course.read(with_spanish([
+    "change c",
+    "change d",
+    "lesson a",
+    "  teaches gato c c",
+    "lesson b",
+    "  teaches c",
+  ]))
+  expect course.teachers(:change(ChangeId.at(course.grammar.changes.names, 0))) == [0, 1]
+  expect course.teachers(:change(ChangeId.at(course.grammar.changes.names, 1))).is_empty()
+  expect course.teachers(:word(word_named(course, "gato"))) == [0]
+
+  expect refusal("  teaches gato c: sg\nchange c")
+    == "2: `c` is a change, so it's taught on a line with no values"
+  expect refusal("  exercise c\nchange c") == "2: `c` is a change, and not a word, list or template"
+}

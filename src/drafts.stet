@@ -1,11 +1,12 @@
 // One way to fill a template, and how it's shown. This module checks a draft against the template's
 // lines as they were written, and shares nothing with the search that proposes it.
+import ./changes { ChangeId }
 import ./course { Exercise }
 import ./features { Value }
 import ./fillings { is_filling, is_spelled, is_valid, spelling_of, text_of, values_of }
 import ./grammar { Grammar, TemplateId }
 import ./lexicon { WordId }
-import ./pieces { Piece, add_text, changed_text, written_text }
+import ./pieces { Piece, add_text, applies_in, changed_text, written_text }
 
 pub type Fill =
   | word(WordId, reading: Size)
@@ -33,6 +34,10 @@ pub fn Draft.example(self, grammar: Grammar, exercise: Exercise) -> Example {
   if not @comes_from(grammar, exercise) { panic("an example doesn't come from its template") }
   text = changed_text(grammar.changes, @pieces(grammar))
   if @has_gap(grammar) { :sketch(text) } else { :sentence(text) }
+}
+
+pub fn Draft.has_change(self, grammar: Grammar, change: ChangeId) -> Bool {
+  applies_in(grammar.changes, @pieces(grammar), change)
 }
 
 fn Draft.comes_from(self, grammar: Grammar, exercise: Exercise) -> Bool {

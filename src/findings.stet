@@ -2,6 +2,7 @@
 part proofs/findings
 
 import ./agreement { is_all_linked, is_linked, linked_fillings_agree }
+import ./changes { ChangeId }
 import ./course { Course, Exercise, Material }
 import ./drafts { Example, Fill }
 import ./features { Feature, Pattern }
@@ -11,6 +12,7 @@ import ./fillings {
 import ./forest { Cost, Expansion, Leaf, Site }
 import ./grammar { Grammar, TemplateId }
 import ./lexicon { WordId }
+import ./neighbors { Uses, find_uses }
 import ./outline { Place }
 import ./propagation { expand }
 import ./syllabus { Syllabus }
@@ -191,6 +193,7 @@ fn Findings.check_exercise(
   @ways = sum(@ways, expansion.ways())
   @check_fillers(course, exercise, expansion)
   @check_taught(course, edit syllabus, exercise, expansion, users)
+  @check_changes(course, edit syllabus, exercise, expansion, users)
 }
 
 // A template that no lesson reaches is checked by itself. The outermost go first, so that a nested
@@ -338,6 +341,64 @@ fn Findings.check_taught(
       })
     }
   }
+}
+
+fn Findings.check_changes(
+  edit self,
+  course: Course,
+  edit syllabus: Syllabus,
+  exercise: Exercise,
+  expansion: Expansion,
+  users: [(Size, Place)],
+) {
+  proved require identical(syllabus.course, course)
+  claim identical(syllabus.course, course) and @build_on(old self, course)
+
+  // Changes are only searched for if some lesson lacks one.
+  untaught = untaught_changes(course, edit syllabus, users)
+  if untaught.is_empty() { return }
+
+  found = find_uses(course.grammar, expansion)
+  for (change, lesson, place) in untaught {
+    cost = found.cost_with(change) else continue
+    @offer(:untaught(lesson, :change(change)), place, cost, () => {
+      change_witness(course.grammar, exercise, found, change, cost)
+    })
+  }
+}
+
+fn untaught_changes(
+  course: Course,
+  edit syllabus: Syllabus,
+  users: [(Size, Place)],
+) -> List<(ChangeId, Size, Place)> {
+  proved require identical(syllabus.course, course)
+  claim identical(syllabus.course, course)
+  claim every it in result { not course.is_taught(it.1, :change(it.0)) }
+
+  var untaught = List<(ChangeId, Size, Place)>()
+  for change: ChangeId, _ in course.grammar.changes.names {
+    for (lesson, place) in users {
+      if not syllabus.is_taught(lesson, :change(change)) { untaught.push((change, lesson, place)) }
+    }
+  }
+
+  untaught
+}
+
+fn change_witness(
+  grammar: Grammar,
+  exercise: Exercise,
+  found: Uses,
+  change: ChangeId,
+  cost: Cost,
+) -> Witness {
+  example = found.draft_with(change).map(draft => {
+    if not draft.has_change(grammar, change) { panic("a change doesn't apply in its example") }
+    draft.example(grammar, exercise)
+  })
+
+  Witness { template: exercise.template, cost, example }
 }
 
 fn witness(

@@ -127,6 +127,11 @@ pub fn Grammar.fillers(self, line: Line, names: [Text]) -> List<Filler> {
   fillers.into_list()
 }
 
+// Returns none if the name stands for a word, a list or a template.
+pub fn Grammar.change_named(self, line: Line, name: Str) -> ChangeId? {
+  if @sources.find(line, name) is :change(id) { id } else { none }
+}
+
 // Refuses a list, even if it has just one word.
 pub fn Grammar.find_word(self, line: Line, name: Str) -> WordId {
   if @sources.find(line, name) is :fillers([:word(id)]) and @lexicon.words[id].name == name {

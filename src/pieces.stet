@@ -1,6 +1,6 @@
 // A sentence as a row of pieces, in which neighbors stand side by side, and its text once the
 // changes are made.
-import ./changes { Changes, Neighbor, Rule, nobody }
+import ./changes { ChangeId, Changes, Neighbor, Rule, nobody }
 
 // A word, a gap or some punctuation, with the spaces and tabs that follow it.
 pub data Piece { word: Neighbor = nobody, text: Text, space: Text = "" }
@@ -56,4 +56,12 @@ pub fn changed_text(changes: Changes, pieces: [Piece]) -> Text {
   var text = ""
   for at in 0..pieces.size { text.add(shown_at(changes, pieces, at)) }
   text
+}
+
+pub fn applies_in(changes: Changes, pieces: [Piece], change: ChangeId) -> Bool {
+  for at in 0..pieces.size {
+    if rule_at(changes, pieces, at)?.change == change { return true }
+  }
+
+  false
 }

@@ -47,6 +47,8 @@ fn headline(course: Course, fault: Fault) -> Text {
       values = grammar.features.describe(word.forms[form].values)
       "untaught form: lesson `{course.lessons[lesson].name}` uses `{word.name}` as {values}"
     }
+    :untaught(lesson, :change(id)) =>
+      "untaught change: lesson `{course.lessons[lesson].name}` uses `{grammar.changes.names[id]}`"
   }
 }
 

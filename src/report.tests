@@ -185,3 +185,48 @@ test "a nested template with three features is passed over if any of them doesn'
       "1 problem.",
     ]
 }
+
+const joined = "change joined\n  merge y with muy: ymuy"
+
+test "an untaught change is reported once for a lesson, at the exercise with the best example" {
+  expect report_on([
+    "lesson a",
+    "  teaches y muy",
+    "  exercise long",
+    "  exercise short",
+    "  exercise same",
+    "lesson b",
+    "  teaches y muy",
+    "  exercise long",
+    "lesson c",
+    "  teaches joined",
+    `template long: {y} {muy} {x: y}`,
+    `template short: {y} {muy}`,
+    `template same: {y} {muy}!`,
+    joined,
+  ])
+    == [
+      "c:4: untaught change: lesson `a` uses `joined`",
+      "  sentence from `short`: ymuy",
+      "  taught in `c`, which this lesson doesn't require",
+      "c:8: untaught change: lesson `b` uses `joined`",
+      "  sentence from `long`: ymuy y",
+      "  taught in `c`, which this lesson doesn't require",
+      "2 problems.",
+    ]
+}
+
+test "the words beneath a change have to be taught, whether or not it is" {
+  lines = report_on(["lesson a", "  teaches y", "  exercise t", `template t: {y} {muy}`, joined])
+  expect lines.filter(line => line.starts_with("c:")) == [
+    "c:3: untaught word: lesson `a` uses `muy`",
+    "c:3: untaught change: lesson `a` uses `joined`",
+  ]
+}
+
+test "a change isn't untaught in a lesson with no route, or a template with no lesson" {
+  template = `template t: {y} {muy}`
+  expect report_on([template, joined])[0].starts_with("No problems")
+  expect report_on(["lesson a", "  requires a", "  exercise t", template, joined])
+    == ["c:1: no route: the prerequisites of lesson `a` can never be met", "1 problem."]
+}

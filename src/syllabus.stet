@@ -1,4 +1,4 @@
-// Says which words and forms a lesson can count on.
+// Says which words, forms and changes a lesson can count on.
 import ./course { Course, Material }
 import ./lexicon { WordId }
 
@@ -37,7 +37,7 @@ pub fn Syllabus.untaught(edit self, lesson: Size, word: WordId, form: Size) -> M
   if @is_taught(lesson, :word(word)) { :form(word, form) } else { :word(word) }
 }
 
-fn Syllabus.is_taught(edit self, lesson: Size, material: Material) -> Bool {
+pub fn Syllabus.is_taught(edit self, lesson: Size, material: Material) -> Bool {
   claim identical(@course, old @course)
   claim result == @course.is_taught(lesson, material)
 
