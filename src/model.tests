@@ -1,14 +1,20 @@
 // Compares the report on a random course with a slow model, which lists every sentence and every
 // route. The model follows README.md, and calls none of the program's code.
+import random
 import ./course { Course }
 import ./findings
-import ./helpers { outline_of }
+import ./helpers { mistake_in, outline_of }
 import ./report
-import ./samples { Exercise, Filler, Reading, Sample, Template, about }
+import ./samples { ChangeLine, Exercise, Filler, Reading, Sample, Template, about, allows }
+
+// A word that's written down, or else a gap or some of a template's text.
+pub data Token { text: Text, word: Reading? = none }
 
 // A filled slot or template. `blanks` has the headline of each slot that nothing fits.
 pub data Filling {
-  text: Text,
+  tokens: List<Token>,
+  text: Text = "",           // only of a whole sentence, and with its changes
+  changes: List<Text> = [],  // those that apply in a whole sentence
   values: List<Text> = [],
   words: List<Reading> = [],
   blanks: List<Text> = [],
@@ -16,13 +22,14 @@ pub data Filling {
   has_clash: Bool = false,  // among its own slots, and not inside them
 }
 
-fn allows(pattern: [Text], values: [Text]) -> Bool {
-  values.all(value => pattern.has(value) or about(pattern, value[..1]).is_empty())
-}
-
 fn word_fillings(sample: Sample, word: Size) -> List<Filling> {
   sample.words[word].map(it => Filling {
-    text: it.spelling else if it.form == "" { "[{it.word}]" } else { "[{it.word}: {it.form}]" },
+    tokens: [
+      match it.spelling {
+        some(text) => Token { text, word: it }
+        none => Token { text: if it.form == "" { "[{it.word}]" } else { "[{it.word}: {it.form}]" } }
+      },
+    ],
     values: it.values,
     words: [it],
     loose: it.agrees.flat_map(feature => about(it.values, feature)),
@@ -36,8 +43,13 @@ fn joined(
   slots: [Filling],
   source: fn(Size, Str) -> Size,
 ) -> Filling {
+  var tokens: List<Token> = [Token { text: template.texts[0] }]
+  for position, at in template.shown {
+    tokens += slots[at].tokens + [Token { text: template.texts[position + 1] }]
+  }
+
   Filling {
-    text: template.shown.map(at => slots[at].text).join(" "),
+    tokens,
     values: sample.feature_names().flat_map(feature => {
       head = sample.head(template, feature) else return about(template.own, feature)
       about(slots[source(head, feature)].values, feature)
@@ -45,6 +57,67 @@ fn joined(
     words: slots.flat_map(slot => slot.words),
     blanks: slots.flat_map(slot => slot.blanks),
   }
+}
+
+// Returns the position of the word's next neighbor.
+fn next_neighbor(tokens: [Token], at: Size) -> Size? {
+  for next in at + 1..tokens.size {
+    if tokens[next].word is not none { return next }
+    if not tokens[next].text.chars.all(c => c is ' ' | '\t') { return none }
+  }
+
+  none
+}
+
+// Returns the position of the last word that the line would replace, if it fits at `at`.
+fn fit_of(sample: Sample, line: ChangeLine, tokens: [Token], at: Size) -> Size? {
+  if not line.first.covers(try tokens[at].word) { return none }
+  var last = at
+  if line.second is some(second) {
+    last = try next_neighbor(tokens, at)
+    if not second.covers(try tokens[last].word) { return none }
+  }
+
+  sound = line.sound else return last
+  if sample.has_sound(try tokens[try next_neighbor(tokens, last)].word, sound) {
+    last
+  } else {
+    none
+  }
+}
+
+// Makes a pass over the sentence for each of the three kinds of line.
+fn with_changes(sample: Sample, take filling: Filling) -> Filling {
+  tokens = copy filling.tokens
+  spells = sample.change_lines.filter(line => line.second is none)
+  merges = sample.change_lines.filter(line => line.second is not none)
+  var new_texts = Map<Size, Text>()
+  for line in merges.filter(it => it.sound is not none)
+      + merges.filter(it => it.sound is none)
+      + spells {
+    for at in 0..tokens.size {
+      last = fit_of(sample, line, tokens, at) else continue
+      if new_texts.has(at) or new_texts.has(last) { continue }
+      if line.sound is none and spells.any(it => fit_of(sample, it, tokens, last) is not none) {
+        continue
+      }
+
+      for replaced in at..=last { new_texts[replaced] = "" }
+      new_texts[at] = line.spelling
+      filling.changes.push(line.change)
+    }
+  }
+
+  var drops_space = false
+  for at, token in tokens {
+    var text = new_texts.get(at) else token.text
+    while drops_space and text.bytes.first() is some(' ' | '\t') { text = copy text[1..] }
+    if text.is_empty() { continue }
+    filling.text += text
+    drops_space = new_texts.has(at) and (text.ends_with("'") or text.ends_with("’"))
+  }
+
+  filling
 }
 
 // The first model tries every combination of fillers, and keeps those that meet each line as
@@ -106,6 +179,15 @@ fn attempts(sample: Sample, id: Size, demand: [Text], edit reached: Set<Size>) -
   rows.map(row => joined(sample, template, row, (head, feature) => template.origin(head, feature)))
 }
 
+fn whole_attempts(
+  sample: Sample,
+  id: Size,
+  demand: [Text],
+  edit reached: Set<Size>,
+) -> List<Filling> {
+  attempts(sample, id, demand, edit reached).map(it => with_changes(sample, it))
+}
+
 fn slot_attempts(
   sample: Sample,
   id: Size,
@@ -118,7 +200,7 @@ fn slot_attempts(
   var needed = restrictions(sample, template, at, demand) else panic("the demand was checked")
   for feature, _ in template.slots[at].leaders {
     value = about(row[template.origin(at, feature)].values, feature)
-    if value.is_empty() { return [Filling { text: "[s{at}?]" }] }
+    if value.is_empty() { return [Filling { tokens: [Token { text: "[s{at}?]" }] }] }
     needed += value
   }
 
@@ -138,7 +220,12 @@ fn slot_attempts(
     "has nothing that is {wanted.filter(it => it != "").join(" ")}"
   }
 
-  [Filling { text: "[s{at}?]", blanks: ["no fitting word: slot `s{at}` of `t{id}` {why}"] }]
+  [
+    Filling {
+      tokens: [Token { text: "[s{at}?]" }],
+      blanks: ["no fitting word: slot `s{at}` of `t{id}` {why}"],
+    },
+  ]
 }
 
 fn is_demanded(
@@ -204,8 +291,9 @@ fn routes_from(sample: Sample, route: List<Size>) -> List<List<Size>> {
   routes
 }
 
-// An empty form stands for any form of the word.
+// An empty form stands for any form of the word, or for a change of that name.
 fn introduces(sample: Sample, route: [Size], word: Str, form: Str) -> Bool {
+  if route.any(lesson => sample.lessons[lesson].changes.any(it => it == word)) { return true }
   forms = sample.words
     .flat_map(it => it)
     .filter(it => it.word == word and (form == "" or it.form == form))
@@ -258,6 +346,15 @@ fn Expected.add_untaught(
       if filling.words.has(it) { @add(headline, template, filling) }
     }
   }
+
+  for change in Set.of(fillings.flat_map(filling => filling.changes)) {
+    if routes.all(route => introduces(sample, route, change, "")) { continue }
+    for filling in fillings {
+      if filling.changes.has(change) {
+        @add("untaught change: lesson `l{lesson}` uses `{change}`", template, filling)
+      }
+    }
+  }
 }
 
 // A slot may leave a feature to the outer template if it gives the value of every head.
@@ -286,7 +383,7 @@ fn expected_for(sample: Sample) -> (Expected, Int) {
 
     for exercise in lesson.exercises {
       template = exercise.template
-      fillings = attempts(sample, template, exercise.demand, edit reached)
+      fillings = whole_attempts(sample, template, exercise.demand, edit reached)
       expected.add_gaps(template, fillings)
       expected.add_untaught(sample, at, template, fillings)
       ways[exercise] = fillings.size
@@ -310,7 +407,7 @@ fn expected_for(sample: Sample) -> (Expected, Int) {
 
   for at in reverse 0..sample.templates.size {
     if not reached.has(at) {
-      expected.add_gaps(at, attempts(sample, at, [], edit reached))
+      expected.add_gaps(at, whole_attempts(sample, at, [], edit reached))
     }
   }
 
@@ -341,7 +438,7 @@ test "the attempts with no blank are exactly the combinations that agree" (seed:
   sample = each_sample(seed)
   var reached = Set<Size>()
   for exercise in sample.lessons.flat_map(lesson => lesson.exercises) {
-    whole = attempts(sample, exercise.template, exercise.demand, edit reached)
+    whole = whole_attempts(sample, exercise.template, exercise.demand, edit reached)
       .filter(it => it.blanks.is_empty())
     expect whole
       == sentences_of(sample, exercise).map(it => Filling { ..it, loose: [], has_clash: false })
@@ -386,7 +483,9 @@ fn report_on(sample: Sample) -> Text {
 }
 
 pub fn sentences_of(sample: Sample, exercise: Exercise) -> List<Filling> {
-  agreeing(sample, :template(exercise.template)).filter(it => allows(exercise.demand, it.values))
+  agreeing(sample, :template(exercise.template))
+    .filter(it => allows(exercise.demand, it.values))
+    .map(it => with_changes(sample, it))
 }
 
 // An unlinked word may match its own template by chance, and only clash further out. So it's enough
@@ -428,7 +527,25 @@ test "a course that passes has sentences, and shows no learner a gap or a new fo
         expect it.spelling is not none
         expect routes.all(route => introduces(sample, route, it.word, it.form))
       }
+
+      for change in Set.of(sentences.flat_map(sentence => sentence.changes)) {
+        expect routes.all(route => introduces(sample, route, change, ""))
+      }
     }
+  }
+}
+
+test "a line of a change is refused just where the model refuses it" (seed: u64) {
+  sample = each_sample(seed)
+  if sample.sounds.is_empty() { return }
+  var rng = random.new(seed)
+  line = sample.random_line(edit rng, "extra")
+  text = "{sample.text}change extra\n{line.written()}"
+  refusal = mistake_in(() => Course.read(outline_of(text)))
+  expect if sample.refuses(line) {
+    refusal.starts_with("{text.count("\n")}: ")
+  } else {
+    refusal == "no mistake"
   }
 }
 
@@ -473,12 +590,18 @@ const problem_kinds: List<Text> = [
   "no route",
   "untaught word",
   "untaught form",
+  "untaught change",
   "not on the route",
 ]
 
 fn uses_of_lines(sample: Sample) -> List<(Text, Bool)> {
   slots = sample.templates.flat_map(template => template.slots)
   agreeing_slots = slots.filter(slot => slot.fillers.any(it => sample.agrees_in(it, "a")))
+  used = sample.lessons
+    .flat_map(lesson => lesson.exercises)
+    .flat_map(exercise => sentences_of(sample, exercise))
+    .flat_map(sentence => sentence.changes)
+  applied = sample.change_lines.filter(line => used.has(line.change))
   [
     ("a class's agreement", agreeing_slots.any(slot => slot.leaders.has("a"))),
     ("alone", agreeing_slots.any(slot => slot.is_alone)),
@@ -489,6 +612,8 @@ fn uses_of_lines(sample: Sample) -> List<(Text, Bool)> {
     ("two heads", sample.templates.any(template => template.heads.size > 1)),
     ("own values", sample.templates.any(template => not template.own.is_empty())),
     ("two exercises", sample.lessons.any(lesson => Set.of(lesson.exercises).size > 1)),
+    ("a new spelling", applied.any(line => line.second is none)),
+    ("a plain merge", applied.any(line => line.sound is none)),
     ("two `agrees` lines", has_two_lines(sample, "agrees")),
     ("two `head` lines", has_two_lines(sample, "head")),
     ("two `alone` lines", has_two_lines(sample, "alone")),

@@ -73,6 +73,7 @@ pub data Slot {
 pub data Template {
   slots: List<Slot> = [],
   shown: List<Size> = [],
+  texts: List<Text> = [],  // before each slot in the text, and after the last
   heads: List<Size> = [],
   own: List<Text> = [],
   safe: List<Text>,  // a value of each feature that every line allows, so that no two contradict
@@ -84,7 +85,16 @@ pub data Lesson {
   requirements: List<List<Size>>,
   teaches: List<(Text, List<Text>)>,
   exercises: List<Exercise>,
+  changes: List<Text> = [],
 }
+
+pub data Sound { beginnings: List<Text>, except: List<Text> }
+
+// A word, and the values that pick its forms.
+pub data Pick { word: Text, values: List<Text> }
+
+// A `spell` line, or a `merge` line if it has a second word.
+pub data ChangeLine { change: Text, first: Pick, second: Pick?, sound: Size?, spelling: Text }
 
 pub data Sample {
   is_careful: Bool,  // Its author seldom slips, so it may well pass.
@@ -92,6 +102,8 @@ pub data Sample {
   words: List<List<Reading>> = [],
   lists: List<List<Filler>> = [],
   templates: List<Template> = [],
+  sounds: List<Sound> = [],
+  change_lines: List<ChangeLine> = [],
   lessons: List<Lesson> = [],
   text: Text = "",
 }
@@ -154,6 +166,8 @@ pub fn Sample.new(seed: u64, feature_count: Size = 2) -> Sample {
     for _ in 0..rng.below(3) { sample.add_list(edit rng) }
     sample.add_template(edit rng)
   }
+
+  if rng.below(4) > 0 { sample.add_changes(edit rng) }
 
   count = 1 + rng.below(4)
   for _ in 0..count { sample.add_lesson(edit rng, count) }
@@ -320,6 +334,7 @@ fn Sample.add_template(edit self, edit rng: Rng) {
     }
   }
 
+  template.texts = random_texts(edit rng, template.slots.size)
   details = @details(edit rng, template)
   @text += "template t{@templates.size}: {template.wording()}\n"
   for line in details { @text += "  {line}\n" }
@@ -338,7 +353,26 @@ fn Sample.constrain(self, edit rng: Rng, template: Template, edit slot: Slot) {
   }
 }
 
-fn Template.wording(self) -> Text { @shown.map(at => "\{s{at}: {@slots[at].sources}}").join(" ") }
+// Most slots are neighbors.
+fn random_texts(edit rng: Rng, slots: Size) -> List<Text> {
+  List.filled_by(slots + 1, at => {
+    if at == 0 {
+      return if rng.below(8) == 0 { "( " } else { "" }
+    }
+
+    if at == slots { return ["", "", "", "", "", "", ".", " !"][rng.below(8)] }
+    [" ", " ", " ", " ", " ", "", " \t", ", ", " - ", "\u{a0}"][rng.below(10)]
+  })
+}
+
+fn Template.wording(self) -> Text {
+  var text = @texts[0]
+  for position, at in @shown {
+    text += "\{s{at}: {@slots[at].sources}}{@texts[position + 1]}"
+  }
+
+  text
+}
 
 // Returns the lines below a template, in any order. Slots may share a line, or each have their own.
 fn Sample.details(self, edit rng: Rng, template: Template) -> List<Text> {
@@ -410,6 +444,12 @@ fn Sample.add_lesson(edit self, edit rng: Rng, lesson_count: Size) {
     for word in words { lesson.teaches.push(("w{word}", values)) }
   }
 
+  for change in Set.of(@change_lines.map(line => line.change)) {
+    if @slips(edit rng, 2) { continue }
+    @text += "  teaches {change}\n"
+    lesson.changes.push(change)
+  }
+
   for _ in 0..=rng.below(2) { lesson.exercises += @add_exercise_line(edit rng) }
   @lessons.push(lesson)
 }
@@ -427,4 +467,100 @@ fn Sample.add_exercise_line(edit self, edit rng: Rng) -> List<Exercise> {
 
   @text += "  exercise {name}{narrowing(demand)}\n"
   templates.map(template => Exercise { template, demand })
+}
+
+fn Sample.add_changes(edit self, edit rng: Rng) {
+  for _ in 0..=rng.below(3) { @add_sound(edit rng) }
+
+  var count = 0
+  for _ in 0..rng.below(25) {
+    is_new = count == 0 or rng.below(4) > 0
+    line = @random_line(edit rng, "c{if is_new { count } else { count - 1 }}")
+    if @refuses(line) { continue }
+    if is_new {
+      @text += "change {line.change}\n"
+      count += 1
+    }
+
+    @text += line.written()
+    @change_lines.push(line)
+  }
+}
+
+// A beginning covers all of a word's forms, or only some.
+fn Sample.add_sound(edit self, edit rng: Rng) {
+  beginnings = List.filled_by(1 + rng.below(4), _ => {
+    "{["w", "W"][rng.below(2)]}{rng.below(@words.size)}{["", "", "_a0", "_b1"][rng.below(4)]}"
+  })
+
+  except: List<Text> = if rng.below(3) == 0 { ["w{rng.below(@words.size)}"] } else { [] }
+  @text += "sound z{@sounds.size}: {beginnings.join(" ")}\n"
+  for word in except { @text += "  except {word}\n" }
+  @sounds.push(Sound { beginnings, except })
+}
+
+fn Sample.random_pick(self, edit rng: Rng) -> Pick {
+  reading = @words[rng.below(@words.size)][0]
+  values = @feature_names().flat_map(feature => {
+    if not reading.form.contains(feature) or rng.below(4) > 0 { return List<Text>() }
+    @some_values(edit rng, feature)
+  })
+
+  Pick { word: reading.word, values }
+}
+
+// A new spelling has a "w" for each word that it stands for, as a form's has one.
+pub fn Sample.random_line(self, edit rng: Rng, change: Str) -> ChangeLine {
+  is_merge = rng.below(3) > 0
+  ChangeLine {
+    change,
+    first: @random_pick(edit rng),
+    second: if is_merge { @random_pick(edit rng) } else { none },
+    sound: if is_merge and rng.below(2) == 0 { none } else { rng.below(@sounds.size) },
+    spelling: "{if is_merge { "ww" } else { "w" }}x{@change_lines.size}{["", "", "'", "’"][rng.below(4)]}",
+  }
+}
+
+fn Pick.written(self) -> Text { "{@word} {@values.join(" ")}" }
+
+pub fn ChangeLine.written(self) -> Text {
+  words = match @second {
+    some(second) => "merge {@first.written()} with {second.written()}"
+    none => "spell {@first.written()}"
+  }
+
+  "  {words}{@sound.map(at => " before z{at}") else ""}: {@spelling}\n"
+}
+
+pub fn allows(pattern: [Text], values: [Text]) -> Bool {
+  values.all(value => pattern.has(value) or about(pattern, value[..1]).is_empty())
+}
+
+pub fn Pick.covers(self, reading: Reading) -> Bool {
+  @word == reading.word and allows(@values, reading.values)
+}
+
+pub fn Sample.has_sound(self, reading: Reading, sound: Size) -> Bool {
+  spelling = reading.spelling else return false
+  @sounds[sound].beginnings.any(it => spelling.starts_with(it.lower_ascii()))
+    and not @sounds[sound].except.has(reading.word)
+}
+
+// Says whether README.md refuses this line beside those that the course has.
+pub fn Sample.refuses(self, line: ChangeLine) -> Bool {
+  merges = (@change_lines + [line]).filter(it => it.second is not none)
+  if merges.any(a => merges.any(b => a.first.word == b.second?.word)) { return true }
+
+  readings = @words.flat_map(it => it)
+  @change_lines.any(other => {
+    if (other.second is none) != (line.second is none) { return false }
+    if (other.sound is none) != (line.sound is none) { return false }
+    if not readings.any(it => line.first.covers(it) and other.first.covers(it)) { return false }
+    if line.second is some(a) and other.second is some(b) {
+      if not readings.any(it => a.covers(it) and b.covers(it)) { return false }
+    }
+
+    (some(ours), some(theirs)) = (line.sound, other.sound) else return true
+    readings.any(it => @has_sound(it, ours) and @has_sound(it, theirs))
+  })
 }
