@@ -1,9 +1,14 @@
 // Compares the report on a random course with a slow model, which lists every sentence and every
 // route. The model follows README.md, and calls none of the program's code.
 import random
+import ./changes { ChangeId }
 import ./course { Course }
+import ./features { Pattern }
 import ./findings
+import ./grammar { TemplateId }
 import ./helpers { mistake_in, outline_of }
+import ./neighbors { find_uses }
+import ./propagation { expand }
 import ./report
 import ./samples { ChangeLine, Exercise, Filler, Reading, Sample, Template, about, allows }
 
@@ -531,6 +536,29 @@ test "a course that passes has sentences, and shows no learner a gap or a new fo
       for change in Set.of(sentences.flat_map(sentence => sentence.changes)) {
         expect routes.all(route => introduces(sample, route, change, ""))
       }
+    }
+  }
+}
+
+test "just the changes that apply in nested templates are found, with their best examples" (
+  seed: u64,
+) {
+  set_time_limit(120s)
+  sample = Sample.deeply_nested(seed +% u64(each(0..4)))
+  grammar = Course.read(outline_of(sample.text)).grammar
+  for id: TemplateId, template in grammar.templates {
+    var reached = Set<Size>(), expanded = Set<TemplateId>()
+    at = Size(try template.name[1..].to_int())
+    fillings = whole_attempts(sample, at, [], edit reached)
+    exercise = course.Exercise { template: id, demand: Pattern {} }
+    found = find_uses(grammar, expand(grammar, exercise, edit expanded))
+    for change: ChangeId, name in grammar.changes.names {
+      examples = fillings.filter(it => it.changes.has(name)).map(it => it.text)
+      expect found.cost_with(change).map(it => (it.gaps, it.words))
+        == examples.map(it => cost(it)).min()
+      if examples.is_empty() { continue }
+      example = (try found.draft_with(change)).example(grammar, exercise)
+      expect example is :sentence(text) | :sketch(text) and examples.has(text)
     }
   }
 }

@@ -155,13 +155,7 @@ const max_combinations = 600
 pub fn Sample.new(seed: u64, feature_count: Size = 2) -> Sample {
   var rng = random.new(seed)
   features = random_features(edit rng, feature_count)
-  var sample = Sample { is_careful: rng.below(2) == 0, features }
-  for name, feature in features {
-    sample.text += "feature {name}: {feature.values.join(" ")}\n"
-  }
-
-  for class in Class.all { sample.add_class(edit rng, class) }
-  for _ in 0..5 { sample.add_word(edit rng) }
+  var sample = Sample.with_words(edit rng, features)
   for _ in 0..=rng.below(3) {
     for _ in 0..rng.below(3) { sample.add_list(edit rng) }
     sample.add_template(edit rng)
@@ -171,6 +165,30 @@ pub fn Sample.new(seed: u64, feature_count: Size = 2) -> Sample {
 
   count = 1 + rng.below(4)
   for _ in 0..count { sample.add_lesson(edit rng, count) }
+  sample
+}
+
+// Returns a course with few forms, which leaves room for many nested templates. It has no lessons.
+pub fn Sample.deeply_nested(seed: u64) -> Sample {
+  var rng = random.new(seed)
+  var sample = Sample.with_words(edit rng, Map.of_pairs([
+    ("a", Feature { kind: :gender, values: ["a0"] }),
+    ("b", Feature { kind: :number, values: ["b0", "b1"] }),
+  ]))
+
+  for _ in 0..8 { sample.add_template(edit rng) }
+  sample.add_changes(edit rng)
+  sample
+}
+
+fn Sample.with_words(edit rng: Rng, features: Map<Text, Feature>) -> Sample {
+  var sample = Sample { is_careful: rng.below(2) == 0, features }
+  for name, feature in features {
+    sample.text += "feature {name}: {feature.values.join(" ")}\n"
+  }
+
+  for class in Class.all { sample.add_class(edit rng, class) }
+  for _ in 0..5 { sample.add_word(edit rng) }
   sample
 }
 
