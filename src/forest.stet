@@ -33,6 +33,16 @@ pub type Shape =
   | step(before: NodeId?, Site, fill: NodeId)  // some of a template's slots, and one more
   | phrase(TemplateId, steps: NodeId)
 
+pub fn Shape.children(self) -> List<NodeId> {
+  match self {
+    :leaf(_) => []
+    :either(choices) => choices
+    :step(none, _, fill) => [fill]
+    :step(some(before), _, fill) => [before, fill]
+    :phrase(_, steps) => [steps]
+  }
+}
+
 pub type Node {
   pub readonly shape: Shape,
   cost: Cost,  // of its cheapest way

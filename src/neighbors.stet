@@ -243,6 +243,16 @@ fn mark_phrase(
   marks
 }
 
+// A node's marks take much more memory than the node, so they're dropped after their last use.
+fn find_last_parents(forest: Forest) -> SideTable<NodeId, NodeId?> {
+  var last_parents = SideTable<NodeId, NodeId?>.filled(forest.nodes, none)
+  for id: NodeId, node in forest.nodes {
+    for child in node.shape.children() { last_parents[child] = id }
+  }
+
+  last_parents
+}
+
 // The changes that apply in an exercise, each with its best example.
 pub type Uses { forest: Forest, by_change: Map<ChangeId, NodeId> }
 
@@ -250,6 +260,7 @@ pub fn find_uses(grammar: Grammar, expansion: Expansion) -> Uses {
   // The marked ways are added to a copy of the forest.
   var forest = copy expansion.forest
   var found = SideTable<NodeId, Marks>.new(), layouts = Map<TemplateId, Layout>()
+  last_parents = find_last_parents(expansion.forest)
   for id: NodeId, node in expansion.forest.nodes {
     marks = match node.shape {
       :leaf(leaf) => mark_leaf(grammar, id, leaf)
@@ -264,6 +275,9 @@ pub fn find_uses(grammar: Grammar, expansion: Expansion) -> Uses {
     }
 
     found.push(marks)
+    for child in node.shape.children() {
+      if last_parents[child] == id { found[child] = Marks() }
+    }
   }
 
   // There's nobody beyond the ends of the sentence.
