@@ -2,6 +2,7 @@
 """Runs the built program, $PROGRAM, on courses far too large to check sentence by sentence."""
 import os
 import random
+import re
 import subprocess
 
 GRAMMAR = """\
@@ -132,3 +133,45 @@ chain = ["word w: noun m", "  form: w", "list l0: w", "template t: {l100000}", "
 for n in range(1, 100_001):
     chain += [f"list l{n}: l{n - 1}", f"lesson s{n}", f"  requires s{n - 1}"]
 expect(check(chain + ["  exercise t"]), (0, "No problems in 100,001 lessons, with 8 ways to fill the exercises.\n"))
+
+
+def many_changes(count):
+    """Change m{n} merges f{n} with s{n}, and v{n} respells s{n} before a vowel. No word is in two."""
+    lines = ["sound vowel: a", "list all: " + " ".join(f"{kind}{n}" for kind in "fsa" for n in range(count))]
+    for n in range(count):
+        for kind in "fsa":
+            lines += [f"word {kind}{n}: noun {'mf'[n % 2]}", f"  form: {kind}{n}"]
+        lines += [f"change m{n}", f"  merge f{n} with s{n}: m{n}"]
+        lines += [f"change v{n}", f"  spell s{n} before vowel: v{n}'"]
+    return lines
+
+
+def untaught_changes(lines, exercise):
+    """Returns each change that's reported in a lesson which teaches every word, with its example."""
+    code, report = check(lines + ["lesson one", "  teaches all", f"  exercise {exercise}"])
+    found = re.findall(r"untaught change: lesson `one` uses `(\w+)`\n  (.*)\n", report)
+    expect((code, report.splitlines()[-1]), (1, f"{len(found):,} problem{'s' * (len(found) > 1)}."))
+    return dict(found)
+
+
+# Forty slots agree in pairs, in an order that has nothing to do with the text. Each has 300 words.
+slots = [f"{{x{n}: all}}" for n in range(40)]
+random.Random(0).shuffle(slots)
+pairs = [f"  agree x{n + 1} with x{n}: gender number" for n in range(0, 40, 2)]
+found = untaught_changes(many_changes(100) + ["template t: " + " ".join(slots)] + pairs, "t")
+expect(len(found), 200)
+for change, example in found.items():
+    expect(bool(re.search(rf" {change}\b|'{change}\b", example)), True)
+
+# With a comma after all but one slot, just the changes between those two can apply.
+text = ", ".join(slots[:20]) + ", {s7} " + ", ".join(slots[20:])
+expect(list(untaught_changes(many_changes(100) + ["template t: " + text] + pairs, "t")), ["v7"])
+
+# The two words of a merge are 10,000 levels apart.
+chain = ["template t1: {s3}"] + [f"template t{n}: {{t{n - 1}}}" for n in range(2, 10_000)]
+found = untaught_changes(many_changes(10) + chain + ["template t: {f3} {t9999}"], "t")
+expect(found, {"m3": "sentence from `t`: m3"})
+
+# Each of the 500 exercises is searched for a change that's never taught, and never applies.
+never = ["sound vowel: a", "change never", "  spell a0_0 before vowel: x"]
+expect(check(long_course(500) + never), (0, f"No problems in 1,500 lessons, with {ways:,} ways to fill the exercises.\n"))

@@ -26,6 +26,14 @@ expect_text out 'No problems in 4 lessons, with 30 ways to fill the exercises.'
 expect_exit 1 "$PROGRAM" examples/spanish.course examples/faulty-lesson.course
 diff examples/faulty-lesson.report out
 
+expect_exit 0 "$PROGRAM" examples/french.course
+expect_text out 'No problems in 2 lessons, with 42 ways to fill the exercises.'
+
+grep -v 'teaches contraction' examples/french.course > french.course
+expect_exit 1 "$PROGRAM" french.course
+expect_text out 'french.course:59: untaught change: lesson `liking` uses `contraction`'
+expect_text out "sentence from \`likes\`: j'aime l'ami du chat."
+
 # The second head is free, so this would yield "el gato es el vaca".
 cat > two-heads <<'END'
 template t: {el} {n: animals}
