@@ -108,6 +108,60 @@ pub type Changes {
   firsts: Map<WordId, Place> = Map(),
   seconds: Map<WordId, Place> = Map(),
 }
+  claim every words, rules in @by_words {
+    every rule in rules { words == (rule.first.word, rule.second?.word) }
+  }
+
+  // No word comes first in a merge and second in a merge.
+  claim every words, _ in @by_words {
+    if words.1 is some(second) { @firsts.has(words.0) and @seconds.has(second) }
+  }
+  claim every word, _ in @firsts { not @seconds.has(word) }
+
+  claim every _, rules in @by_words {
+    every at, rule in rules {
+      every earlier in rules[..at] { not earlier.clashes_with(rule) }
+    }
+  }
+
+// Says that some `spell` line fits the word.
+spec fn Changes.can_spell(self, word: Neighbor, next: Neighbor) -> Bool {
+  any _, rules in @by_words {
+    any rule in rules { rule.fits(word, none, next) }
+  }
+}
+
+// Says that some merge with a sound, or some plain one, fits the two words.
+spec fn Changes.can_merge(
+  self,
+  first: Neighbor,
+  second: Neighbor,
+  next: Neighbor,
+  has_sound: Bool,
+) -> Bool {
+  any _, rules in @by_words {
+    any rule in rules {
+      (rule.before is not none) == has_sound and rule.fits(first, second, next)
+    }
+  }
+}
+
+// Two lines of one kind never fit in the same place, so no spelling depends on their order.
+pub proof fn one_line_fits(changes: Changes, first: Neighbor, second: Neighbor?, next: Neighbor) {
+  claim every _, rules in changes.by_words {
+    every _, others in changes.by_words {
+      every rule in rules {
+        every other in others {
+          if rule.fits(first, second, next)
+              and other.fits(first, second, next)
+              and (rule.before is none) == (other.before is none) {
+            rule == other
+          }
+        }
+      }
+    }
+  }
+}
 
 // These changes have no lines yet.
 pub fn Changes.new(take names: List<Text>) -> Changes { Changes { names } }
@@ -159,6 +213,9 @@ fn Rule.fits(self, first: Neighbor, second: Neighbor?, next: Neighbor) -> Bool {
 pub fn Changes.spell_for(self, word: Neighbor, next: Neighbor) -> read Rule? {
   from self
 
+  claim (result is not none) == @can_spell(word, next)
+  claim if result is some(rule) { rule.fits(word, none, next) }
+
   rules = try @by_words.get(((try word.form).word, none))
   rules.first_where(rule => rule.fits(word, none, next))
 }
@@ -166,6 +223,16 @@ pub fn Changes.spell_for(self, word: Neighbor, next: Neighbor) -> read Rule? {
 // Returns the merge that applies to the first two of these three.
 pub fn Changes.merge_for(self, first: Neighbor, second: Neighbor, next: Neighbor) -> read Rule? {
   from self
+
+  // A merge with a sound applies wherever it fits. Otherwise a plain one does, unless a `spell`
+  // line fits its second word.
+  claim (result is not none)
+    == (@can_merge(first, second, next, true)
+      or (@can_merge(first, second, next, false) and not @can_spell(second, next)))
+  claim if result is some(rule) {
+    rule.fits(first, second, next)
+      and (rule.before is not none) == @can_merge(first, second, next, true)
+  }
 
   rules = try @by_words.get(((try first.form).word, (try second.form).word))
   for rule in rules {

@@ -90,6 +90,10 @@ fn Draft.has_gap(self, grammar: Grammar) -> Bool {
 }
 
 fn Draft.pieces(self, grammar: Grammar) -> List<Piece> {
+  claim if is_spelled(grammar, :phrase(self)) {
+    written_text(result) == text_of(grammar, :phrase(self))
+  }
+
   var pieces = List<Piece>()
   @write(grammar, edit pieces)
   pieces

@@ -354,12 +354,25 @@ fn Findings.check_changes(
   proved require identical(syllabus.course, course)
   claim identical(syllabus.course, course) and @build_on(old self, course)
 
+  // Each change that the search finds is reported for each lesson that lacks it.
+  claim every change: ChangeId, _ in course.grammar.changes.names {
+    every user in users {
+      course.is_taught(user.0, :change(change))
+        or find_uses(course.grammar, expansion).cost_with(change) is none
+        or @by_fault.has(:untaught(user.0, :change(change)))
+    }
+  }
+
   // Changes are only searched for if some lesson lacks one.
   untaught = untaught_changes(course, edit syllabus, users)
   if untaught.is_empty() { return }
 
   found = find_uses(course.grammar, expansion)
-  for (change, lesson, place) in untaught {
+  for index, (change, lesson, place) in untaught {
+    invariant every done in untaught[..index] {
+      found.cost_with(done.0) is none or @by_fault.has(:untaught(done.1, :change(done.0)))
+    }
+
     cost = found.cost_with(change) else continue
     @offer(:untaught(lesson, :change(change)), place, cost, () => {
       change_witness(course.grammar, exercise, found, change, cost)
@@ -375,6 +388,11 @@ fn untaught_changes(
   proved require identical(syllabus.course, course)
   claim identical(syllabus.course, course)
   claim every it in result { not course.is_taught(it.1, :change(it.0)) }
+  claim every change: ChangeId, _ in course.grammar.changes.names {
+    every user in users {
+      course.is_taught(user.0, :change(change)) or result.has((change, user.0, user.1))
+    }
+  }
 
   var untaught = List<(ChangeId, Size, Place)>()
   for change: ChangeId, _ in course.grammar.changes.names {

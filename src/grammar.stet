@@ -143,6 +143,8 @@ pub fn Grammar.find_word(self, line: Line, name: Str) -> WordId {
 
 // A missing form is nobody's neighbor.
 pub fn Grammar.neighbor(self, id: WordId, reading: Size) -> Neighbor {
+  claim (result.form is none) == (@lexicon.words[id].form_of(reading).spelling is none)
+
   word = @lexicon.words[id]
   if word.form_of(reading).spelling is none { return nobody }
   form = WordForm { word: id, form: word.readings[reading].form }

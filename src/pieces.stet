@@ -16,6 +16,8 @@ const spaces = ascii_set(" \t")
 pub fn is_space(text: Str) -> Bool { text.bytes.skip(0, spaces) == text.size }
 
 pub fn add_text(edit pieces: List<Piece>, text: Str) {
+  claim written_text(pieces) == written_text(old pieces) + text.bytes
+
   size = text.bytes.skip(0, spaces)
   if size > 0 {
     // A template's text is trimmed, so something comes before any space.
@@ -38,6 +40,12 @@ fn merge_at(changes: Changes, pieces: [Piece], at: Int) -> read Rule? {
 fn rule_at(changes: Changes, pieces: [Piece], at: Size) -> read Rule? {
   from changes
 
+  // A gap is never covered up with a spelling, and no punctuation is replaced.
+  claim if pieces.get(at)?.word.form is none { result is none }
+
+  // No word is in two merges.
+  claim merge_at(changes, pieces, at - 1) is none or merge_at(changes, pieces, at) is none
+
   merge_at(changes, pieces, at - 1)
     else merge_at(changes, pieces, at)
     else changes.spell_for(word_at(pieces, at), word_at(pieces, at + 1))
@@ -53,8 +61,20 @@ fn shown_at(changes: Changes, pieces: [Piece], at: Size) -> Text {
 }
 
 pub fn changed_text(changes: Changes, pieces: [Piece]) -> Text {
+  // Where no line applies, the text is just as it was written.
+  claim if every at in 0..pieces.size { rule_at(changes, pieces, at) is none } {
+    result.bytes == written_text(pieces)
+  }
+
   var text = ""
-  for at in 0..pieces.size { text.add(shown_at(changes, pieces, at)) }
+  for at in 0..pieces.size {
+    invariant if every done in 0..at { rule_at(changes, pieces, done) is none } {
+      text.bytes == written_text(pieces[..at])
+    }
+
+    text.add(shown_at(changes, pieces, at))
+  }
+
   text
 }
 
