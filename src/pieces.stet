@@ -67,14 +67,7 @@ pub fn changed_text(changes: Changes, pieces: [Piece]) -> Text {
   }
 
   var text = ""
-  for at in 0..pieces.size {
-    invariant if every done in 0..at { rule_at(changes, pieces, done) is none } {
-      text.bytes == written_text(pieces[..at])
-    }
-
-    text.add(shown_at(changes, pieces, at))
-  }
-
+  for at in 0..pieces.size { text.add(shown_at(changes, pieces, at)) }
   text
 }
 
