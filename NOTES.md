@@ -42,7 +42,7 @@
 - A template that no lesson reaches is checked by itself, for all but untaught material.
 - A lesson with no route isn't checked for untaught material, and is no route to other lessons.
 - Each problem is reported once, in order of file name and line. Its example has the fewest gaps, and then the fewest words. A merge counts as two words.
-- An exercise's untaught changes come after its other problems on the same line, in the order that they're declared.
+- The untaught changes that one exercise brings up come after its untaught words and forms, in the order that they're declared.
 - An example of more than 10,000 words isn't shown, but its problem is reported.
 - The count of ways tells apart fillings that are spelled alike, such as "yo" as masculine and as feminine.
 - A sound needs at least one beginning. A beginning doesn't cover a spelling that puts another accent on its last letter, even one that Unicode has no single character for. A vowel sign, as in Hindi or Arabic, isn't an accent.

@@ -2,8 +2,8 @@
 
 Checks a language course's sentence exercises. A template's slots draw from word lists and other
 templates, so it may yield billions of sentences. Without listing them, concord finds the slots with no
-fitting word, the missing forms, the forgotten agreements, and the words and forms that are used before
-they're taught.
+fitting word, the missing forms, the forgotten agreements, and the words, forms and
+[changes](#words-that-change-beside-their-neighbors) that are used before they're taught.
 
     stet build -o tmp/concord
     tmp/concord examples/spanish.course
@@ -81,7 +81,7 @@ Wherever values are listed, two of the same feature mean either, and a feature t
 | `is VALUE...` | The template has these values whatever its heads have, as "A and B" is plural. |
 | **`lesson NAME`** | |
 | `requires LESSON or LESSON...` | A learner has taken at least one of these. Every `requires` line has to be met. |
-| `teaches NAME...` | All the forms of these words and lists. Add `: VALUE...` for only some forms. |
+| `teaches NAME...` | All the forms of these words and lists. Add `: VALUE...` for only some forms. A line with no values may name changes too. |
 | `exercise NAME...` | Uses these templates, or lists of them. Add `: VALUE...` to narrow them. |
 
 Leaders are filled first, in every way that the `only` lines allow, and each of those ways needs a fitting
@@ -97,9 +97,64 @@ exercises takes under a second if its slots draw from 100 words each. If they dr
 so far, it takes a minute or two. The time also multiplies with the values that one template has to keep
 track of at once, such as those of a slot's several leaders.
 
+### Words that change beside their neighbors
+
+These lines of [examples/french.course](examples/french.course) turn "je aime le ami de le chat" into
+"j'aime l'ami du chat":
+
+    sound vowel: a e é i o u h
+      except héros
+
+    change elision
+      spell je before vowel: j'
+      spell le sg before vowel: l'
+
+    change contraction
+      merge de with le m sg: du
+      merge de with le pl: des
+
+| Line | Meaning |
+|-|-|
+| **`sound NAME: BEGINNING...`** | A form has the sound if its `form` spelling starts with one of these, ignoring case and how an accent was typed. `e` doesn't cover `é`. |
+| `except NAME...` | These words, and lists of words, don't have the sound. |
+| **`change NAME`** | Changes share their names with words, lists and templates, but can't be in a list or a slot. |
+| `spell WORD VALUE... before SOUND: SPELLING` | The word's new spelling when its next neighbor has the sound. Values are optional, and pick forms as in `teaches`. |
+| `merge WORD VALUE... with WORD VALUE...: SPELLING` | Replaces two neighbors and the space between them. It may have `before SOUND` ahead of its colon. |
+
+Two words are neighbors if only spaces, tabs or nothing stand between them, however deep in templates each
+is. A blank or a missing form is nobody's neighbor. `before` goes by the next neighbor's `form` spelling,
+even if that word is changed too.
+
+1. A merge with `before` applies wherever it fits.
+2. Otherwise a plain merge applies wherever it fits, unless a `spell` line fits its second word there. So
+   it's "du chat", but "de l'ami".
+3. A `spell` line applies wherever it fits a word that isn't merged.
+
+Spaces and tabs are dropped after a new spelling that ends in ' or ’. Every example is shown with its
+changes, taught or not.
+
+A change is taught as a word is. If it's untaught, and applies in some filling of a lesson's exercises,
+it's reported once for that lesson. Without its `teaches contraction` line, the French course gets:
+
+    french.course:59: untaught change: lesson `liking` uses `contraction`
+      sentence from `likes`: j'aime l'ami du chat.
+      no lesson teaches it
+
+The forms beneath a change still have to be written and taught, and the count of ways stays the same.
+
+A course is refused if:
+- a word comes first in any merge and second in any merge.
+- two `spell` lines, two plain merges, or two merges with `before` cover the same form or pair of forms.
+  That's allowed only if they name sounds, and no written form has both.
+
+Changes are found without listing sentences too. Twelve slots that each draw from 2,500 words, with 1,000
+changes among them, take under a second. The work grows with the words that come first in merges times
+those that come second, and with the slots that agree across one another: a template with 300 such pairs
+took two seconds and over a gigabyte.
+
 ### Comments
 
-In a form's spelling and in a template's text, `\#` stands for the sign `#`, and any other backslash is
+In any spelling and in a template's text, `\#` stands for the sign `#`, and any other backslash is
 an ordinary character. There the first other `#` has to start a comment that's set apart: it has a space
 or a tab before it, and a space, a tab or the line's end after it. After a template's text, the comment
 may not hold a `{`. Otherwise the course is refused. Everywhere else, any `#` starts a comment.
@@ -122,7 +177,7 @@ Proved, for all inputs:
   - each form is written down, and is taught.
 - Whatever else is wrong, each missing or untaught form in a filling of an exercise is found, or else its
   untaught word is.
-- A word or form counts as taught exactly when every permitted route to the lesson has a `teaches` line
+- A word, form or change counts as taught exactly when every permitted route to the lesson has a `teaches` line
   for it, counting the lesson's own. That includes the answers that are remembered.
 - When the search comes to a slot and nothing in it fits what's needed, it marks the slot, and the
   check of what it found makes each mark a problem. That holds for any number of features, and for nested
@@ -131,8 +186,14 @@ Proved, for all inputs:
   some template needs it is only tested.
 - A lesson counts as having no route exactly when it has none. A route that's worked out for the report
   is permitted, ends at the lesson, and has none of the lessons that introduce the material.
-- A `sentence` is the template's own text with each word's written spelling. An example with a blank or a
-  missing form is never called a sentence.
+- Before its changes are made, a `sentence` is the template's own text with each word's written spelling,
+  and it stays so if no line of a change applies. An example with a blank or a missing form is never called
+  a sentence.
+- Given a word's neighbors, a merge is chosen just as rules 1 and 2 say, and a `spell` line is found just
+  if one fits. No word is in two merges, and two lines of one kind never fit in the same place. Which forms
+  and sounds a line covers, which words are neighbors, rule 3 and the changed text are only tested.
+- When an exercise is checked, each change that the search finds in it is reported for each of its lessons
+  that hasn't been taught it. That the search finds every change that applies is only tested.
 - In a word's table of forms, each spelling is from a `form` line that covers those values, and a form
   is missing exactly when no line does. A word is never spelled by a form with a value that it doesn't
   have there. That the table has a form for each combination of values is only tested.
@@ -148,13 +209,16 @@ Checked on every run, which stops with a panic if one fails:
 - Each example is checked against its slots' lists and its templates' lines as written, by code that
   shares nothing with the search. For an example with no blank slot, that check is proved to accept just
   the fillings. For one with a blank, it's only tested.
+- An untaught change applies in its example, unless that's too long to show. This is judged from the whole
+  sentence, by the code that shows it.
 - The search fills each slot after those that it takes a value from, and each word that it finds is part
   of some way through the template. The first two proofs above rely on both.
 
 Only tested:
 - The rest of reading a course. That includes where a comment starts, that a word gets its class's
   features, which fillers a slot has, which features an `agree` line is about, which head gives a
-  feature, which forms a `teaches` line covers, and that no word is outside a slot.
+  feature, which forms and changes a `teaches` line covers, which sounds a form has, and that no word is
+  outside a slot.
 - That the search comes to each slot with all that its leaders could need of it, and that no slot is
   wrongly reported as having no fitting word. So it isn't proved that every leader has a partner, or that
   an exercise which passes has any filling at all.
@@ -167,3 +231,5 @@ Reports on thousands of random courses are compared with a model that lists ever
 route. Those courses use every kind of line, written as one line or as several, with two to eight
 features and up to three templates and four lessons. Other tests look through their sentences for a word
 that disagrees unreported, and compare the fillings that the proofs are about with the model's sentences.
+The model also makes every sentence's changes, and the search for them is compared with it on courses of
+eight nested templates.
