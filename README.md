@@ -192,8 +192,9 @@ Proved, for all inputs:
 - Given a word's neighbors, a merge is chosen just as rules 1 and 2 say, and a `spell` line is found just
   if one fits. No word is in two merges, and two lines of one kind never fit in the same place. Which forms
   and sounds a line covers, which words are neighbors, rule 3 and the changed text are only tested.
-- When an exercise is checked, each change that the search finds in it is reported for each of its lessons
-  that hasn't been taught it. That the search finds every change that applies is only tested.
+- The check of an exercise's changes reports each one that the search finds, for each of its lessons that
+  hasn't been taught it. That every exercise gets that check, and that the search finds every change that
+  applies, is only tested.
 - In a word's table of forms, each spelling is from a `form` line that covers those values, and a form
   is missing exactly when no line does. A word is never spelled by a form with a value that it doesn't
   have there. That the table has a form for each combination of values is only tested.
