@@ -1,8 +1,8 @@
 # Notes
 
 ## Open questions about the spec
-- Does a change count if it only applies in an incomplete sentence? It does for now, as a word does. So "de le [noun?]" uses the merge "du", though a noun with a vowel might have stopped it.
-- Is a no-break space a space between neighbors? Not for now: it parts them, as punctuation does.
+- Does a block of `--samples` show incomplete sentences? Not for now, since no learner can be shown one, and the report has its gap. An exercise with no whole sentence gets a heading with nothing below it.
+- Are two sentences spelled alike if they only differ in how an accent was typed? Not for now: spellings are compared as written, as they're shown and sorted.
 
 ## Rules that must always hold
 1. A word, form or change counts as taught only if every permitted route to the lesson introduces it,
@@ -19,6 +19,9 @@
 8. An untaught change is reported exactly when it applies in some filling of that lesson's exercises. Words
    that never really stand together don't count.
 9. A course with no `sound` or `change` gets the report that it got before there were any, as quickly.
+10. The report and the exit code are the same with `--samples` as without it, and without it no block is
+    printed or worked out.
+11. No block repeats a line, and the same command always prints the same blocks.
 
 ## Other rules
 - Agreement has a direction. Every filler of a leading slot needs a partner in each slot that follows it, so a feminine noun with only masculine articles is reported. A spare follower, such as a feminine article with only masculine nouns, isn't.
@@ -48,3 +51,8 @@
 - A sound needs at least one beginning. A beginning doesn't cover a spelling that puts another accent on its last letter, even one that Unicode has no single character for. A vowel sign, as in Hindi or Arabic, isn't an accent.
 - A `spell` or `merge` line names single words, and not lists. Its words may be named `with` or `before`: the first `with` after a merge's first word is the keyword, and so is a `before` that's last but one, unless it's the second word.
 - Two lines that cover the same form clash even if that form is missing. A line may cover no form at all, as a `teaches` line may.
+- A change counts even if it only applies in an incomplete sentence, as a word does. So "de le [noun?]" uses the merge "du", though a noun with a vowel might have stopped it.
+- A no-break space parts two words, as punctuation does.
+- A block leaves out every sentence of more than 10,000 words, and shorter ones take their places.
+- Sentences that are spelled alike before their changes count as one even if their changes differ, and only one of them is shown.
+- An exercise gets the same sentences on every line that narrows it in the same way.
