@@ -36,6 +36,17 @@ pub fn Draft.example(self, grammar: Grammar, exercise: Exercise) -> Example {
   if @has_gap(grammar) { :sketch(text) } else { :sentence(text) }
 }
 
+// Returns the text before any change is made.
+pub fn Draft.written(self, grammar: Grammar) -> Text {
+  var text = ""
+  for piece in @pieces(grammar) {
+    text.add(piece.text)
+    text.add(piece.space)
+  }
+
+  text
+}
+
 pub fn Draft.has_change(self, grammar: Grammar, change: ChangeId) -> Bool {
   applies_in(grammar.changes, @pieces(grammar), change)
 }

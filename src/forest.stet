@@ -103,6 +103,16 @@ pub fn Forest.phrase(edit self, template: TemplateId, steps: NodeId) -> NodeId {
   @add(Node { shape: :phrase(template, steps), cost: @nodes[steps].cost, ways: @nodes[steps].ways })
 }
 
+// Returns the last node that has each node as a child.
+pub fn Forest.last_parents(self) -> SideTable<NodeId, NodeId?> {
+  var last_parents = SideTable<NodeId, NodeId?>.filled(@nodes, none)
+  for id: NodeId, node in @nodes {
+    for child in node.shape.children() { last_parents[child] = id }
+  }
+
+  last_parents
+}
+
 // The cheapest way to complete a node into a whole exercise: what that adds, and its next node up.
 data Context { cost: Cost, parent: NodeId? }
 
@@ -174,18 +184,33 @@ pub fn Expansion.draft_with(self, leaf: Leaf) -> Draft? {
   id = @forest.leaves[leaf]
   cost = @cost_with(id) else panic("the leaf is one of `leaves`")
   if cost.words > max_example_words { return none }
+  @forest.draft_along(@path_to(id), id)
+}
 
+// Says whether a way of this node that has this cost is part of some sentence that can be shown.
+pub fn Expansion.has_room(self, id: NodeId, cost: Cost) -> Bool {
+  whole = (@contexts[id] else return false).cost.plus(cost)
+  whole.gaps == 0 and whole.words <= max_example_words
+}
+
+// Returns the nodes from the root down to this one, in its best example.
+pub fn Expansion.path_to(self, id: NodeId) -> List<NodeId> {
   var path: List<NodeId> = [id]
   while @contexts[path[path.size - 1]]?.parent is some(parent) { path.push(parent) }
   path.reverse()
-  :phrase(draft) = @forest.fill(@root, path) else panic("the root is a choice among phrases")
+  path
+}
+
+// Returns the cheapest way along a path from the root, with `end` in place of the path's last node.
+pub fn Forest.draft_along(self, path: [NodeId], end: NodeId) -> Draft {
+  :phrase(draft) = @fill(path[0], path, end) else panic("the root is a choice among phrases")
   draft
 }
 
 // Returns the cheapest way of a phrase, or none if it's too long to show.
 pub fn Forest.cheapest_draft(self, id: NodeId) -> Draft? {
   if @cost(id).words > max_example_words { return none }
-  :phrase(draft) = @fill(id, []) else panic("the node is a phrase")
+  :phrase(draft) = @fill(id, [], id) else panic("the node is a phrase")
   draft
 }
 
@@ -195,15 +220,15 @@ fn below(id: NodeId, path: [NodeId]) -> [NodeId] {
 }
 
 // This and `add_fills` follow the path as far as it goes, and take the cheapest way elsewhere.
-fn Forest.fill(self, id: NodeId, path: [NodeId]) -> Fill {
+fn Forest.fill(self, id: NodeId, path: [NodeId], end: NodeId) -> Fill {
   rest = below(id, path)
-  match @nodes[id].shape {
+  match @nodes[if path == [id] { end } else { id }].shape {
     :leaf(:word(word, reading)) => :word(word, reading)
     :leaf(:no_fit(_, _) | :skipped) => :blank
-    :either(choices) => @fill(rest.first() else choices[0], rest)
+    :either(choices) => @fill(rest.first() else choices[0], rest, end)
     :phrase(template, steps) => {
       var fills = List<(Size, Fill)>()
-      @add_fills(steps, rest, edit fills)
+      @add_fills(steps, rest, end, edit fills)
       fills.sort_by(((slot, _)) => slot)
       var draft = Draft { template, fills: [] }
       for (_, fill) in take fills { draft.fills.push(fill) }
@@ -213,13 +238,13 @@ fn Forest.fill(self, id: NodeId, path: [NodeId]) -> Fill {
   }
 }
 
-fn Forest.add_fills(self, id: NodeId, path: [NodeId], edit fills: List<(Size, Fill)>) {
+fn Forest.add_fills(self, id: NodeId, path: [NodeId], end: NodeId, edit fills: List<(Size, Fill)>) {
   rest = below(id, path)
-  match @nodes[id].shape {
-    :either(choices) => @add_fills(rest.first() else choices[0], rest, edit fills)
+  match @nodes[if path == [id] { end } else { id }].shape {
+    :either(choices) => @add_fills(rest.first() else choices[0], rest, end, edit fills)
     :step(before, site, fill) => {
-      if before is some(earlier) { @add_fills(earlier, rest, edit fills) }
-      fills.push((site.slot, @fill(fill, rest)))
+      if before is some(earlier) { @add_fills(earlier, rest, end, edit fills) }
+      fills.push((site.slot, @fill(fill, rest, end)))
     }
     :leaf(_) | :phrase(_, _) => panic("a phrase is made of steps")
   }

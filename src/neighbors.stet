@@ -243,16 +243,6 @@ fn mark_phrase(
   marks
 }
 
-// A node's marks take much more memory than the node, so they're dropped after their last use.
-fn find_last_parents(forest: Forest) -> SideTable<NodeId, NodeId?> {
-  var last_parents = SideTable<NodeId, NodeId?>.filled(forest.nodes, none)
-  for id: NodeId, node in forest.nodes {
-    for child in node.shape.children() { last_parents[child] = id }
-  }
-
-  last_parents
-}
-
 // The changes that apply in an exercise, each with its best example.
 pub type Uses { forest: Forest, by_change: Map<ChangeId, NodeId> }
 
@@ -260,7 +250,9 @@ pub fn find_uses(grammar: Grammar, expansion: Expansion) -> Uses {
   // The marked ways are added to a copy of the forest.
   var forest = copy expansion.forest
   var found = SideTable<NodeId, Marks>.new(), layouts = Map<TemplateId, Layout>()
-  last_parents = find_last_parents(expansion.forest)
+
+  // A node's marks take much more memory than the node, so they're dropped after their last use.
+  last_parents = expansion.forest.last_parents()
   for id: NodeId, node in expansion.forest.nodes {
     marks = match node.shape {
       :leaf(leaf) => mark_leaf(grammar, id, leaf)

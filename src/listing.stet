@@ -1,0 +1,122 @@
+// Lists an exercise's different sentences, until there are enough or there are no more.
+//
+// Billions of ways may come to a handful of sentences. So this goes up through the exercise's
+// forest, and keeps one way for each text that a node can have. As soon as a node has enough of
+// them, they're put in its best example, and the rest of the forest is never looked at.
+import ./drafts { Draft }
+import ./fingerprints { Fingerprint, Patchwork }
+import ./forest { Cost, Expansion, Forest, NodeId, Site }
+import ./grammar { Grammar, TemplateId }
+import ./templates { Template }
+
+// For each text of a node, a node for the way to have it in the fewest words. A way is left out if
+// it has a gap, or only makes sentences that are too long to show.
+type Ways = Map<Patchwork, NodeId>
+
+type Listing {
+  grammar: read Grammar,
+  expansion: read Expansion,
+  forest: Forest,  // a copy of the expansion's, with the ways added
+  found: SideTable<NodeId, Ways> = SideTable.new(),
+  margins: Map<TemplateId, List<Fingerprint>> = Map(),
+}
+
+// Returns `count` sentences, or all if there are fewer, by their text before any change is made.
+pub fn list_sentences(grammar: Grammar, expansion: Expansion, count: Size) -> Map<Text, Draft> {
+  require count > 0
+
+  var listing = Listing { grammar, expansion, forest: copy expansion.forest }
+  var sentences = Map<Text, Draft>()
+  last_parents = expansion.forest.last_parents()
+  for id: NodeId, node in expansion.forest.nodes {
+    ways = listing.ways_of(id)
+    if ways.size >= count or id == expansion.root {
+      path = expansion.path_to(id)
+      for _, way in ways {
+        draft = listing.forest.draft_along(path, way)
+        text = draft.written(grammar)
+        sentences[text] = draft
+        if sentences.size == count { return sentences }
+      }
+    }
+
+    listing.found.push(ways)
+    for child in node.shape.children() {
+      if last_parents[child] == id { listing.found[child] = Ways() }
+    }
+  }
+
+  sentences
+}
+
+fn Listing.ways_of(edit self, id: NodeId) -> Ways {
+  var ways = Ways()
+  expansion = @expansion
+  if not expansion.has_room(id, @forest.cost(id)) { return ways }
+  match expansion.forest.nodes[id].shape {
+    :leaf(leaf) => {
+      :word(word, reading) = leaf else panic("a blank is a gap")
+      spelling =
+        @grammar.lexicon.words[word].form_of(reading).spelling else panic("a missing form is a gap")
+      ways[Patchwork.of(Fingerprint.of(spelling))] = id
+    }
+    :either(choices) => for choice in choices {
+      for text, way in @found[choice] {
+        if @is_wanted(id, @forest.cost(way), ways.get(text)) { ways[text] = way }
+      }
+    }
+    :step(before, site, fill) => ways = @ways_of_step(id, before, site, fill)
+    :phrase(template, steps) => {
+      opening = @margin(template, 0)
+      for text, way in @found[steps] {
+        ways[Patchwork.of(opening.then(text.whole()))] = @forest.phrase(template, way)
+      }
+    }
+  }
+
+  ways
+}
+
+fn Listing.ways_of_step(edit self, id: NodeId, before: NodeId?, site: Site, fill: NodeId) -> Ways {
+  starts: List<(Patchwork, NodeId?)> = match before {
+    some(earlier) => @found[earlier].map((text, way) => (text, some(way)))
+    none => [(Patchwork.empty(), none)]
+  }
+
+  closing = @margin(site.template, site.slot + 1)
+  var ways = Ways()
+  for fill_text, fill_way in @found[fill] {
+    print = fill_text.whole().then(closing)
+    for (start, start_way) in starts {
+      text = start.with_slot(site.slot, print)
+      if @is_wanted(id, @forest.cost_of_step(start_way, fill_way), ways.get(text)) {
+        ways[text] = @forest.step(start_way, site, fill_way)
+      }
+    }
+  }
+
+  ways
+}
+
+// `known` is the way that the node already has for the same text.
+fn Listing.is_wanted(self, id: NodeId, cost: Cost, known: NodeId?) -> Bool {
+  @expansion.has_room(id, cost) and cost < @forest.cost(known else return true)
+}
+
+// Returns the template's own text before this slot, or after the last.
+fn Listing.margin(edit self, id: TemplateId, slot: Size) -> Fingerprint {
+  template = @grammar.templates[id]
+  @margins.get_or_insert_by(id, () => margins_of(template))[slot]
+}
+
+fn margins_of(template: Template) -> List<Fingerprint> {
+  var margins: List<Fingerprint> = [Fingerprint.of("")]
+  for part in template.parts {
+    match part {
+      :text(text) => margins[margins.size - 1] = Fingerprint.of(text)
+      :slot(_) => margins.push(Fingerprint.of(""))
+    }
+  }
+
+  margins
+}

@@ -1,0 +1,81 @@
+import ./course { Course }
+import ./helpers { plain_words, with_spanish }
+import ./propagation { expand }
+
+const declared = """
+  word yo: noun m f sg
+    form: yo
+  word aa_m: noun m sg
+    form: aa
+  word a_f: noun f sg
+    form: a
+  word a_or_aa: modifier sg
+    form m: a
+    form f: aa
+  """
+
+// Lists up to `count` sentences of template t.
+fn listed(count: Size, lines: [Str]) -> List<Text> {
+  words = plain_words("a aa b")
+  course =
+    Course.read(with_spanish([lines.join("\n"), "lesson one\n  exercise t", declared, words]))
+  exercise = course.lessons[0].assignments[0].exercise
+  var reached = Set<TemplateId>()
+  expansion = expand(course.grammar, exercise, edit reached)
+  list_sentences(course.grammar, expansion, count).keys().sorted()
+}
+
+fn slots(count: Size, sources: Str) -> Text {
+  List.filled_by(count, n => "\{s{n}: {sources}}").join("")
+}
+
+test "as many sentences are listed as are asked for, or else all of them" {
+  lines = `template t: ¡{el} {noun: gato casa}!` + "\n  agree el with noun"
+  all: List<Text> = ["¡el gato!", "¡la casa!", "¡las casas!", "¡los gatos!"]
+  count = each(1..=5)
+  found = listed(count, [lines])
+  expect found.size == min(count, 4) and found.all(it => all.has(it))
+}
+
+test "a sentence with a gap isn't listed" {
+  expect listed(9, [`template t: {un} {noun: pez casa}`, "  agree un with noun"]) == ["un pez"]
+  expect listed(9, [`template t: {a} {lost}`]) == []
+}
+
+test "2^70 ways that are spelled alike don't hide the one that isn't" {
+  expect listed(each(2, 100), [`template t: {x: many b}`, "template many: {slots(70, "yo")}"])
+    == ["b", "yo".repeat(70)]
+}
+
+test "it doesn't matter how a sentence is divided among its slots" {
+  expect listed(100, ["template t: {slots(40, "a aa")}"])
+    == List.filled_by(41, extra => "a".repeat(40 + extra))
+}
+
+test "two ways are told apart if any word between them does so" {
+  lines = `template t: {x: aa_m a_f}{between: a b}{a_or_aa}` + "\n  agree a_or_aa with x"
+  expect listed(each(3, 4), [lines]) == ["aaaa", "aaba", "abaa"]
+}
+
+// Template t{n} has 10^n words.
+fn powers_of_ten(highest: Size) -> Text {
+  levels = List.filled_by(highest, n => "template t{n + 1}: {slots(10, "t{n}")}")
+  "template t0: \{a}\n{levels.join("\n")}"
+}
+
+test "a sentence is listed if it has up to 10,000 words, and longer ones take no place" {
+  lines = `template t: {x: t30 over t4 b}` + "\n" + `template over: {t4}{b}`
+  expect listed(each(2, 3), [lines, powers_of_ten(30)]) == ["a".repeat(10_000), "b"]
+}
+
+test "of two ways to spell a text, the one with fewer words is kept" {
+  // With `twice` in both slots, the sentence is one word too long.
+  rest = List.filled_by(4, n => slots(if n == 0 { 7 } else { 9 }, "t{n}").replace("\{s", "\{s{n}_"))
+  found = listed(9, [
+    "template t: \{x: {each("twice aa", "aa twice")} b}\{y: twice b}{rest.join("")}",
+    `template twice: {one: a}{two: a}`,
+    powers_of_ten(3),
+  ])
+
+  expect found.map(text => copy text[..text.size - 9997]) == ["aaaa", "aab", "baa", "bb"]
+}
