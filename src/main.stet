@@ -1,4 +1,4 @@
-// concord FILE...
+// concord [--samples N] FILE...
 //
 // Reads a course from its files, and reports what's wrong with its exercises. It exits with
 // 0 if nothing is, 1 if something is, 2 if the course can't be read, and 3 if output was lost.
@@ -6,6 +6,7 @@ import cli
 import io
 import printf
 import system
+import ./blocks { SampleCount, each_block }
 import ./course { Course }
 import ./findings
 import ./outline { Mistake, Outline }
@@ -14,11 +15,13 @@ import ./report
 // Checks that a course's sentence exercises agree, and use only what has been taught.
 data Options {
   files: Files,  // the files that make up the course, in any order
+  // before the report, show up to N sentences of each exercise, to proofread
+  samples: SampleCount?,
 }
 
 type Files = List<cli.File> where it.size > 0
 
-Options is cli.Cli { files as "FILE" }
+Options is cli.Cli { files as "FILE", samples as "--samples N" }
 
 fn read_course(files: [cli.File]) -> Course {
   var parsed = Outline.new()
@@ -39,7 +42,10 @@ fn main() -> u8 {
   }
 
   found = findings.check(course)
-  io.with_stdout(print => print(report.render(course, found))) catch e {
+  io.with_stdout(print => {
+    if options.samples is some(count) { each_block(course, count, text => print(text)) }
+    print(report.render(course, found))
+  }) catch e {
     return io.report(3, "concord: the report is incomplete: {e}")
   }
 

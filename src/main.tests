@@ -500,3 +500,220 @@ test "two lines that could both fit are refused" with scenarios {
     }
   })
 }
+
+const nouns_course = """
+  feature gender: m f
+  feature number: sg pl
+  class noun
+    has gender
+    inflects number
+  class article
+    inflects gender number
+    agrees gender number
+  class plain
+  word de: plain
+    form: de
+  word le: article
+    form m sg: le
+    form f sg: la
+    form pl: les
+  word ami: noun m
+    form sg: ami
+    form pl: amis
+  word chat: noun m
+    form sg: chat
+    form pl: chats
+  word été: noun m
+    form sg: été
+    form pl: étés
+  word élève: noun m f
+    form sg: élève
+    form pl: élèves
+  list nouns: été chat ami
+  sound vowel: a e é i o u
+  change elision
+    spell le sg before vowel: l'
+  change contraction
+    merge de with le m sg: du
+    merge de with le pl: des
+  template the_noun: \{le} \{noun: nouns}
+    agree le with noun
+    head noun
+  template of_the: \{de} \{x: the_noun}.
+    head x
+  template the_pupil: \{le} \{élève}
+    agree le with élève
+    head élève
+  """
+
+const pronouns_course = """
+  feature gender: m f
+  class pronoun
+    has gender
+  class plain
+  word yo: pronoun m f
+    form: yo
+  word ella: pronoun f
+    form: ella
+  word Zoe: pronoun f
+    form: Zoe
+  word también: plain
+    form: también
+  word no: plain
+    form: no
+  template too: \{who: yo ella Zoe} \{también}
+  template not: ¡\{yo} \{no}!
+  template spare: \{no}, \{again: no}
+  list both: too not
+  """
+
+fn text_of(lines: [Str]) -> Text { lines.join("\n") + "\n" }
+
+// Runs the tool on c.course, which has these lessons after its grammar.
+fn run_lessons(options: Str, grammar: Str, lessons: [Str]) -> CommandResult {
+  write_file("c.course", "{grammar}\n{text_of(lessons)}")
+  run_command("{options} c.course")
+}
+
+test "each `exercise` line gets a block as it narrows it, but only with --samples" with scenarios {
+  with_tool(() => {
+    expect run_lessons("--samples 6", nouns_course, [
+      "lesson one",
+      "  teaches le nouns elision",
+      "  exercise the_noun",
+      "lesson two",
+      "  requires one",
+      "  teaches de contraction",
+      "  exercise of_the: sg",
+      "  exercise of_the: pl",
+    ])
+      == CommandResult {
+        stdout: text_of([
+          "c.course:45: lesson `one`, exercise `the_noun`",
+          "  l'ami",
+          "  l'été",
+          "  le chat",
+          "  les amis",
+          "  les chats",
+          "  les étés",
+          "c.course:49: lesson `two`, exercise `of_the`",
+          "  de l'ami.",
+          "  de l'été.",
+          "  du chat.",
+          "c.course:50: lesson `two`, exercise `of_the`",
+          "  des amis.",
+          "  des chats.",
+          "  des étés.",
+          "No problems in 2 lessons, with 12 ways to fill the exercises.",
+        ]),
+      }
+
+    expect run_command("c.course")
+      == CommandResult { stdout: "No problems in 2 lessons, with 12 ways to fill the exercises.\n" }
+  })
+}
+
+test "a course with problems gets its blocks, with their untaught changes" with scenarios {
+  with_tool(() => {
+    result = run_lessons("--samples 100", nouns_course, [
+      "lesson one",
+      "  teaches le de nouns elision",
+      "  exercise of_the: sg",
+    ])
+    expect result == CommandResult {
+      exit_code: 1,
+      stdout: text_of([
+        "c.course:45: lesson `one`, exercise `of_the`",
+        "  de l'ami.",
+        "  de l'été.",
+        "  du chat.",
+        "c.course:45: untaught change: lesson `one` uses `contraction`",
+        "  sentence from `of_the`: du chat.",
+        "  no lesson teaches it",
+        "1 problem.",
+      ]),
+    }
+  })
+}
+
+test "sentences that are spelled alike are shown once" with scenarios {
+  with_tool(() => {
+    result = run_lessons("--samples 5", nouns_course, [
+      "lesson one",
+      "  teaches le élève elision",
+      "  exercise the_pupil",
+    ])
+    expect result == CommandResult {
+      stdout: text_of([
+        "c.course:45: lesson `one`, exercise `the_pupil`",
+        "  l'élève",
+        "  les élèves",
+        "No problems in 1 lesson, with 4 ways to fill the exercises.",
+      ]),
+    }
+  })
+}
+
+test "a template that no `exercise` line names gets no block" with scenarios {
+  with_tool(() => {
+    result = run_lessons("--samples 1", pronouns_course, [
+      "lesson one", "  teaches yo no", "  exercise not",
+    ])
+    expect result == CommandResult {
+      stdout: text_of([
+        "c.course:21: lesson `one`, exercise `not`",
+        "  ¡yo no!",
+        "No problems in 1 lesson, with 2 ways to fill the exercises.",
+      ]),
+    }
+  })
+}
+
+test "blocks go by file, line and the order written, and sentences by code point" with scenarios {
+  with_tool(() => {
+    write_file(
+      "a.course",
+      "{pronouns_course}\nlesson later\n  requires first\n  exercise not both\n",
+    )
+    write_file("b.course", text_of([
+      "lesson first",
+      "  teaches yo ella Zoe también no",
+      "  exercise both",
+      "lesson rest",
+    ]))
+    expect run_command("--samples 3 b.course a.course") == CommandResult {
+      stdout: text_of([
+        "a.course:21: lesson `later`, exercise `not`",
+        "  ¡yo no!",
+        "a.course:21: lesson `later`, exercise `too`",
+        "  Zoe también",
+        "  ella también",
+        "  yo también",
+        "b.course:3: lesson `first`, exercise `too`",
+        "  Zoe también",
+        "  ella también",
+        "  yo también",
+        "b.course:3: lesson `first`, exercise `not`",
+        "  ¡yo no!",
+        "No problems in 3 lessons, with 6 ways to fill the exercises.",
+      ]),
+    }
+  })
+}
+
+test "a count that isn't a whole number from 1 to 100 is refused" with scenarios {
+  with_tool(() => {
+    count = each("0", "101", "-1", "2.5", "many", "1e1", "18446744073709551617")
+    result = run_lessons("--samples {count}", pronouns_course, [])
+    expect result.exit_code == 2 and result.stdout == "" and result.stderr.contains("--samples")
+    expect run_command("--help").stdout.contains("--samples N")
+  })
+}
+
+test "a course that can't be read gets no blocks" with scenarios {
+  with_tool(() => {
+    expect run_lessons("--samples 1", pronouns_course, [
+      "lesson one", "  exercise not", "lesson one two",
+    ]) == CommandResult { exit_code: 2, stderr: "c.course:21: expected `lesson NAME`\n" }
+  })
+}
