@@ -1,12 +1,14 @@
 // Compares the report on a random course with a slow model, which lists every sentence and every
 // route. The model follows README.md, and calls none of the program's code.
 import random
+import ./blocks { each_block }
 import ./changes { ChangeId }
 import ./course { Course }
 import ./features { Pattern }
 import ./findings
 import ./grammar { TemplateId }
 import ./helpers { mistake_in, outline_of }
+import ./listing { list_sentences }
 import ./neighbors { find_uses }
 import ./propagation { expand }
 import ./report
@@ -559,6 +561,61 @@ test "just the changes that apply in nested templates are found, with their best
       if examples.is_empty() { continue }
       example = (try found.draft_with(change)).example(grammar, exercise)
       expect example is :sentence(text) | :sketch(text) and examples.has(text)
+    }
+  }
+}
+
+// For each text that a whole sentence has before its changes, the ways that it may be shown.
+fn shown_by_written(sample: Sample, exercise: Exercise) -> Map<Text, List<Text>> {
+  var shown = Map<Text, List<Text>>()
+  for it in sentences_of(sample, exercise) {
+    if it.words.any(word => word.spelling is none) { continue }
+    shown.get_or_insert(it.tokens.map(token => token.text).join(""), []).push(it.text)
+  }
+
+  shown
+}
+
+test "each block has as many of the model's sentences as it should, in order" (seed: u64) {
+  set_time_limit(120s)
+  sample = each_sample(seed)
+  var rng = random.new(seed), text = "\n"
+  count = [1, 2, 3, 5, 10, 30, 100][rng.below(7)]
+  each_block(Course.read(outline_of(sample.text)), count, piece => text.add(piece))
+  blocks = text.split_text("\nc:").list()[1..].map(block => block.lines().map(line => copy line))
+
+  var next = 0
+  for at, lesson in sample.lessons {
+    for exercise in lesson.exercises {
+      expect blocks[next][0].ends_with(": lesson `l{at}`, exercise `t{exercise.template}`")
+      lines = blocks[next][1..].map(line => copy line[2..])
+      next += 1
+
+      shown = shown_by_written(sample, exercise).values()
+      expect lines == Set.of(lines).keys().sorted()
+      expect lines.all(line => shown.any(texts => texts.has(line)))
+
+      // A line stands for more than one sentence only if they read alike after their changes.
+      stood_for = shown.count(texts => texts.any(it => lines.has(it)))
+      expect lines.size <= min(count, shown.size) <= stood_for
+    }
+  }
+
+  expect next == blocks.size
+}
+
+test "enough sentences are listed where many ways are spelled alike" (seed: u64) {
+  set_time_limit(120s)
+  sample = Sample.spelled_alike(seed +% u64(each(0..4)))
+  grammar = Course.read(outline_of(sample.text)).grammar
+  for id: TemplateId, template in grammar.templates {
+    var reached = Set<TemplateId>()
+    at = Size(try template.name[1..].to_int())
+    all = shown_by_written(sample, Exercise { template: at, demand: [] })
+    expansion = expand(grammar, course.Exercise { template: id, demand: Pattern {} }, edit reached)
+    for count in [1, 2, 3, max(all.size - 1, 1), max(all.size, 1), all.size + 1] {
+      listed = list_sentences(grammar, expansion, count).keys()
+      expect listed.size == min(count, all.size) and listed.all(text => all.has(text))
     }
   }
 }

@@ -171,13 +171,35 @@ pub fn Sample.new(seed: u64, feature_count: Size = 2) -> Sample {
 // Returns a course with few forms, which leaves room for many nested templates. It has no lessons.
 pub fn Sample.deeply_nested(seed: u64) -> Sample {
   var rng = random.new(seed)
+  var sample = Sample.with_few_forms(edit rng)
+  sample.add_changes(edit rng)
+  sample
+}
+
+// Like `deeply_nested`, with no changes, and with spellings that repeat and run into one another.
+pub fn Sample.spelled_alike(seed: u64) -> Sample {
+  var rng = random.new(seed)
+  var sample = Sample.with_few_forms(edit rng)
+  for edit readings in sample.words {
+    for written in Set.of(readings.filter_map(it => it.spelling)) {
+      spelling = ["w", "w", "ww", "w w", "w w w", "x"][rng.below(6)]
+      sample.text = sample.text.replace(": {written}\n", ": {spelling}\n")
+      for edit it in readings {
+        if it.spelling == written { it.spelling = spelling }
+      }
+    }
+  }
+
+  sample
+}
+
+fn Sample.with_few_forms(edit rng: Rng) -> Sample {
   var sample = Sample.with_words(edit rng, Map.of_pairs([
     ("a", Feature { kind: :gender, values: ["a0"] }),
     ("b", Feature { kind: :number, values: ["b0", "b1"] }),
   ]))
 
   for _ in 0..8 { sample.add_template(edit rng) }
-  sample.add_changes(edit rng)
   sample
 }
 
