@@ -43,3 +43,59 @@ test "sentences are sorted by code point, after their changes" {
     "change liaison\n  spell a before vowel: z",
   ]) == ["b an", "z an", "é an", "\u{ff41} an", "\u{1f600} an"]
 }
+
+// Declares `count` words of a class, named and spelled n0, n1 and so on, and a list n of them all.
+fn many_words(count: Size, name: Str, class: fn(Size) -> Text) -> Text {
+  words = List.filled_by(count, n => "word {name}{n}: {class(n)}\n  form: {name}{n}\n")
+  "{words.join("")}list {name}: {List.filled_by(count, n => "{name}{n}").join(" ")}"
+}
+
+// Returns how many different words the lines have in each place.
+fn variety(lines: [Text]) -> List<Int> {
+  rows = lines.map(line => line.words().map(word => copy word))
+  List.filled_by(rows[0].size, at => Set.of(rows.map(row => row[at])).size)
+}
+
+test "no slot repeats a word while it has others, however it's nested or linked" {
+  count = each(2, 10, 20)
+  expect variety(shown(count, [
+    `template t: {x: phrase} {v} {y: phrase}`,
+    "  agree v with x",
+    `template phrase: {m} {n}`,
+    "  agree m with n",
+    "  head n",
+    many_words(60, "n", n => "noun {["m", "f"][n % 2]}"),
+    many_words(20, "m", _ => "modifier"),
+    many_words(20, "v", _ => "verb"),
+  ])) == List.filled(5, count)
+}
+
+test "each of forty slots shows all of its few words" {
+  slots = List.filled_by(40, n => "\{s{n}: a b de}").join(" ")
+  expect variety(shown(3, ["template t: {slots}"])) == List.filled(40, 3)
+}
+
+test "a word isn't crowded out by a template with many sentences" {
+  lines = shown(2, [
+    `template t: {x: pair b}`,
+    `template pair: {n} {m: n}`,
+    many_words(50, "n", _ => "plain"),
+  ])
+  expect lines.size == 2 and lines.has("b")
+}
+
+test "sentences that are too rare to draw are still shown" {
+  // Each level has forty ways to say "a", and one that leads further down.
+  alike = List.filled_by(40, n => "word a{n}: plain\n  form: a").join("\n")
+  names = List.filled_by(40, n => "a{n}").join(" ")
+  levels = List.filled_by(8, n => "template t{n + 1}: \{x: t{n} {names}}").join("\n")
+  expect shown(each(3, 100), [`template t: {t8}`, `template t0: {x: b de}`, levels, alike])
+    == ["a", "b", "de"]
+}
+
+test "words that are chosen one by one don't add up to a sentence that's too long" {
+  // Template t{n} has 2^n words, so only one of the three slots has room for t13.
+  levels = List.filled_by(13, n => "template t{n + 1}: \{x: t{n}}\{y: t{n}}").join("\n")
+  lines = shown(100, [`template t: {x: t13 b}{y: t13 b}{z: t13 b}`, `template t0: {a}`, levels])
+  expect lines.map(line => line.replace("a".repeat(8192), "A")) == ["Abb", "bAb", "bbA", "bbb"]
+}

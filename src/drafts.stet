@@ -16,6 +16,14 @@ pub type Fill =
 // There's a fill for each of the template's slots.
 pub data Draft { template: TemplateId, fills: List<Fill> }
 
+// Each fill comes with its slot, and they may be in any order.
+pub fn Draft.of_slots(template: TemplateId, take fills: List<(Size, Fill)>) -> Draft {
+  fills.sort_by(((slot, _)) => slot)
+  var draft = Draft { template, fills: [] }
+  for (_, fill) in take fills { draft.fills.push(fill) }
+  draft
+}
+
 // A sketch has gaps in brackets, so it isn't a sentence that a learner could be shown.
 pub type Example = sentence(Text) | sketch(Text)
 

@@ -6,7 +6,7 @@ import ./grammar { TemplateId }
 import ./lexicon { WordId }
 
 // Templates that each hold the next one twice can describe a sentence that no memory would hold.
-const max_example_words = 10_000
+pub const max_example_words = 10_000
 
 pub data Site { template: TemplateId, slot: Size }
 
@@ -24,6 +24,9 @@ pub Cost is Ordered
 fn Cost.plus(self, other: Cost) -> Cost {
   Cost { gaps: @gaps.saturating_add(other.gaps), words: @words.saturating_add(other.words) }
 }
+
+// Says that a whole way with this cost is a sentence, and isn't too long.
+pub fn Cost.can_be_shown(self) -> Bool { @gaps == 0 and @words <= max_example_words }
 
 pub type NodeId = index of Forest.nodes
 
@@ -189,8 +192,7 @@ pub fn Expansion.draft_with(self, leaf: Leaf) -> Draft? {
 
 // Says whether a way of this node that has this cost is part of some sentence that can be shown.
 pub fn Expansion.has_room(self, id: NodeId, cost: Cost) -> Bool {
-  whole = (@contexts[id] else return false).cost.plus(cost)
-  whole.gaps == 0 and whole.words <= max_example_words
+  @contexts[id] is some(context) and context.cost.plus(cost).can_be_shown()
 }
 
 // Returns the nodes from the root down to this one, in its best example.
@@ -229,10 +231,7 @@ fn Forest.fill(self, id: NodeId, path: [NodeId], end: NodeId) -> Fill {
     :phrase(template, steps) => {
       var fills = List<(Size, Fill)>()
       @add_fills(steps, rest, end, edit fills)
-      fills.sort_by(((slot, _)) => slot)
-      var draft = Draft { template, fills: [] }
-      for (_, fill) in take fills { draft.fills.push(fill) }
-      :phrase(draft)
+      :phrase(Draft.of_slots(template, fills))
     }
     :step(_, _, _) => panic("a step is only found below a phrase")
   }

@@ -1,5 +1,6 @@
 // These tests run the real main on a simulated machine.
 import server/scenarios { CommandResult, run_command, start_command, write_file }
+import ./samples { Sample }
 
 fn with_tool(scene: fn()) { scenarios.run(main, autostart: false, scene) }
 
@@ -715,5 +716,18 @@ test "a course that can't be read gets no blocks" with scenarios {
     expect run_lessons("--samples 1", pronouns_course, [
       "lesson one", "  exercise not", "lesson one two",
     ]) == CommandResult { exit_code: 2, stderr: "c.course:21: expected `lesson NAME`\n" }
+  })
+}
+
+test "--samples always adds the same blocks, and changes nothing else" (seed: u64) with scenarios {
+  with_tool(() => {
+    write_file("c", Sample(seed).text)
+    result = run_command("--samples 3 c")
+    expect run_command("c --samples 3") == result
+
+    plain = run_command("c")
+    blocks = result.stdout.strip_suffix(plain.stdout) else panic("the report comes last")
+    expect CommandResult { ..result, stdout: plain.stdout } == plain
+    expect blocks.lines().all(line => line.starts_with("  ") or line.contains("`, exercise `"))
   })
 }
