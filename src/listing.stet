@@ -3,10 +3,10 @@
 // Billions of ways may come to a handful of sentences. So this goes up through the exercise's
 // forest, and keeps one way for each text that a node can have. As soon as a node has enough of
 // them, they're put in its best example, and the rest of the forest is never looked at.
-import ./drafts { Draft }
 import ./fingerprints { Fingerprint, Patchwork }
 import ./forest { Cost, Expansion, Forest, NodeId, Site }
 import ./grammar { Grammar, TemplateId }
+import ./selection { Selection }
 import ./templates { Template }
 
 // For each text of a node, a node for the way to have it in the fewest words. A way is left out if
@@ -21,22 +21,19 @@ type Listing {
   margins: Map<TemplateId, List<Fingerprint>> = Map(),
 }
 
-// Returns `count` sentences, or all if there are fewer, by their text before any change is made.
-pub fn list_sentences(grammar: Grammar, expansion: Expansion, count: Size) -> Map<Text, Draft> {
-  require count > 0
+// Fills the selection, or gives it all the exercise's sentences if there are too few.
+pub fn list_sentences(grammar: Grammar, expansion: Expansion, edit selection: Selection) {
+  require not selection.is_full()
 
   var listing = Listing { grammar, expansion, forest: copy expansion.forest }
-  var sentences = Map<Text, Draft>()
   last_parents = expansion.forest.last_parents()
   for id: NodeId, node in expansion.forest.nodes {
     ways = listing.ways_of(id)
-    if ways.size >= count or id == expansion.root {
+    if ways.size >= selection.count or id == expansion.root {
       path = expansion.path_to(id)
       for _, way in ways {
-        draft = listing.forest.draft_along(path, way)
-        text = draft.written(grammar)
-        sentences[text] = draft
-        if sentences.size == count { return sentences }
+        _ = selection.add(listing.forest.draft_along(path, way))
+        if selection.is_full() { return }
       }
     }
 
@@ -45,8 +42,6 @@ pub fn list_sentences(grammar: Grammar, expansion: Expansion, count: Size) -> Ma
       if last_parents[child] == id { listing.found[child] = Ways() }
     }
   }
-
-  sentences
 }
 
 fn Listing.ways_of(edit self, id: NodeId) -> Ways {

@@ -1,6 +1,7 @@
 import ./course { Course }
 import ./helpers { plain_words, with_spanish }
 import ./propagation { expand }
+import ./selection { SampleCount }
 
 const declared = """
   word yo: noun m f sg
@@ -15,14 +16,16 @@ const declared = """
   """
 
 // Lists up to `count` sentences of template t.
-fn listed(count: Size, lines: [Str]) -> List<Text> {
+fn listed(count: SampleCount, lines: [Str]) -> List<Text> {
   words = plain_words("a aa b")
   course =
     Course.read(with_spanish([lines.join("\n"), "lesson one\n  exercise t", declared, words]))
   exercise = course.lessons[0].assignments[0].exercise
   var reached = Set<TemplateId>()
   expansion = expand(course.grammar, exercise, edit reached)
-  list_sentences(course.grammar, expansion, count).keys().sorted()
+  var selection = Selection.new(course.grammar, exercise, count)
+  list_sentences(course.grammar, expansion, edit selection)
+  selection.lines()
 }
 
 fn slots(count: Size, sources: Str) -> Text {

@@ -6,11 +6,12 @@ import cli
 import io
 import printf
 import system
-import ./blocks { SampleCount, each_block }
+import ./blocks { each_block }
 import ./course { Course }
 import ./findings
 import ./outline { Mistake, Outline }
 import ./report
+import ./selection { SampleCount }
 
 // Checks that a course's sentence exercises agree, and use only what has been taught.
 data Options {

@@ -2,8 +2,8 @@
 import random { Rng }
 import ./drafts { Draft, Fill }
 import ./forest { Expansion, NodeId, Site, max_example_words }
-import ./grammar { Grammar }
 import ./lexicon { WordId }
+import ./selection { Selection }
 
 // After this many repeats in a row, the sentences that are left are too few or too rare to draw.
 const max_repeats = 10
@@ -21,21 +21,19 @@ type Mixer {
   spare_words: Int = 0,  // how many more the sentence that's being drawn may have than it needs
 }
 
-// Returns up to `count` sentences, by their text before any change is made. There may be others,
-// even if it returns fewer.
-pub fn draw_sentences(grammar: Grammar, expansion: Expansion, count: Size) -> Map<Text, Draft> {
-  var sentences = Map<Text, Draft>(), mixer = Mixer { expansion }, repeats = 0
+// This may leave the selection short, even if the exercise has other sentences.
+pub fn draw_sentences(expansion: Expansion, edit selection: Selection) {
   least = expansion.forest.cost(expansion.root)
-  if not least.can_be_shown() { return sentences }
-  while sentences.size < count and repeats < max_repeats {
+  if not least.can_be_shown() { return }
+
+  var mixer = Mixer { expansion }, repeats = 0
+  while not selection.is_full() and repeats < max_repeats {
     mixer.spare_words = max_example_words - least.words
     :phrase(draft) = mixer.fill(0, expansion.root) else panic("the root is a choice among phrases")
-    text = draft.written(grammar)
-    repeats = if sentences.has(text) { repeats + 1 } else { 0 }
-    if repeats == 0 { sentences[text] = draft }
+    size = selection.size()
+    _ = selection.add(draft)
+    repeats = if selection.size() == size { repeats + 1 } else { 0 }
   }
-
-  sentences
 }
 
 fn Mixer.fill(edit self, position: Position, id: NodeId) -> Fill {

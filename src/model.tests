@@ -13,6 +13,7 @@ import ./neighbors { find_uses }
 import ./propagation { expand }
 import ./report
 import ./samples { ChangeLine, Exercise, Filler, Reading, Sample, Template, about, allows }
+import ./selection { Selection }
 
 // A word that's written down, or else a gap or some of a template's text.
 pub data Token { text: Text, word: Reading? = none }
@@ -612,9 +613,13 @@ test "enough sentences are listed where many ways are spelled alike" (seed: u64)
     var reached = Set<TemplateId>()
     at = Size(try template.name[1..].to_int())
     all = shown_by_written(sample, Exercise { template: at, demand: [] })
-    expansion = expand(grammar, course.Exercise { template: id, demand: Pattern {} }, edit reached)
-    for count in [1, 2, 3, max(all.size - 1, 1), max(all.size, 1), all.size + 1] {
-      listed = list_sentences(grammar, expansion, count).keys()
+    exercise = course.Exercise { template: id, demand: Pattern {} }
+    expansion = expand(grammar, exercise, edit reached)
+    for wanted in [1, 2, 3, all.size - 1, all.size, all.size + 1] {
+      count = wanted.clamp(1, 100)
+      var selection = Selection.new(grammar, exercise, count)
+      list_sentences(grammar, expansion, edit selection)
+      listed = selection.lines()
       expect listed.size == min(count, all.size) and listed.all(text => all.has(text))
     }
   }
