@@ -3,6 +3,7 @@
 ## Open questions about the spec
 - Does a block of `--samples` show incomplete sentences? Not for now, since no learner can be shown one, and the report has its gap. An exercise with no whole sentence gets a heading with nothing below it.
 - Are two sentences spelled alike if they only differ in how an accent was typed? Not for now: spellings are compared as written, as they're shown and sorted.
+- May a block be short where finding its last sentences would break rule 6? It may for now. That takes a template with slots that agree across others, and a sentence that can be divided among those slots in more than 100 ways, as with the words "ha" and "ha ha". Only 100 of those ways are followed.
 
 ## Rules that must always hold
 1. A word, form or change counts as taught only if every permitted route to the lesson introduces it,

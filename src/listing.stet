@@ -13,6 +13,11 @@ import ./templates { Template }
 // it has a gap, or only makes sentences that are too long to show.
 type Ways = Map<Patchwork, NodeId>
 
+// Two ways with an open slot may differ and still come to one sentence, as "ha ha _ ha" and
+// "ha _ ha ha" may. Such ways can double with each pair of linked slots, so only this many are
+// followed for a sentence. Elsewhere, the listing leaves nothing out.
+const max_divisions = 100
+
 type Listing {
   grammar: read Grammar,
   expansion: read Expansion,
@@ -28,13 +33,21 @@ pub fn list_sentences(grammar: Grammar, expansion: Expansion, edit selection: Se
   var listing = Listing { grammar, expansion, forest: copy expansion.forest }
   last_parents = expansion.forest.last_parents()
   for id: NodeId, node in expansion.forest.nodes {
-    ways = listing.ways_of(id)
-    if ways.size >= selection.count or id == expansion.root {
+    var ways = listing.ways_of(id)
+
+    // Putting ways in an example is slow, and only a node that has grown is worth it.
+    has_grown = node.shape.children().all(child => listing.found[child].size < ways.size)
+    if (has_grown and ways.size >= selection.count) or id == expansion.root {
       path = expansion.path_to(id)
-      for _, way in ways {
-        _ = selection.add(listing.forest.draft_along(path, way))
+      var kept = Ways(), divisions = Map<Text, Int>()
+      for text, way in ways {
+        written = selection.add(listing.forest.draft_along(path, way))
         if selection.is_full() { return }
+        divisions.increment(written)
+        if divisions[written] <= max_divisions { kept[text] = way }
       }
+
+      ways = kept
     }
 
     listing.found.push(ways)

@@ -1,3 +1,4 @@
+import random
 import ./course { Course }
 import ./helpers { plain_words, with_spanish }
 import ./propagation { expand }
@@ -13,6 +14,9 @@ const declared = """
   word a_or_aa: modifier sg
     form m: a
     form f: aa
+  word a_or_b: noun m f
+    form sg: a
+    form pl: b
   """
 
 // Lists up to `count` sentences of template t.
@@ -81,4 +85,24 @@ test "of two ways to spell a text, the one with fewer words is kept" {
   ])
 
   expect found.map(text => copy text[..text.size - 9997]) == ["aaaa", "aab", "baa", "bb"]
+}
+
+test "thirty linked pairs can divide a sentence in millions of ways, and are still quick" {
+  var names =
+    List.filled_by(30, n => "\{x{n}: aa_m a_f}") + List.filled_by(30, n => "\{y{n}: a_or_aa}")
+  var rng = random.new(0)
+  rng.shuffle(edit names)
+  links = List.filled_by(30, n => "  agree y{n} with x{n}").join("\n")
+  expect listed(100, [`template t: {x: pairs b}`, "template pairs: {names.join("")}", links])
+    == ["a".repeat(90), "b"]
+}
+
+test "sixty-four ways to divide one sentence are all followed, since other words tell them apart" {
+  // The pairs are linked into the larger group, so they're filled before the words between them.
+  text = List.filled_by(6, n => "\{x{n}: aa_m a_f}\{between{n}: a_or_b}\{y{n}: a_or_aa}").join("")
+  links = List.filled_by(6, n => "  agree y{n} with x{n}")
+    + List.filled_by(5, n => "  agree x{n + 1} with x0: number")
+    + List.filled_by(5, n => "  agree between{n + 1} with between0: number")
+  count = each(64, 100)
+  expect listed(count, ["template t: {text}", links.join("\n")]).size == min(count, 1 + 64)
 }
