@@ -98,10 +98,9 @@ test "thirty linked pairs can divide a sentence in millions of ways, and are sti
 }
 
 test "sixty-four ways to divide one sentence are all followed, since other words tell them apart" {
-  // The pairs are linked into the larger group, so they're filled before the words between them.
+  // The smallest groups of linked slots are filled first, so the pairs come before those between.
   text = List.filled_by(6, n => "\{x{n}: aa_m a_f}\{between{n}: a_or_b}\{y{n}: a_or_aa}").join("")
   links = List.filled_by(6, n => "  agree y{n} with x{n}")
-    + List.filled_by(5, n => "  agree x{n + 1} with x0: number")
     + List.filled_by(5, n => "  agree between{n + 1} with between0: number")
   count = each(64, 100)
   expect listed(count, ["template t: {text}", links.join("\n")]).size == min(count, 1 + 64)
