@@ -29,6 +29,9 @@ diff examples/faulty-lesson.report out
 expect_exit 0 "$PROGRAM" examples/french.course
 expect_text out 'No problems in 2 lessons, with 42 ways to fill the exercises.'
 
+expect_exit 0 "$PROGRAM" --samples 100 examples/french.course
+expect_text out "  j'aime l'ami du chat."
+
 grep -v 'teaches contraction' examples/french.course > french.course
 expect_exit 1 "$PROGRAM" french.course
 expect_text out 'french.course:59: untaught change: lesson `liking` uses `contraction`'
@@ -59,6 +62,7 @@ expect_text err 'no such file or folder'
 if [ -w /dev/full ]; then
   expect_exit 3 sh -c '"$PROGRAM" examples/spanish.course > /dev/full'
   expect_text err 'the report is incomplete'
+  expect_exit 3 sh -c '"$PROGRAM" --samples 3 examples/spanish.course > /dev/full'
 fi
 
 expect_exit 0 "$PROGRAM" --help
