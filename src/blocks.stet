@@ -1,5 +1,6 @@
 // The blocks of sentences that `--samples` prints, for a designer to proofread.
 import ./course { Course, Exercise }
+import ./drafts { is_sentence }
 import ./grammar { Grammar, TemplateId }
 import ./listing { list_sentences }
 import ./mixing { draw_sentences }
@@ -23,6 +24,14 @@ pub fn each_block<E>(course: Course, count: SampleCount, print: fn(Str) fails E)
 
 // Returns some of the exercise's sentences, with their changes.
 fn sample_lines(grammar: Grammar, exercise: Exercise, count: SampleCount) -> List<Text> {
+  claim result.size <= count
+
+  // The lines are sorted, and none is repeated.
+  claim every at in 1..result.size { result[at - 1] < result[at] }
+
+  // No line has a gap, or is a sentence that the exercise can't yield.
+  claim every line in result { is_sentence(grammar, exercise, line) }
+
   var reached = Set<TemplateId>(), selection = Selection.new(grammar, exercise, count)
   expansion = expand(grammar, exercise, edit reached)
 

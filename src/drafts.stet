@@ -44,8 +44,19 @@ pub fn Draft.example(self, grammar: Grammar, exercise: Exercise) -> Example {
   if @has_gap(grammar) { :sketch(text) } else { :sentence(text) }
 }
 
+// Says that the text is a whole sentence of the exercise, with its changes made.
+pub spec fn is_sentence(grammar: Grammar, exercise: Exercise, text: Text) -> Bool {
+  any draft: Draft {
+    is_filling(grammar, exercise, :phrase(draft))
+      and is_spelled(grammar, :phrase(draft))
+      and text == changed_text(grammar.changes, draft.pieces(grammar))
+  }
+}
+
 // Returns the text before any change is made.
 pub fn Draft.written(self, grammar: Grammar) -> Text {
+  claim if is_spelled(grammar, :phrase(self)) { result.bytes == text_of(grammar, :phrase(self)) }
+
   var text = ""
   for piece in @pieces(grammar) {
     text.add(piece.text)

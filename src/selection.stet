@@ -1,6 +1,6 @@
 // The sentences that have been chosen for one block.
 import ./course { Exercise }
-import ./drafts { Draft }
+import ./drafts { Draft, is_sentence }
 import ./grammar { Grammar }
 
 pub type SampleCount = Int where 1 <= it <= 100
@@ -13,6 +13,8 @@ pub type Selection {
   // Each sentence with its changes, by its text before they're made.
   shown: Map<Text, Text> = Map(),
 }
+  claim @shown.size <= @count
+  claim every _, text in @shown { is_sentence(@grammar, @exercise, text) }
 
 pub fn Selection.new(grammar: Grammar, exercise: Exercise, count: SampleCount) -> Selection {
   Selection { grammar, exercise, count }
@@ -34,6 +36,10 @@ pub fn Selection.add(edit self, draft: Draft) -> Text {
 }
 
 pub fn Selection.lines(self) -> List<Text> {
+  claim result.size <= @count
+  claim every at in 1..result.size { result[at - 1] < result[at] }
+  claim every line in result { is_sentence(@grammar, @exercise, line) }
+
   var lines = @shown.values().sorted()
   lines.dedup()
   lines
