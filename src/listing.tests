@@ -64,6 +64,11 @@ test "two ways are told apart if any word between them does so" {
   expect listed(each(3, 4), [lines]) == ["aaaa", "aaba", "abaa"]
 }
 
+test "a template's own text tells sentences apart, by where it stands" {
+  templates = [`template x: -{a}`, `template z: {a}-`, `template w: {a}`].join("\n")
+  expect listed(9, [`template t: {s: x z w}`, templates]) == ["-a", "a", "a-"]
+}
+
 // Template t{n} has 10^n words.
 fn powers_of_ten(highest: Size) -> Text {
   levels = List.filled_by(highest, n => "template t{n + 1}: {slots(10, "t{n}")}")
@@ -79,7 +84,7 @@ test "of two ways to spell a text, the one with fewer words is kept" {
   // With `twice` in both slots, the sentence is one word too long.
   rest = List.filled_by(4, n => slots(if n == 0 { 7 } else { 9 }, "t{n}").replace("\{s", "\{s{n}_"))
   found = listed(9, [
-    "template t: \{x: {each("twice aa", "aa twice")} b}\{y: twice b}{rest.join("")}",
+    "template t: \{x: {each("twice aa b", "aa twice b", "b twice aa")}}\{y: twice b}{rest.join("")}",
     `template twice: {one: a}{two: a}`,
     powers_of_ten(3),
   ])
