@@ -25,6 +25,39 @@ the gaps in brackets.
 It exits with 0 if there are no problems, 1 if there are some, 2 if the course can't be read, and 3 if
 the report can't be written.
 
+## Proofreading
+
+A course that passes may still read badly: if `sound vowel` leaves out `é`, "le été" passes. To see what
+learners will, add `--samples N`, where N is a whole number from 1 to 100. Any other N exits with 2.
+
+    $ tmp/concord --samples 2 examples/french.course
+    examples/french.course:54: lesson `articles`, exercise `the_noun`
+      le chat
+      les héros
+    examples/french.course:60: lesson `liking`, exercise `likes`
+      j'aime l'ami des héros.
+      j'aime les héros du chat.
+    No problems in 2 lessons, with 42 ways to fill the exercises.
+
+Ahead of the usual report, there's a block for each template on each `exercise` line. The report and the
+exit code stay the same. A course with problems gets its blocks too, and one that can't be read gets none.
+
+- Blocks go by file name and line, and then in the order written, with lists opened in place and each
+  template once for a line.
+- A block has N different sentences of the exercise, as its line narrows it, or all if it has fewer. They
+  have a mix of words in every slot, and the same command always prints the same ones.
+- Incomplete sentences, and those of more than 10,000 words, are left out. So a block may be empty.
+- Sentences that are spelled alike before their changes count as one.
+- Each is shown with its changes, taught or not. If two then read alike, the line is shown once, and the
+  block is that much shorter.
+- A block is sorted by Unicode code point.
+
+With `--samples 100`, the course of 10,000 words below took about a second more, and so did a hundred
+sentences of 10,000 words. Twenty slots that each nest 10,000 levels deep took ten seconds. The hardest
+case is a template whose slots agree across one another, with words that run together, such as "ha" and
+"ha ha". Sixty such pairs of slots took six seconds, and 300 took a minute. If one sentence can be divided
+among such slots in more than 100 ways, its block may be short.
+
 ## Writing a course
 
 A course is one or more UTF-8 files, with declarations in any order. An indented line belongs to the
@@ -202,6 +235,8 @@ Proved, for all inputs:
   any of its `head` or `alone` lines names.
 - No course that has been read nests its templates more than 10,000 levels deep. That one with 10,000
   levels is read, and fits on the stack, is only tested.
+- The sentences that are chosen for a block of `--samples` are at most N, are sorted, and have no repeats.
+  That there are enough of them, and that they're printed under the right heading, is only tested.
 
 A word only has to agree with the slots that a template's lines tie it to. If `{el} {noun}` has `head el`
 and no `agree` line, `el` follows the outer template and not the noun, so "el vaca" passes.
@@ -210,6 +245,7 @@ Checked on every run, which stops with a panic if one fails:
 - Each example is checked against its slots' lists and its templates' lines as written, by code that
   shares nothing with the search. For an example with no blank slot, that check is proved to accept just
   the fillings. For one with a blank, it's only tested.
+- Each sentence of a block gets the same check, and has no gap.
 - An untaught change applies in its example, unless that's too long to show. This is judged from the whole
   sentence, by the code that shows it.
 - The search fills each slot after those that it takes a value from, and each word that it finds is part
@@ -226,6 +262,9 @@ Only tested:
 - That no forgotten agreement is reported wrongly, and the checks on a template that no lesson reaches.
 - That an example has the word that it's about and is the best one, and the text of an incomplete
   sentence, with its gaps in brackets.
+- That `--samples` leaves the report and the exit code alone, and always prints the same blocks. So are the
+  order of the blocks, their mix of words, and that sentences which are spelled alike count as one. The
+  search for a block's last sentences compares texts by a 61-bit hash, so by a remote chance it could miss one.
 - The count of ways, the report's wording, the exit code and the speed.
 
 Reports on thousands of random courses are compared with a model that lists every sentence and every
@@ -233,4 +272,5 @@ route. Those courses use every kind of line, written as one line or as several, 
 features and up to three templates and four lessons. Other tests look through their sentences for a word
 that disagrees unreported, and compare the fillings that the proofs are about with the model's sentences.
 The model also makes every sentence's changes, and the search for them is compared with it on courses of
-eight nested templates.
+eight nested templates. Blocks are compared with the model's sentences, and so is the search for their last
+sentences, on courses whose spellings repeat and run together.
