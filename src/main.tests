@@ -720,6 +720,7 @@ test "a course that can't be read gets no blocks" with scenarios {
 }
 
 test "--samples always adds the same blocks, and changes nothing else" (seed: u64) with scenarios {
+  set_time_limit(120s)
   with_tool(() => {
     write_file("c", Sample(seed).text)
     result = run_command("--samples 3 c")
