@@ -200,34 +200,34 @@ may not hold a `{`. Otherwise the course is refused. Everywhere else, any `#` st
 
 A *filling* of an exercise gives each slot one of its own fillers, at every depth, so that every `agree`
 and `only` line holds as it was written. src/fillings.stet defines it. The proofs mostly start from the
-course once it has been read, and end at the problems and examples that are handed to the report.
+course once it has been read, and end at the problems and sentences that are handed over to be printed.
+*The search* is the code that goes through an exercise's fillings without listing them.
 
 Proved, for all inputs:
 - If no problem is found, every lesson has a route, and in every filling of its exercises:
   - each word whose class `agrees` in a feature has the value of a slot that it follows, unless it's let
     off by `alone`. Where an outer template makes that link, each head on the way that has the feature
     and isn't `alone` has the same value.
-  - each form is written down, and is taught.
+  - each form is written down, and is taught. That each change is taught too is only tested.
 - Whatever else is wrong, each missing or untaught form in a filling of an exercise is found, or else its
   untaught word is.
 - A word, form or change counts as taught exactly when every permitted route to the lesson has a `teaches` line
   for it, counting the lesson's own. That includes the answers that are remembered.
-- When the search comes to a slot and nothing in it fits what's needed, it marks the slot, and the
-  check of what it found makes each mark a problem. That holds for any number of features, and for nested
-  templates as fillers. That the one hands all its marks to the other is only tested.
-- What's found to be untaught is untaught, and a form that's found to be missing has no spelling. That
-  some template needs it is only tested.
+- When the search comes to a slot in which no word or template fits, it marks the slot. Each mark that's
+  passed on becomes a problem. That all of them are passed on is only tested.
+- What's reported as untaught really is, and a form that's reported as missing has no spelling. That the
+  lesson or a template really uses it is only tested.
 - A lesson counts as having no route exactly when it has none. A route that's worked out for the report
   is permitted, ends at the lesson, and has none of the lessons that introduce the material.
 - Before its changes are made, a `sentence` is the template's own text with each word's written spelling,
   and it stays so if no line of a change applies. An example with a blank or a missing form is never called
   a sentence.
-- Given a word's neighbors, a merge is chosen just as rules 1 and 2 say, and a `spell` line is found just
-  if one fits. No word is in two merges, and two lines of one kind never fit in the same place. Which forms
-  and sounds a line covers, which words are neighbors, rule 3 and the changed text are only tested.
-- The check of an exercise's changes reports each one that the search finds, for each of its lessons that
-  hasn't been taught it. That every exercise gets that check, and that the search finds every change that
-  applies, is only tested.
+- Given a word's neighbors, a merge is chosen just as [rules 1 and 2 for changes](#words-that-change-beside-their-neighbors)
+  say, and a `spell` line is found exactly when one fits. No word of a sentence is merged with both its
+  neighbors, and two lines of one kind never fit in the same place. Which forms and sounds a line covers,
+  which words are neighbors, rule 3 and the changed text are only tested.
+- Once a change is found in an exercise, it's reported for each lesson that uses the exercise and hasn't
+  been taught the change. That every exercise is searched, and every change in it found, is only tested.
 - In a word's table of forms, each spelling is from a `form` line that covers those values, and a form
   is missing exactly when no line does. A word is never spelled by a form with a value that it doesn't
   have there. That the table has a form for each combination of values is only tested.
@@ -235,8 +235,8 @@ Proved, for all inputs:
   any of its `head` or `alone` lines names.
 - No course that has been read nests its templates more than 10,000 levels deep. That one with 10,000
   levels is read, and fits on the stack, is only tested.
-- The sentences that are chosen for a block of `--samples` are at most N, are sorted, and have no repeats.
-  That there are enough of them, and that they're printed under the right heading, is only tested.
+- At most N sentences are chosen for a block of `--samples`, and they're sorted and all different. That
+  there are enough of them, and that they're printed under the right heading, is only tested.
 
 A word only has to agree with the slots that a template's lines tie it to. If `{el} {noun}` has `head el`
 and no `agree` line, `el` follows the outer template and not the noun, so "el vaca" passes.
@@ -254,17 +254,17 @@ Checked on every run, which stops with a panic if one fails:
 Only tested:
 - The rest of reading a course. That includes where a comment starts, that a word gets its class's
   features, which fillers a slot has, which features an `agree` line is about, which head gives a
-  feature, which forms and changes a `teaches` line covers, which sounds a form has, and that no word is
-  outside a slot.
+  feature, what a lesson's `requires`, `teaches` and `exercise` lines cover, which sounds a form has, and
+  that no word is outside a slot.
 - That the search comes to each slot with all that its leaders could need of it, and that no slot is
   wrongly reported as having no fitting word. So it isn't proved that every leader has a partner, or that
   an exercise which passes has any filling at all.
 - That no forgotten agreement is reported wrongly, and the checks on a template that no lesson reaches.
 - That an example has the word that it's about and is the best one, and the text of an incomplete
   sentence, with its gaps in brackets.
-- That `--samples` leaves the report and the exit code alone, and always prints the same blocks. So are the
-  order of the blocks, their mix of words, and that sentences which are spelled alike count as one. The
-  search for a block's last sentences compares texts by a 61-bit hash, so by a remote chance it could miss one.
+- That `--samples` leaves the report and the exit code alone, and always prints the same blocks.
+- The order of the blocks, their mix of words, and that sentences which are spelled alike count as one.
+  Texts are compared by a 61-bit hash, so by a remote chance a block could miss a sentence.
 - The count of ways, the report's wording, the exit code and the speed.
 
 Reports on thousands of random courses are compared with a model that lists every sentence and every
