@@ -732,3 +732,64 @@ test "--samples always adds the same blocks, and changes nothing else" (seed: u6
     expect blocks.lines().all(line => line.starts_with("  ") or line.contains("`, exercise `"))
   })
 }
+
+test "a sound whose beginnings are parted by commas or semicolons is refused" with scenarios {
+  with_tool(() => {
+    (options, beginnings, culprit) =
+      each(("", "a, e, é, i, o, u, h", "a,"), ("--samples 2", "a e i;o u", "i;o"))
+    grammar = """
+      class plain
+      word le: plain
+        form: le
+      word ami: plain
+        form: ami
+      word chat: plain
+        form: chat
+      sound vowel: {beginnings}
+      change elision
+        spell le before vowel: l'
+      template t: \{le} \{noun: ami chat}
+      """
+
+    expect run_lessons(options, grammar, ["lesson one", "  teaches le ami chat", "  exercise t"])
+      == CommandResult {
+        exit_code: 2,
+        stderr: "c.course:8: beginnings are parted by spaces, but `{culprit}` has a comma or a semicolon\n",
+      }
+  })
+}
+
+test "a beginning may be a digit or a sign, and its comment may have commas" with scenarios {
+  with_tool(() => {
+    grammar = """
+      class plain
+      word a: plain
+        form: a
+      word eight: plain
+        form: 8
+      word hour: plain
+        form: 'our
+      word cat: plain
+        form: cat
+      sound vowel: 8 'o  # eight, 'our; no others
+      change an
+        spell a before vowel: an
+      template t: \{a} \{noun: eight hour cat}
+      """
+
+    expect run_lessons("--samples 3", grammar, [
+      "lesson one",
+      "  teaches a eight hour cat an",
+      "  exercise t",
+    ])
+      == CommandResult {
+        stdout: text_of([
+          "c.course:16: lesson `one`, exercise `t`",
+          "  a cat",
+          "  an 'our",
+          "  an 8",
+          "No problems in 1 lesson, with 3 ways to fill the exercises.",
+        ]),
+      }
+  })
+}
