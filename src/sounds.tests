@@ -1,3 +1,4 @@
+import random
 import ./helpers { mistake_in, outline_of, with_spanish }
 
 fn has_sound(grammar: Grammar, form: WordForm) -> Bool {
@@ -81,3 +82,24 @@ test "a malformed sound is refused" {
 }
 
 expect refusal(["sound gato: g"]) == "no mistake"
+
+const signs: List<Text> = ["a", "é", "8", "'", "-", ".", "/", ":", "¿", "、", ",", ";"]
+
+// The Greek question mark looks like a semicolon, and NFC turns it into one.
+expect covers("\u{37e}", "\u{37e}a")
+
+test "a sound is refused if it has a comma or a semicolon, and else has each beginning" (
+  seed: u64,
+) {
+  var rng = random.new(seed)
+  beginnings = List.filled_by(1 + rng.below(3), _ => {
+    List.filled_by(1 + rng.below(3), _ => signs[rng.below(signs.size)]).join("")
+  })
+
+  written = beginnings.join([" ", "\t", "\u{a0}"][rng.below(3)])
+  if written.has(',') or written.has(';') {
+    expect refusal(["sound s: {written}"]).starts_with("1: beginnings are parted by spaces")
+  } else {
+    expect beginnings.all(beginning => covers("{written} # a, b; c", "{beginning}z"))
+  }
+}
