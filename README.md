@@ -148,7 +148,7 @@ These lines of [examples/french.course](examples/french.course) turn "je aime le
 
 | Line | Meaning |
 |-|-|
-| **`sound NAME: BEGINNING...`** | A form has the sound if its `form` spelling starts with one of these, ignoring case and how an accent was typed. `e` doesn't cover `é`. |
+| **`sound NAME: BEGINNING...`** | A form has the sound if its `form` spelling starts with one of these, ignoring case and how an accent was typed. `e` doesn't cover `é`. Beginnings are parted by spaces, and one with `,` or `;` anywhere in it is refused. Any other is allowed, such as `8` or `'t`. |
 | `except NAME...` | These words, and lists of words, don't have the sound. |
 | **`change NAME`** | Changes share their names with words, lists and templates, but can't be in a list or a slot. |
 | `spell WORD VALUE... before SOUND: SPELLING` | The word's new spelling when its next neighbor has the sound. Values are optional, and pick forms as in `teaches`. |

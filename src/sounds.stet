@@ -45,9 +45,7 @@ pub fn Sounds.read(grammar: Grammar, declarations: [Declaration]) -> Sounds {
 data Sound { beginnings: List<Text>, exceptions: Set<WordId> }
 
 fn read_sound(grammar: Grammar, declaration: Declaration) -> Sound {
-  beginnings = declaration.line.names_after_colon().map(beginning => folded(beginning))
-  if beginnings.is_empty() { fail declaration.line.expected(Kind.sound.shape) }
-
+  beginnings = read_beginnings(declaration.line)
   var exceptions = Set<WordId>()
   for line in declaration.details {
     if line.keyword != "except" { fail line.unknown_keyword("except") }
@@ -59,6 +57,17 @@ fn read_sound(grammar: Grammar, declaration: Declaration) -> Sound {
   }
 
   Sound { beginnings, exceptions }
+}
+
+// A beginning such as "a," would cover no form, and so switch the sound off without a word.
+fn read_beginnings(line: Line) -> List<Text> {
+  written = unicode.words(line.rest else "")
+  if written.is_empty() { fail line.expected(Kind.sound.shape) }
+  if written.first_where(it => it.has(',') or it.has(';')) is some(parted) {
+    fail line.mistake("beginnings are parted by spaces, but `{parted}` has a comma or a semicolon")
+  }
+
+  written.map(beginning => folded(beginning))
 }
 
 fn sounds_of(declared: [Sound], word: WordId, spelling: Str) -> List<SoundId> {
