@@ -91,8 +91,9 @@ fn read_teachings(grammar: Grammar, line: Line) -> List<(WordId, Pattern)> {
   pattern = read_narrowing(grammar, line)
   names = line.names.filter(name => grammar.change_named(line, name) is none)
   grammar.fillers(line, names).map(filler => {
-    :word(word) = filler
-      else fail line.mistake("`{grammar.name_of(filler)}` is a template, and only words are taught")
+    :word(word) = filler else fail line.mistake(
+      "`{grammar.name_of(filler)}` is a template, and only words and changes are taught"
+    )
     grammar.lexicon.words[word].check_inflects(grammar.features, line, pattern)
     (word, pattern)
   })

@@ -59,7 +59,7 @@ test "a malformed lesson is refused" {
   expect refusal("  requires b") == "2: there's no lesson named `b`"
   expect refusal("  teaches gato:")
     == "2: expected `teaches NAME...` or `teaches NAME...: VALUE...`"
-  expect refusal("  teaches t") == "2: `t` is a template, and only words are taught"
+  expect refusal("  teaches t") == "2: `t` is a template, and only words and changes are taught"
   expect refusal("  teaches gato: f") == "2: `gato` doesn't inflect for gender"
   expect refusal("  exercise gato") == "2: `gato` is a word, and not a template"
   expect refusal("  exercise t: pl") == "2: `t` is never pl"
