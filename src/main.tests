@@ -793,3 +793,40 @@ test "a beginning may be a digit or a sign, and its comment may have commas" wit
       }
   })
 }
+
+test "a route is shown in the order it's taken, whatever order it's declared in" with scenarios {
+  with_tool(() => {
+    grammar = """
+      class plain
+      word hi: plain
+        form: hi
+      word one: plain
+        form: one
+      word two: plain
+        form: two
+      template t: \{hi} \{two}
+      """
+
+    expect run_lessons("", grammar, [
+      "lesson third",
+      "  requires second or placement",
+      "  teaches two",
+      "  exercise t",
+      "lesson second",
+      "  requires first or placement",
+      "  teaches one",
+      "lesson first",
+      "lesson placement",
+      "  teaches hi one two",
+    ])
+      == CommandResult {
+        exit_code: 1,
+        stdout: text_of([
+          "c.course:12: untaught word: lesson `third` uses `hi`",
+          "  sentence from `t`: hi two",
+          "  taught in `placement`, but not on the route first > second > third",
+          "1 problem.",
+        ]),
+      }
+  })
+}
