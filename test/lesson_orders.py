@@ -45,3 +45,30 @@ def check_in_any_order(lessons):
 chain = [[]] + [[[f"l{n - 1}", "placement"]] for n in range(1, 1500)]
 expect(check_in_any_order(course(chain, False)), "No problems in 1,501 lessons, with 21,000 ways to fill the exercises.")
 expect(check_in_any_order(course(chain, True)), "3,000 problems.")
+
+
+def random_requirements(rng, count):
+    """Each lesson builds on some near it. It may have a way in from far back, or from a later one."""
+    reach, most_lines = rng.choice([1, 2, 5]), rng.choice([1, 2, 3])
+    shortcut = rng.choice([lambda n: "placement", lambda n: f"l{n // 100 * 100 - 1}" if n >= 100 else "placement"])
+    requirements = [[]]
+    for n in range(1, count):
+        near = [f"l{it}" for it in range(max(n - reach, 0), n)]
+        lines = [rng.choices(near, k=rng.randint(1, 2)) + [shortcut(n)] for _ in range(rng.randint(1, most_lines))]
+        rng.choice(lines).extend([f"l{min(n + 2, count - 1)}"] * (rng.randrange(10) == 0))
+        requirements += [lines]
+
+    # Exams at the end require every lesson, or any of the later half.
+    names = [f"l{n}" for n in range(count)]
+    return requirements + [[[name] for name in names]] * 3 + [[names[count // 2:]]] * 3
+
+
+for seed in range(6):
+    rng = random.Random(seed)
+    passing, forgetful = course(random_requirements(rng, 1500), False), course(random_requirements(rng, 700), True)
+    expect(check_in_any_order(passing), "No problems in 1,507 lessons, with 21,084 ways to fill the exercises.")
+    expect(check_in_any_order(forgetful), "1,412 problems.")
+
+# With no placement test to open them, the lessons are searched just once, so this takes many more.
+chain = [["lesson s0"]] + [[f"lesson s{n}", f"  requires s{n - 1}"] for n in range(1, 40_000)]
+expect(check_in_any_order(chain), "No problems in 40,000 lessons, with 0 ways to fill the exercises.")
