@@ -127,7 +127,7 @@ lesson uses it. A template with no template among its fillers is at level 1, and
 The time doesn't grow with the number of sentences, but each exercise goes through all the forms of the
 words that it draws from. A course with 10,000 words, 1,500 lessons and 400 billion ways to fill its
 exercises takes under a second if its slots draw from 100 words each. If they draw from every word taught
-so far, it takes a minute or two. The time also multiplies with the values that one template has to keep
+so far, it takes a minute or two. The order in which lessons are declared hardly matters. The time also multiplies with the values that one template has to keep
 track of at once, such as those of a slot's several leaders.
 
 ### Words that change beside their neighbors

@@ -28,38 +28,190 @@ spec fn is_finished(lessons: [Prerequisites], candidates: [Size], route: [Size])
   }
 }
 
-// Takes candidates until no more are open. Taking one never closes another, so this one route
-// reaches every lesson that any route through the candidates does, even if prerequisites form a
-// cycle.
-fn longest_route(lessons: [Prerequisites], candidates: [Size]) -> List<Size> {
+// A requirement of a lesson, by its position.
+data Requirement { lesson: Size, at: Size }
+
+// Says that each lesson has an entry with all the requirements that it would meet.
+spec fn are_all_listed(lessons: [Prerequisites], meets: [List<Requirement>]) -> Bool {
+  meets.size == lessons.size and every lesson, its in lessons {
+    every at, options in its.requirements { is_listed(meets, options, Requirement { lesson, at }) }
+  }
+}
+
+spec fn is_listed(meets: [List<Requirement>], options: [Size], requirement: Requirement) -> Bool {
+  every option in options { option >= meets.size or meets[option].has(requirement) }
+}
+
+// Returns the requirements that each lesson would meet.
+fn requirements_met_by(lessons: [Prerequisites]) -> List<List<Requirement>> {
+  claim are_all_listed(lessons, result)
+
+  var meets = List.filled(lessons.size, List<Requirement>())
+  for lesson, its in lessons {
+    for at, options in its.requirements {
+      for option in options { meets[option].push(Requirement { lesson, at }) }
+    }
+  }
+
+  meets
+}
+
+// Goes round the candidates and takes each that's open, until no more are. Taking one never closes
+// another, so this one route reaches every lesson that any route through the candidates does, even
+// if prerequisites form a cycle.
+fn longest_route(
+  lessons: [Prerequisites],
+  meets: [List<Requirement>],
+  candidates: [Size],
+) -> List<Size> {
+  proved require are_all_listed(lessons, meets)
   proved require every lesson in candidates { lesson < lessons.size }
   claim is_permitted(lessons, result) and is_finished(lessons, candidates, result)
   claim every lesson in result { candidates.has(lesson) }
 
-  var route = List<Size>(), is_taken = List.filled(lessons.size, false)
-  loop {
-    // A lesson is only added once it's ready, so the route stays permitted.
-    invariant is_permitted(lessons, route)
-    invariant every lesson in 0..lessons.size { is_taken[lesson] == route.has(lesson) }
-
-    var has_grown = false
-    for at, lesson in candidates {
-      invariant every step in 0..lessons.size { is_taken[step] == route.has(step) }
-      invariant has_grown or is_finished(lessons, candidates[..at], route)
-
-      if not is_taken[lesson] and lessons[lesson].is_met(is_taken) {
-        route.push(lesson)
-        is_taken[lesson] = true
-        has_grown = true
-      }
-    }
-
-    if not has_grown { return route }
+  var walk = Walk {
+    is_taken: List.filled(lessons.size, false),
+    met: List.filled(lessons.size, 0),
+    waiting: List.filled(lessons.size, none),
   }
+
+  for position, lesson in candidates {
+    invariant walk.is_sound(lessons, candidates)
+    invariant every done in candidates[..position] { walk.holds(lessons, done) }
+
+    walk.take_turn(lessons, meets, candidates, Turn { round: 0, position, lesson })
+  }
+
+  while walk.due.pop((a, b) => a < b) is some(turn) {
+    invariant walk.is_sound(lessons, candidates)
+    invariant every lesson in candidates { walk.holds(lessons, lesson) }
+
+    walk.take_turn(lessons, meets, candidates, turn)
+  }
+
+  walk.route
 }
 
-fn Prerequisites.is_met(self, is_taken: [Bool]) -> Bool {
-  @requirements.all(options => options.any(option => option < is_taken.size and is_taken[option]))
+// When a candidate comes up.
+data Turn { round: Int, position: Size, lesson: Size }
+
+Turn is Ordered
+
+// Lessons that are out of order may take a round each. So a candidate that isn't open waits for the
+// requirement that it lacks, and has no turn until that's met.
+type Walk {
+  route: List<Size> = [],
+  is_taken: List<Bool>,
+  met: List<Size>,       // how many of each lesson's first requirements are known to be met
+  waiting: List<Size?>,  // the position of each candidate that lacks its next requirement
+  due: Heap<Turn> = Heap(),
+}
+
+spec fn is_met(options: [Size], taken: [Size]) -> Bool {
+  any option in options { taken.has(option) }
+}
+
+// Says that the route is permitted, and that the rest of the walk is true to it.
+spec fn Walk.is_sound(self, lessons: [Prerequisites], candidates: [Size]) -> Bool {
+  @is_taken.size == lessons.size
+    and @met.size == lessons.size
+    and @waiting.size == lessons.size
+    and is_permitted(lessons, @route)
+    and (every lesson in @route { candidates.has(lesson) })
+    and (every turn in @due.items() { candidates.has(turn.lesson) })
+    and every lesson, its in lessons {
+      @is_taken[lesson] == @route.has(lesson)
+        and @met[lesson] <= its.requirements.size
+        and (every at in 0..@met[lesson] { is_met(its.requirements[at], @route) })
+        and (@waiting[lesson] is none or candidates.has(lesson))
+    }
+}
+
+// Says that the candidate is taken, or has a turn to come, or lacks what it's waiting for.
+spec fn Walk.holds(self, lessons: [Prerequisites], lesson: Size) -> Bool {
+  @route.has(lesson)
+    or @is_due(lesson)
+    or (@waits_for(lesson) is some(at)
+      and lessons.get(lesson)?.requirements.get(at) is some(options)
+      and not is_met(options, @route))
+}
+
+spec fn Walk.is_due(self, lesson: Size) -> Bool {
+  any turn in @due.items() { turn.lesson == lesson }
+}
+
+// Returns the position of the requirement.
+spec fn Walk.waits_for(self, lesson: Size) -> Size? {
+  if @waiting.get(lesson) is some(some(_)) { @met.get(lesson) } else { none }
+}
+
+// Takes the candidate if it's open, and else has it wait.
+fn Walk.take_turn(
+  edit self,
+  lessons: [Prerequisites],
+  meets: [List<Requirement>],
+  candidates: [Size],
+  turn: Turn,
+) {
+  proved require are_all_listed(lessons, meets) and @is_sound(lessons, candidates)
+  proved require candidates.has(turn.lesson)
+  claim @is_sound(lessons, candidates) and @holds(lessons, turn.lesson)
+  claim every lesson: Size {
+    if (old self).holds(lessons, lesson) { @holds(lessons, lesson) }
+  }
+
+  lesson = turn.lesson
+  if @is_taken[lesson] { return }
+
+  requirements = lessons[lesson].requirements
+  while @met[lesson] < requirements.size {
+    invariant @is_sound(lessons, candidates)
+    invariant every other in 0..lessons.size { other == lesson or @met[other] == (old @met)[other] }
+
+    if not requirements[@met[lesson]].any(option => @is_taken[option]) {
+      @waiting[lesson] = turn.position
+      return
+    }
+
+    @met[lesson] += 1
+  }
+
+  @route.push(lesson)
+  @is_taken[lesson] = true
+  @wake(meets[lesson], turn)
+}
+
+// Gives its next turn to each candidate that's waiting for one of these requirements.
+fn Walk.wake(edit self, requirements: [Requirement], now: Turn) {
+  claim @route == old @route and @is_taken == old @is_taken and @met == old @met
+  claim @waiting.size == (old @waiting).size
+  claim every lesson in 0..@waiting.size {
+    @waiting[lesson] == (old @waiting)[lesson] or (@waiting[lesson] is none and @is_due(lesson))
+  }
+
+  claim every it in requirements { @waits_for(it.lesson) != it.at }
+  claim every turn in (old @due).items() { @is_due(turn.lesson) }
+  claim every turn in @due.items() {
+    (old self).is_due(turn.lesson) or (old @waiting).get(turn.lesson) is some(some(_))
+  }
+
+  for index, requirement in requirements {
+    invariant @waiting.size == (old @waiting).size
+    invariant every lesson in 0..@waiting.size {
+      @waiting[lesson] == (old @waiting)[lesson] or (@waiting[lesson] is none and @is_due(lesson))
+    }
+
+    invariant every it in requirements[..index] { @waits_for(it.lesson) != it.at }
+    invariant every turn in (old @due).items() { @is_due(turn.lesson) }
+    invariant every turn in @due.items() {
+      (old self).is_due(turn.lesson) or (old @waiting).get(turn.lesson) is some(some(_))
+    }
+
+    if @met[requirement.lesson] != requirement.at { continue }
+    position = @waiting[requirement.lesson].take() else continue
+    round = if position > now.position { now.round } else { now.round + 1 }
+    @due.push(Turn { round, position, lesson: requirement.lesson }, (a, b) => a < b)
+  }
 }
 
 proof fn reaches_all(lessons: [Prerequisites], candidates: [Size], longest: [Size], route: [Size]) {
@@ -74,9 +226,10 @@ proof fn reaches_all(lessons: [Prerequisites], candidates: [Size], longest: [Siz
 
 pub type Routes {
   lessons: List<Prerequisites>,
-  // Every lesson that a learner can get to. Going through them in this order takes few passes.
-  open: List<Size>,
+  meets: List<List<Requirement>>,
+  open: List<Size>,  // every lesson that a learner can get to
 }
+  claim are_all_listed(@lessons, @meets)
   claim is_permitted(@lessons, @open)
   claim every route: List<Size> {
     if is_permitted(@lessons, route) {
@@ -94,7 +247,8 @@ pub fn Routes.new(lessons: [Prerequisites]) -> Routes {
 
   all: List<Size> = List.filled_by(lessons.size, lesson => lesson)
   prove every lesson in 0..lessons.size { all[lesson] == lesson and all.has(lesson) }
-  open = longest_route(lessons, all)
+  meets = requirements_met_by(lessons)
+  open = longest_route(lessons, meets, all)
   prove every route: List<Size> {
     if is_permitted(lessons, route) {
       every lesson in route { open.has(lesson) }
@@ -103,7 +257,7 @@ pub fn Routes.new(lessons: [Prerequisites]) -> Routes {
     if is_permitted(lessons, route) { reaches_all(lessons, all, open, route) }
   }
 
-  Routes { lessons, open }
+  Routes { lessons, meets, open }
 }
 
 pub fn Routes.can_reach(self, lesson: Size) -> Bool {
@@ -125,7 +279,7 @@ fn Routes.avoiding(self, teachers: [Size]) -> List<Size> {
   }
 
   candidates = @open.filter(lesson => not teachers.has(lesson))
-  longest = longest_route(@lessons, candidates)
+  longest = longest_route(@lessons, @meets, candidates)
   prove every route: List<Size> {
     if is_permitted(@lessons, route) and every lesson in route { not teachers.has(lesson) } {
       every lesson in route { longest.has(lesson) }
@@ -175,7 +329,7 @@ pub fn Routes.route_around(self, teachers: [Size], lesson: Size) -> List<Size> {
 
   detour = @avoiding(teachers)
   needed = @needed_for(lesson, detour)
-  route = longest_route(@lessons, detour.filter(step => needed.has(step)))
+  route = longest_route(@lessons, @meets, detour.filter(step => needed.has(step)))
   at = route.find(lesson) else panic("a route avoids the teachers")
   route[..at + 1]
 }

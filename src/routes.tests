@@ -1,3 +1,5 @@
+import random
+
 fn routes_of(lessons: [List<List<Size>>]) -> Routes {
   Routes.new(lessons.map(requirements => Prerequisites { requirements }))
 }
@@ -26,4 +28,26 @@ test "a route around a teacher leaves out the lessons that it doesn't need" {
   routes = routes_of([[], [], [[0]], [[0, 4]], [[2, 3]], [[4], [0]]])
   expect routes.route_around([2], 5) == [0, 3, 4, 5]
   expect routes.route_around([], 1) == [1]
+}
+
+// The report's routes take their order from this.
+test "the lessons are taken just as in whole rounds through the candidates" (seed: u64) {
+  var rng = random.new(seed)
+  count = 1 + rng.below(12)
+  routes = routes_of(List.filled_by(count, _ => List.filled_by(rng.below(3), _ => {
+    List.filled_by(1 + rng.below(4), _ => Size(rng.below(count)))
+  })))
+
+  var candidates: List<Size> = List.filled_by(count, lesson => lesson), taken = List<Size>()
+  rng.shuffle(edit candidates)
+  candidates.truncate(max(count - rng.below(3), 0))
+  for _ in 0..count {
+    for lesson in candidates {
+      if routes.lessons[lesson].requirements.all(options => options.any(it => taken.has(it))) {
+        taken.push_unique(lesson)
+      }
+    }
+  }
+
+  expect longest_route(routes.lessons, routes.meets, candidates) == taken
 }

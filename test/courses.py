@@ -31,7 +31,6 @@ def expect(actual, expected):
 def long_course(units, forgetful_unit=None):
     """Each unit has two alternative lessons that teach 20 words, and a review of the last 10 units."""
     lines = []
-    # The lessons are declared last to first, which is the slowest order to search.
     for unit in reversed(range(units)):
         for n in range(10):
             lines += [f"word n{unit}_{n}: noun {'mf'[n % 2]}", "  form sg: noun", "  form pl: nouns"]
