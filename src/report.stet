@@ -1,5 +1,5 @@
 // Words the findings for the person who wrote the course.
-import ./course { Course, Material }
+import ./course { Course }
 import ./features { Feature }
 import ./findings { Fault, Findings, Witness }
 import ./forest { Site }
@@ -7,7 +7,7 @@ import ./grammar { Grammar }
 
 // Lists the findings in the order of their files and lines, and then sums them up.
 pub fn render(course: Course, found: Findings) -> Text {
-  var text = ""
+  var text = "", reasons = Map<(Size, List<Size>), Text>()
   for entry in found.by_fault.entry_list().sorted_by(entry => entry.value.place) {
     text.add("{entry.value.place}: {headline(course, entry.key)}\n")
     if entry.value.witness is some(witness) {
@@ -15,7 +15,12 @@ pub fn render(course: Course, found: Findings) -> Text {
     }
 
     if entry.key is :untaught(lesson, material) {
-      text.add("  {why_untaught(course, lesson, material)}\n")
+      // A lesson often lacks much that's taught together, and its route is only found once for
+      // that.
+      teachers = course.teachers(material)
+      reason =
+        reasons.get_or_insert_by((lesson, teachers), () => why_untaught(course, lesson, teachers))
+      text.add("  {reason}\n")
     }
   }
 
@@ -53,8 +58,7 @@ fn headline(course: Course, fault: Fault) -> Text {
 }
 
 // A route is only worth showing if there's a teacher among the prerequisites for it to go around.
-fn why_untaught(course: Course, lesson: Size, material: Material) -> Text {
-  teachers = course.teachers(material)
+fn why_untaught(course: Course, lesson: Size, teachers: [Size]) -> Text {
   if teachers.is_empty() { return "no lesson teaches it" }
 
   taught_in = "taught in {teachers.map(at => "`{course.lessons[at].name}`").join(", ")}"
