@@ -84,6 +84,21 @@ test "a word isn't crowded out by a template with many sentences" {
   expect lines.size == 2 and lines.has("b")
 }
 
+test "a template's words are mixed, however many names stand beside it" {
+  count = each(20, 100)
+  names = each(3, 5, 15)
+  lines = shown(count, [
+    `template t: {who: name phrase}`,
+    `template phrase: {adj} {noun}`,
+    many_words(names, "name", _ => "plain"),
+    many_words(100, "adj", _ => "plain"),
+    many_words(100, "noun", _ => "plain"),
+  ])
+
+  phrases = lines.filter(line => line.starts_with("adj"))
+  expect lines.size == count and variety(phrases).all(words => 2 * words >= phrases.size)
+}
+
 test "sentences that are too rare to draw are still shown" {
   // Each level has forty ways to say "a", and one that leads further down.
   alike = List.filled_by(40, n => "word a{n}: plain\n  form: a").join("\n")
