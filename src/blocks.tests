@@ -1,3 +1,4 @@
+import random { Rng }
 import ./helpers { plain_words, with_spanish }
 
 // Returns the lines below the heading of template t's block.
@@ -97,6 +98,68 @@ test "a template's words are mixed, however many names stand beside it" {
 
   phrases = lines.filter(line => line.starts_with("adj"))
   expect lines.size == count and variety(phrases).all(words => 2 * words >= phrases.size)
+}
+
+// What may share a slot with a large template. None of it has a space, or many different texts.
+type Company = word | word_with_forms | wrapped_word | small_template | many_ways | homograph
+
+// Declares a filler of this kind. It's masculine, and may be of either number.
+fn Company.declared(self, name: Str) -> Text {
+  inner = "word {name}w: noun m\n  form: {name}"
+  match self {
+    :word => "word {name}: noun m\n  form: {name}"
+    :word_with_forms => "word {name}: noun m f\n  form sg: {name}\n  form pl: {name}s"
+    :wrapped_word => "{inner}\ntemplate {name}: \{x: {name}w}\n  head x"
+    :small_template => "{inner}\ntemplate {name}: \{x: {name}w}-\{y: a b de}\n  head x"
+    :many_ways => {
+      slots = List.filled_by(20, n => "\{x{n}: {name}w}")
+      "{inner}\ntemplate {name}: {slots.join("")}\n  head x0"
+    }
+    :homograph => "word {name}: noun m\n  form: same"
+  }
+}
+
+// Declares a template that has `inner` one to three levels down, with some company at each.
+fn nested_in_company(edit rng: Rng, name: Str, inner: Str, kinds: [Company]) -> Text {
+  var lines = List<Text>(), below = copy inner
+  for level in reverse 0..=rng.below(3) {
+    var sources: List<Text> = [below]
+    for kind in kinds {
+      for _ in 0..[0, 0, 0, 0, 1, 2, 5, 15][rng.below(8)] {
+        sources.push("{name}_{level}_{sources.size}")
+        lines.push(kind.declared(sources[sources.size - 1]))
+      }
+    }
+
+    rng.shuffle(edit sources)
+    below = if level == 0 { copy name } else { "{name}{level}" }
+    lines.push("template {below}: \{x: {sources.join(" ")}}\n  head x")
+  }
+
+  lines.join("\n")
+}
+
+test "a slot shows many of its words at any depth, whatever else is drawn from" (seed: u64) {
+  set_time_limit(120s)
+  var rng = random.new(seed)
+  count = [10, 20, 50, 100, 100][rng.below(5)]
+
+  // Homographs are different words that the test couldn't tell apart, so a phrase has none.
+  kinds = Company.all.filter(kind => kind != :homograph)
+  lines = shown(count, [
+    nested_in_company(edit rng, "t", "phrase", Company.all),
+    `template phrase: {first} {second}`,
+    "  head second",
+    ["", "  agree first with second: number"][rng.below(2)],
+    nested_in_company(edit rng, "first", "adj", kinds),
+    nested_in_company(edit rng, "second", "noun", kinds),
+    many_words(100, "adj", _ => "noun m"),
+    many_words(100, "noun", n => "noun {["m", "f"][n % 2]}"),
+  ])
+
+  phrases = lines.filter(line => line.has(' '))
+  expect lines.size == count
+  expect phrases.is_empty() or variety(phrases).all(words => 2 * words >= phrases.size)
 }
 
 test "sentences that are too rare to draw are still shown" {
