@@ -45,7 +45,8 @@ exit code stay the same. A course with problems gets its blocks too, and one tha
 - Blocks go by file name and line, and then in the order written, with lists opened in place and each
   template once for a line.
 - A block has N different sentences of the exercise, as its line narrows it, or all if it has fewer. They
-  have a mix of words in every slot, and the same command always prints the same ones.
+  have a mix of words in every slot, however deep it's nested and whatever stands beside its template. The
+  same command always prints the same ones.
 - Incomplete sentences, and those of more than 10,000 words, are left out. So a block may be empty.
 - Sentences that are spelled alike before their changes count as one.
 - Each is shown with its changes, taught or not. If two then read alike, the line is shown once, and the

@@ -100,6 +100,31 @@ test "a template's words are mixed, however many names stand beside it" {
   expect lines.size == count and variety(phrases).all(words => 2 * words >= phrases.size)
 }
 
+test "a head's word with a rare value neither crowds out the others nor is left out" {
+  lines = shown(20, [
+    `template t: {x: n casa} {v}`,
+    "  head x",
+    many_words(50, "n", _ => "noun m"),
+    many_words(3, "v", _ => "plain"),
+  ])
+  expect lines.any(line => line.starts_with("casa")) and variety(lines)[0] >= 15
+}
+
+test "a repeat in one slot doesn't narrow the mix in another" {
+  slots = List.filled_by(20, n => "\{x{n}: alike}").join("")
+  lines = shown(100, [
+    `template t: {who: name phrase}`,
+    `template phrase: {first: adj many_ways} {noun}`,
+    "template many_ways: {slots}",
+    "word alike: noun m f\n  form: x",
+    many_words(40, "name", _ => "plain").replace("form: name", "form: same # "),
+    many_words(100, "adj", _ => "plain"),
+    many_words(100, "noun", _ => "plain"),
+  ])
+
+  expect variety(lines.filter(line => line != "same")) == [99, 99]
+}
+
 // What may share a slot with a large template. None of it has a space, or many different texts.
 type Company = word | word_with_forms | wrapped_word | small_template | many_ways | homograph
 
