@@ -830,3 +830,51 @@ test "a route is shown in the order it's taken, whatever order it's declared in"
       }
   })
 }
+
+test "a block has every sentence where only slots that are side by side agree" with scenarios {
+  with_tool(() => {
+    words = """
+      feature g: m f
+      class plain
+      class noun
+        has g
+      word ha: plain
+        form: ha
+      word haha: plain
+        form: ha ha
+      word x: noun m
+        form: ha
+      word y: noun m
+        form: ho
+      """
+
+    slots = List.filled_by(10, n => "\{a{n}: ha haha} \{b{n}: x} \{c{n}: x}")
+    grammar = [
+      words,
+      "template t: {slots[..5].join(" ")} \{p: x y} \{q: x} \{r: x} {slots[5..].join(" ")}",
+      List.filled_by(10, n => "  agree c{n} with b{n}: g").join("\n"),
+      "  agree q with p: g\n  agree r with q: g",
+    ]
+
+    var sentences = Set<Text>()
+    for before in 15..=20 {
+      for after in 17..=22 {
+        for p in ["ha", "ho"] {
+          sentences.add("  {"ha ".repeat(before)}{p}{" ha".repeat(after)}\n")
+        }
+      }
+    }
+
+    expect sentences.size == 47
+    expect run_lessons("--samples 100", grammar.join("\n"), [
+      "lesson one",
+      "  teaches ha haha x y",
+      "  exercise t",
+    ])
+      == CommandResult {
+        stdout: "c.course:28: lesson `one`, exercise `t`\n"
+          + sentences.keys().sorted().join("")
+          + "No problems in 1 lesson, with 2,048 ways to fill the exercises.\n",
+      }
+  })
+}
