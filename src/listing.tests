@@ -110,3 +110,65 @@ test "sixty-four ways to divide one sentence are all followed, since other words
   count = each(64, 100)
   expect listed(count, ["template t: {text}", links.join("\n")]).size == min(count, 1 + 64)
 }
+
+// These have every gender and number. The last is spelled by its gender.
+const free_words = """
+  class free
+    inflects gender number
+  word one: free
+    form: a
+  word two: free
+    form: aa
+  word other: free
+    form: b
+  word by_gender: free
+    form m: a
+    form f: aa
+  """
+
+// A text so far, and the gender of its last slot.
+data Start { text: Text, is_feminine: Bool }
+
+fn continued(starts: Set<Start>, sources: Str, shares_gender: Bool) -> Set<Start> {
+  var longer = Set<Start>()
+  for start in starts {
+    for is_feminine in [false, true] {
+      if shares_gender and is_feminine != start.is_feminine { continue }
+      for word in sources.words() {
+        is_long = word == "two" or (word == "by_gender" and is_feminine)
+        text = start.text + if word == "other" { "b" } else if is_long { "aa" } else { "a" }
+        longer.add(Start { text, is_feminine })
+      }
+    }
+  }
+
+  longer
+}
+
+test "no sentence is left out where slots only agree with those beside them" (seed: u64) {
+  set_time_limit(120s)
+  var rng = random.new(seed), text = "", links = List<Text>(), follows = List<Text>()
+  var starts = Set.of([Start { text: "", is_feminine: false }])
+  count = 30 + rng.below(15)
+  for n in 0..count {
+    // Every third slot or so varies in length, and one in the middle tells the divisions apart.
+    varied = ["one two", "one two", "one two", "by_gender"][rng.below(4)]
+    sources = if n == count / 2 { "one other" } else if n % 3 == 0 { varied } else { "one" }
+    text += "\{s{n}: {sources}}"
+
+    // A slot follows at most one other in each feature. `follows` has those of the slot before.
+    goes_right = rng.below(2) == 0
+    odds = if n % 3 == 2 or (n - count / 2).abs() < 2 { 1 + rng.below(2) } else { 8 }
+    var features: List<Text> = ["gender", "number"]
+    features.retain(it => n > 0 and rng.below(odds) == 0 and not (goes_right and follows.has(it)))
+    (follower, leader) = if goes_right { (n - 1, n) } else { (n, n - 1) }
+    links += features.map(feature => "  agree s{follower} with s{leader}: {feature}")
+    follows = features.filter(_ => not goes_right)
+    starts = continued(starts, sources, features.has("gender"))
+  }
+
+  if rng.below(2) == 0 { links.push("  head s{rng.below(count)}") }
+  all = Set.of(starts.map(start => start.text))
+  found = listed(100, ["template t: {text}", links.join("\n"), free_words])
+  expect found.size == min(100, all.size) and found.all(it => all.has(it))
+}
