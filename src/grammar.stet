@@ -70,6 +70,12 @@ pub fn Grammar.read(parsed: Outline) -> Grammar {
   grammar
 }
 
+// Returns a grammar with the same fillings, whose slots are filled from left to right where they
+// can be.
+pub fn Grammar.in_text_order(self) -> Grammar {
+  Grammar { ..self, templates: @templates.map(template => template.in_text_order()) }
+}
+
 fn is_list(declaration: Declaration) -> Bool { declaration.line.keyword == Kind.list.name }
 
 // Sorts lists and templates so that each comes after those that it draws from.

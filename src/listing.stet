@@ -6,6 +6,7 @@
 import ./fingerprints { Fingerprint, Patchwork }
 import ./forest { Cost, Expansion, Forest, NodeId, Site }
 import ./grammar { Grammar, TemplateId }
+import ./propagation { expand }
 import ./selection { Selection }
 import ./templates { Template }
 
@@ -30,6 +31,22 @@ type Listing {
 pub fn list_sentences(grammar: Grammar, expansion: Expansion, edit selection: Selection) {
   require not selection.is_full()
 
+  if list_from(grammar, expansion, edit selection, may_skip: false) { return }
+
+  // The usual order of filling keeps the forest small, but may leave any slot open. The text's
+  // order only has that many divisions where slots agree across others.
+  var reached = Set<TemplateId>()
+  in_text_order = expand(grammar.in_text_order(), selection.exercise, edit reached)
+  _ = list_from(grammar, in_text_order, edit selection, may_skip: true)
+}
+
+// At a sentence with too many divisions, this skips the rest of them, or else returns false.
+fn list_from(
+  grammar: Grammar,
+  expansion: Expansion,
+  edit selection: Selection,
+  may_skip: Bool,
+) -> Bool {
   var listing = Listing { grammar, expansion, forest: copy expansion.forest }
   last_parents = expansion.forest.last_parents()
   for id: NodeId, node in expansion.forest.nodes {
@@ -42,9 +59,13 @@ pub fn list_sentences(grammar: Grammar, expansion: Expansion, edit selection: Se
       var kept = Ways(), divisions = Map<Text, Int>()
       for text, way in ways {
         written = selection.add(listing.forest.draft_along(path, way))
-        if selection.is_full() { return }
+        if selection.is_full() { return true }
         divisions.increment(written)
-        if divisions[written] <= max_divisions { kept[text] = way }
+        if divisions[written] <= max_divisions {
+          kept[text] = way
+        } else if not may_skip {
+          return false
+        }
       }
 
       ways = kept
@@ -55,6 +76,8 @@ pub fn list_sentences(grammar: Grammar, expansion: Expansion, edit selection: Se
       if last_parents[child] == id { listing.found[child] = Ways() }
     }
   }
+
+  true
 }
 
 fn Listing.ways_of(edit self, id: NodeId) -> Ways {

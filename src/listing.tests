@@ -103,8 +103,13 @@ test "thirty linked pairs can divide a sentence in millions of ways, and are sti
 }
 
 test "sixty-four ways to divide one sentence are all followed, since other words tell them apart" {
-  // The smallest groups of linked slots are filled first, so the pairs come before those between.
-  text = List.filled_by(6, n => "\{x{n}: aa_m a_f}\{between{n}: a_or_b}\{y{n}: a_or_aa}").join("")
+  // The pairs are the smallest groups of linked slots. In the second text they also start first, so
+  // they're filled before those between in either order.
+  text = each(
+    List.filled_by(6, n => "\{x{n}: aa_m a_f}\{between{n}: a_or_b}\{y{n}: a_or_aa}"),
+    List.filled_by(6, n => "\{x{n}: aa_m a_f}")
+      + List.filled_by(6, n => "\{between{n}: a_or_b}\{y{n}: a_or_aa}"),
+  ).join("")
   links = List.filled_by(6, n => "  agree y{n} with x{n}")
     + List.filled_by(5, n => "  agree between{n + 1} with between0: number")
   count = each(64, 100)
@@ -171,4 +176,19 @@ test "no sentence is left out where slots only agree with those beside them" (se
   all = Set.of(starts.map(start => start.text))
   found = listed(100, ["template t: {text}", links.join("\n"), free_words])
   expect found.size == min(100, all.size) and found.all(it => all.has(it))
+}
+
+test "slots that agree across others leave the rest of their template complete" {
+  // Only the slots between the ends divide a sentence, whichever end leads.
+  parts = List.filled_by(10, n => "\{v{n}: one two}\{l{n}: one}\{m{n}: one}\{r{n}: one}")
+  middle = `{p: one other}{q: one}{r: one}`
+  found = listed(100, [
+    "template t: \{start: one}{parts[..5].join("")}{middle}{parts[5..].join("")}\{end: one}",
+    each("  agree start with end: gender", "  agree end with start: gender"),
+    "  agree q r with p: gender",
+    List.filled_by(10, n => "  agree l{n} with r{n}: number").join("\n"),
+    free_words,
+  ])
+
+  expect found.size == 11 + 6 * 6
 }

@@ -351,6 +351,32 @@ fn depth_first_order(origins: [List<Int>]) -> List<Size> {
   graph.Graph.of_lists(origins).postorder(starts).map(slot => Size(slot))
 }
 
+// Returns the template with an order that finishes each group of linked slots before the next, from
+// left to right. In a group that only links slots side by side, the filled ones are in at most two
+// pieces. Any other group keeps its order, since its text's might have far more to remember.
+pub fn Template.in_text_order(self) -> Template {
+  claim result.is_ordered() and result.slots == @slots and result.level == @level
+
+  var leaders = List.filled(@slots.size, List<Int>()), linked = graph.UnionFind.new()
+  for it in @rules.agreements {
+    leaders[it.follower].push(it.leader)
+    _ = linked.union(it.follower, it.leader)
+  }
+
+  far_links = @rules.agreements.filter(it => (it.follower - it.leader).abs() > 1)
+  tangled = Set.of(far_links.map(it => linked.find(it.leader)))
+  usual = @order.group_by(slot => linked.find(slot))
+  leaders_first = graph.Graph.of_lists(leaders).postorder(List.filled_by(@slots.size, slot => slot))
+  var order = List<Size>()
+  for group, slots in leaders_first.map(slot => Size(slot)).group_by(slot => linked.find(slot)) {
+    order.extend(if tangled.has(group) { usual[group] } else { slots })
+  }
+
+  template = Template { ..self, order }
+  if not template.is_ordered() { panic("a slot is filled before its origin") }
+  template
+}
+
 fn Template.read_restriction(edit self, grammar: Grammar, line: Line) {
   claim @slots.size == (old @slots).size
     and every at, slot in @slots { slot.name == (old @slots)[at].name }
