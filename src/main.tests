@@ -878,3 +878,84 @@ test "a block has every sentence where only slots that are side by side agree" w
       }
   })
 }
+
+test "an untaught change follows its exercise's word, though an earlier exercise has it too"
+    with scenarios {
+  with_tool(() => {
+    grammar = """
+      class plain
+      word le: plain
+        form: le
+      word ami: plain
+        form: ami
+      word été: plain
+        form: été
+      sound vowel: a é
+      change elision
+        spell le before vowel: l'
+      template long: \{le} \{ami}, \{other: ami}
+      template short: \{le} \{été}
+      """
+
+    expect run_lessons("", grammar, [
+      "lesson one", "  teaches le ami", "  exercise long", "  exercise short",
+    ])
+      == CommandResult {
+        exit_code: 1,
+        stdout: text_of([
+          "c.course:16: untaught word: lesson `one` uses `été`",
+          "  sentence from `short`: l'été",
+          "  no lesson teaches it",
+          "c.course:16: untaught change: lesson `one` uses `elision`",
+          "  sentence from `short`: l'été",
+          "  no lesson teaches it",
+          "2 problems.",
+        ]),
+      }
+  })
+}
+
+test "an exercise's untaught changes are in the order they're declared" with scenarios {
+  with_tool(() => {
+    grammar = """
+      class plain
+      word de: plain
+        form: de
+      word le: plain
+        form: le
+      word ami: plain
+        form: ami
+      word été: plain
+        form: été
+      sound vowel: a é
+      change first
+        spell de before vowel: d'
+      change second
+        spell le before vowel: l'
+      template long: \{le} \{ami}, \{x: ami}, \{y: ami}, \{z: ami}
+      template short: \{le} \{ami} \{de} \{été}
+      """
+
+    expect run_lessons("", grammar, [
+      "lesson one",
+      "  teaches de le ami",
+      "  exercise long",
+      "  exercise short",
+    ])
+      == CommandResult {
+        exit_code: 1,
+        stdout: text_of([
+          "c.course:20: untaught word: lesson `one` uses `été`",
+          "  sentence from `short`: l'ami d'été",
+          "  no lesson teaches it",
+          "c.course:20: untaught change: lesson `one` uses `first`",
+          "  sentence from `short`: l'ami d'été",
+          "  no lesson teaches it",
+          "c.course:20: untaught change: lesson `one` uses `second`",
+          "  sentence from `short`: l'ami d'été",
+          "  no lesson teaches it",
+          "3 problems.",
+        ]),
+      }
+  })
+}
