@@ -46,7 +46,7 @@
 - A template that no lesson reaches is checked by itself, for all but untaught material.
 - A lesson with no route isn't checked for untaught material, and is no route to other lessons.
 - Each problem is reported once, in order of file name and line. Its example has the fewest gaps, and then the fewest words. A merge counts as two words.
-- The untaught changes that one exercise brings up come after its untaught words and forms, in the order that they're declared.
+- Among the problems reported at one exercise, untaught changes come after untaught words and forms, in the order that they're declared, whatever other exercises use them too. Each template on an `exercise` line is an exercise of its own, so one's change may come before another's word.
 - An example of more than 10,000 words isn't shown, but its problem is reported.
 - The count of ways tells apart fillings that are spelled alike, such as "yo" as masculine and as feminine.
 - A sound needs at least one beginning. A beginning doesn't cover a spelling that puts another accent on its last letter, even one that Unicode has no single character for. A vowel sign, as in Hindi or Arabic, isn't an accent.

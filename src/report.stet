@@ -1,14 +1,15 @@
 // Words the findings for the person who wrote the course.
 import ./course { Course }
 import ./features { Feature }
-import ./findings { Fault, Findings, Witness }
+import ./findings { Fault, Finding, Findings, Witness }
 import ./forest { Site }
-import ./grammar { Grammar }
+import ./grammar { Grammar, TemplateId }
+import ./outline { Place }
 
-// Lists the findings in the order of their files and lines, and then sums them up.
+// Lists the findings, and then sums them up.
 pub fn render(course: Course, found: Findings) -> Text {
   var text = "", reasons = Map<(Size, List<Size>), Text>()
-  for entry in found.by_fault.entry_list().sorted_by(entry => entry.value.place) {
+  for entry in in_order(found) {
     text.add("{entry.value.place}: {headline(course, entry.key)}\n")
     if entry.value.witness is some(witness) {
       text.add("  {witness_line(course.grammar, witness)}\n")
@@ -25,6 +26,27 @@ pub fn render(course: Course, found: Findings) -> Text {
   }
 
   text + summary(course, found)
+}
+
+// Findings go by file and line, and then as they were first found. That may have been at another
+// exercise, so a change is held back until its own exercise's words and earlier changes are listed.
+fn in_order(found: Findings) -> List<MapEntry<Fault, Finding>> {
+  entries = found.by_fault.entry_list()
+  positions: List<Size> = List.filled_by(entries.size, at => at)
+  changes_last = positions.sorted_by(at => {
+    if entries[at].key is :untaught(_, :change(id)) { Int(id) } else { -1 }
+  })
+
+  var turns = copy positions, latest = Map<(Place, TemplateId), Size>()
+  for at in changes_last {
+    finding = entries[at].value
+    if entries[at].key is not :untaught(_, _) { continue }
+    edit turn = latest.get_or_insert((finding.place, finding.witness?.template else continue), at)
+    turn = max(turn, at)
+    turns[at] = turn
+  }
+
+  changes_last.sorted_by(at => (entries[at].value.place, turns[at])).map(at => entries[at])
 }
 
 fn headline(course: Course, fault: Fault) -> Text {

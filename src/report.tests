@@ -230,3 +230,22 @@ test "a change isn't untaught in a lesson with no route, or a template with no l
   expect report_on(["lesson a", "  requires a", "  exercise t", template, joined])
     == ["c:1: no route: the prerequisites of lesson `a` can never be met", "1 problem."]
 }
+
+test "the exercises on one line each have their own words and then their own changes" {
+  lines = report_on([
+    "lesson a",
+    "  teaches y",
+    "  exercise {each("short other", "long short other")}",
+    `template long: {y} {muy} {x: y}`,
+    `template short: {y} {muy}`,
+    `template other: {un}`,
+    "  alone un",
+    joined,
+  ])
+
+  expect lines.filter(line => line.starts_with("c:")) == [
+    "c:3: untaught word: lesson `a` uses `muy`",
+    "c:3: untaught change: lesson `a` uses `joined`",
+    "c:3: untaught word: lesson `a` uses `un`",
+  ]
+}
