@@ -1,9 +1,7 @@
 # Notes
 
 ## Open questions about the spec
-- Does a block of `--samples` show incomplete sentences? Not for now, since no learner can be shown one, and the report has its gap. An exercise with no whole sentence gets a heading with nothing below it.
-- Are two sentences spelled alike if they only differ in how an accent was typed? Not for now: spellings are compared as written, as they're shown and sorted.
-- May a block be short where finding its last sentences would break rule 6? It may for now. That takes a template with slots that agree across others, and a sentence that can be divided among those slots in more than 100 ways, as with the words "ha" and "ha ha". Only 100 of those ways are followed.
+None.
 
 ## Rules that must always hold
 1. A word, form or change counts as taught only if every permitted route to the lesson introduces it,
@@ -23,6 +21,9 @@
 10. The report and the exit code are the same with `--samples` as without it, and without it no block is
     printed or worked out.
 11. No block repeats a line, and the same command always prints the same blocks.
+12. The order in which lessons are declared never changes what counts as taught, and any order is about as
+    quick as the best.
+13. A block has N different sentences, or all that there are, but for the exceptions that README.md gives.
 
 ## Other rules
 - Agreement has a direction. Every filler of a leading slot needs a partner in each slot that follows it, so a feminine noun with only masculine articles is reported. A spare follower, such as a feminine article with only masculine nouns, isn't.
@@ -54,6 +55,10 @@
 - Two lines that cover the same form clash even if that form is missing. A line may cover no form at all, as a `teaches` line may.
 - A change counts even if it only applies in an incomplete sentence, as a word does. So "de le [noun?]" uses the merge "du", though a noun with a vowel might have stopped it.
 - A no-break space parts two words, as punctuation does.
+- A block shows no incomplete sentence, since no learner can be shown one. An exercise with no whole sentence gets a heading with nothing below it.
+- A block's spellings are compared as written, so two that only differ in how an accent was typed are different.
+- A block may be short where slots agree across others, and a sentence can be divided among them in more than 100 ways. Only 100 of those ways are followed, for the sake of rule 6. It's never short for that reason if each `agree` line only ties slots that stand side by side.
+- In a block, a slot with enough words shows at least half as many different ones as the times it's filled, at any depth and beside any number of other fillers. Words with a rare value are the exception, as README.md says.
 - A block leaves out every sentence of more than 10,000 words, and shorter ones take their places.
 - Sentences that are spelled alike before their changes count as one even if their changes differ, and only one of them is shown.
 - An exercise gets the same sentences on every line that narrows it in the same way.
