@@ -8,13 +8,13 @@ None.
    or the lesson itself does.
 2. Every example sentence can really come from its template.
 3. A missing form is never replaced with a guessed one.
-4. If a course passes, every way of filling its exercises agrees, and uses only forms that are written
-   down and taught, and changes that are taught.
+4. If a course passes, every way of filling its exercises agrees wherever its templates' lines tie two
+   slots, and uses only forms that are written down and taught, and changes that are taught.
 5. Nothing is reported that no way of filling a template runs into.
 6. Checking doesn't generate every sentence, so a template that yields billions is still quick, with
    changes too.
 7. No slot, and no part of a spelling, is lost to a comment unless that comment is set apart as README.md
-   says.
+   says. That doesn't cover the names on other lines, such as a list's.
 8. An untaught change is reported exactly when it applies in some filling of that lesson's exercises. Words
    that never really stand together don't count.
 9. A course with no `sound` or `change` gets the report that it got before there were any, as quickly.
@@ -28,7 +28,7 @@ None.
 ## Other rules
 - Agreement has a direction. Every filler of a leading slot needs a partner in each slot that follows it, so a feminine noun with only masculine articles is reported. A spare follower, such as a feminine article with only masculine nouns, isn't.
 - Two slots can't follow each other, even in different features. That's refused as a circle.
-- A fixed word is a slot with one filler, as in `{y}`. Digits are allowed outside a slot.
+- A fixed word is a slot with one filler, as in `{y}`. Digits and signs are allowed outside a slot, even those that read as words.
 - A permitted route is any order of lessons in which each one's prerequisites come before it. A lesson with no route is reported.
 - A template can't contain itself.
 - Where a head leaves its agreement to an outer template, the other heads have to be linked to it, or be `alone`. A slot that's neither a head nor has to agree stays free, since a verb's object looks just the same.
@@ -44,12 +44,13 @@ None.
 - Teaching any form introduces the word. An untaught word is reported once for a lesson, in place of its forms.
 - A form is only reported as missing if some way of filling a template needs it.
 - A slot with no fitting word is left blank, with the slots that take a value that it would have chosen. A value that it only passes on still reaches them. The rest of that sentence is still checked.
-- A template that no lesson reaches is checked by itself, for all but untaught material.
+- A template that no lesson reaches is checked by itself, for all but untaught material. But if another such template holds it, it's only checked as that one uses it.
 - A lesson with no route isn't checked for untaught material, and is no route to other lessons.
-- Each problem is reported once, in order of file name and line. Its example has the fewest gaps, and then the fewest words. A merge counts as two words.
+- Each problem is reported once, in order of file name and line. A slot with no fitting word is a problem for each set of values that it's asked for, so one empty list may be reported several times. A problem's example has the fewest gaps, and then the fewest words. A merge counts as two words.
 - Among the problems reported at one exercise, untaught changes come after untaught words and forms, in the order that they're declared, whatever other exercises use them too. Each template on an `exercise` line is an exercise of its own, so one's change may come before another's word.
 - An example of more than 10,000 words isn't shown, but its problem is reported.
-- The count of ways tells apart fillings that are spelled alike, such as "yo" as masculine and as feminine.
+- The count of ways tells apart fillings that are spelled alike, such as "yo" as masculine and as feminine. It counts an exercise once however many lessons use it, but again for each other way that it's narrowed, even one such as `: sg pl` that rules nothing out.
+- A route is shown in full, however long it is.
 - A sound needs at least one beginning. A beginning doesn't cover a spelling that puts another accent on its last letter, even one that Unicode has no single character for. A vowel sign, as in Hindi or Arabic, isn't an accent.
 - A `spell` or `merge` line names single words, and not lists. Its words may be named `with` or `before`: the first `with` after a merge's first word is the keyword, and so is a `before` that's last but one, unless it's the second word.
 - Two lines that cover the same form clash even if that form is missing. A line may cover no form at all, as a `teaches` line may.

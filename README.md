@@ -44,20 +44,24 @@ exit code stay the same. A course with problems gets its blocks too, and one tha
 
 - Blocks go by file name and line, and then in the order written, with lists opened in place and each
   template once for a line.
-- A block has N different sentences of the exercise, as its line narrows it, or all if it has fewer. They
-  have a mix of words in every slot, however deep it's nested and whatever stands beside its template. The
+- A block has N different sentences of the exercise, as its line narrows it, or all if it has fewer. The
   same command always prints the same ones.
+- They have a mix of words in every slot, however deep it's nested and whatever stands beside its template.
+  But the values that slots agree in are mixed too, so one feminine noun among 29 masculine ones may be in
+  half the sentences.
 - Incomplete sentences, and those of more than 10,000 words, are left out. So a block may be empty.
 - Sentences that are spelled alike before their changes count as one.
 - Each is shown with its changes, taught or not. If two then read alike, the line is shown once, and the
   block is that much shorter.
 - A block is sorted by Unicode code point.
 
-With `--samples 100`, the course of 10,000 words below took about a second more, and so did a hundred
-sentences of 10,000 words. Twenty slots that each nest 10,000 levels deep took ten seconds. The hardest
-case is a template whose slots agree across one another, with words that run together, such as "ha" and
-"ha ha". Sixty such pairs of slots took six seconds, and 300 took a minute. If one sentence can be divided
-among such slots in more than 100 ways, its block may be short.
+With `--samples 100`, the course of 10,000 words below took about a second more if its slots draw from 100
+words each, and so did a hundred sentences of 10,000 words. If they draw from every word taught so far, the
+check takes two or three times as long, even with a small N. Twenty slots that each nest 10,000 levels deep
+took ten seconds. The hardest case is a template whose slots agree across one another, with words that run
+together, such as "ha" and "ha ha". Sixty such pairs of slots took six seconds, and 300 took a minute. If
+one sentence can be divided among such slots in more than 100 ways, its block may be short, and nothing
+says so.
 
 ## Writing a course
 
@@ -107,11 +111,11 @@ Wherever values are listed, two of the same feature mean either, and a feature t
 | **`word NAME: CLASS VALUE...`** | The values may also limit its forms, as `noun f pl` does for a word with no singular. |
 | `form VALUE...: SPELLING` | `form sg: grande` covers both genders, and `form: muy` covers everything. Two lines may not overlap. |
 | **`list NAME: NAME...`** | Words, templates and other lists. It may go on over indented lines. |
-| **`template NAME: TEXT`** | `{SLOT: NAME...}` draws from words, lists and templates, and `{NAME}` is short for `{NAME: NAME}`. There may be no letters, accents or vowel signs outside the slots. Digits there aren't checked, so `3 {gato}` can pass, and yield "3 gato". |
+| **`template NAME: TEXT`** | `{SLOT: NAME...}` draws from words, lists and templates, and `{NAME}` is short for `{NAME: NAME}`. There may be no letters, accents or vowel signs outside the slots. Digits and signs there aren't checked, so `3 {gato}` can pass, and yield "3 gato". Nor is anything else that Unicode doesn't class as a letter, such as 〇, Ⅻ, ⓐ or the radical ⽇. |
 | `agree SLOT... with SLOT` | The first slots follow the last, in the features that their class `agrees` in. Add `: FEATURE...` to name the features yourself. |
-| `only SLOT...: VALUE...` | Narrows the slots, and all that are linked to them. |
+| `only SLOT...: VALUE...` | Narrows the slots, and all that are linked to them in this template. It doesn't narrow a slot that leads it in an outer template, which may then have no fitting word. |
 | `alone SLOT...` | Lets these slots follow nothing, as a verb with no subject does. |
-| `head SLOT...` | The template has its heads' features, for an outer template or a lesson to use. If two have a feature, the first gives it. An outer template may link what a head has to agree in, but any other head with that feature has to be linked to it, or be `alone`. |
+| `head SLOT...` | The template has its heads' features, for an outer template or a lesson to use. A head only has a feature if all its fillers do. If two have it, the first gives it. An outer template may link what a head has to agree in, but any other head with that feature has to be linked to it, or be `alone`. |
 | `is VALUE...` | The template has these values whatever its heads have, as "A and B" is plural. |
 | **`lesson NAME`** | |
 | `requires LESSON or LESSON...` | A learner has taken at least one of these. Every `requires` line has to be met. |
@@ -128,8 +132,9 @@ lesson uses it. A template with no template among its fillers is at level 1, and
 The time doesn't grow with the number of sentences, but each exercise goes through all the forms of the
 words that it draws from. A course with 10,000 words, 1,500 lessons and 400 billion ways to fill its
 exercises takes under a second if its slots draw from 100 words each. If they draw from every word taught
-so far, it takes a minute or two. The order in which lessons are declared hardly matters. The time also multiplies with the values that one template has to keep
-track of at once, such as those of a slot's several leaders.
+so far, it takes a minute or two. The order in which lessons are declared hardly matters. The time also
+multiplies with the values that one template has to keep track of at once, such as those of a slot's
+several leaders.
 
 ### Words that change beside their neighbors
 
@@ -149,7 +154,7 @@ These lines of [examples/french.course](examples/french.course) turn "je aime le
 
 | Line | Meaning |
 |-|-|
-| **`sound NAME: BEGINNING...`** | A form has the sound if its `form` spelling starts with one of these, ignoring case and how an accent was typed. `e` doesn't cover `é`. Beginnings are parted by spaces, and one with `,` or `;` anywhere in it is refused. Any other is allowed, such as `8` or `'t`. |
+| **`sound NAME: BEGINNING...`** | A form has the sound if its `form` spelling starts with one of these, ignoring case and how an accent was typed. `e` doesn't cover `é`. Case is ignored in one way for all languages, so `i` doesn't cover the Turkish `İ`. Nor does the Korean letter `ᄋ` cover `아`. Beginnings are parted by spaces, and one with `,` or `;` anywhere in it is refused. Any other is allowed, such as `8` or `'t`. |
 | `except NAME...` | These words, and lists of words, don't have the sound. |
 | **`change NAME`** | Changes share their names with words, lists and templates, but can't be in a list or a slot. |
 | `spell WORD VALUE... before SOUND: SPELLING` | The word's new spelling when its next neighbor has the sound. Values are optional, and pick forms as in `teaches`. |
@@ -191,7 +196,8 @@ took two seconds and over a gigabyte.
 In any spelling and in a template's text, `\#` stands for the sign `#`, and any other backslash is
 an ordinary character. There the first other `#` has to start a comment that's set apart: it has a space
 or a tab before it, and a space, a tab or the line's end after it. After a template's text, the comment
-may not hold a `{`. Otherwise the course is refused. Everywhere else, any `#` starts a comment.
+may not hold a `{`. Otherwise the course is refused. Everywhere else, any `#` starts a comment, so
+`list l: C# x` has just `C`.
 
     word csharp: plain
       form: C\#                       # spelled C#
@@ -256,7 +262,7 @@ Only tested:
 - The rest of reading a course. That includes where a comment starts, that a word gets its class's
   features, which fillers a slot has, which features an `agree` line is about, which head gives a
   feature, what a lesson's `requires`, `teaches` and `exercise` lines cover, which sounds a form has, and
-  that no word is outside a slot.
+  that no letter is outside a slot.
 - That the search comes to each slot with all that its leaders could need of it, and that no slot is
   wrongly reported as having no fitting word. So it isn't proved that every leader has a partner, or that
   an exercise which passes has any filling at all.
@@ -266,7 +272,7 @@ Only tested:
 - That `--samples` leaves the report and the exit code alone, and always prints the same blocks.
 - The order of the blocks, their mix of words, and that sentences which are spelled alike count as one.
   Texts are compared by a 61-bit hash, so by a remote chance a block could miss a sentence.
-- The count of ways, the report's wording, the exit code and the speed.
+- The count of ways, the report's wording and order, the exit code and the speed.
 
 Reports on thousands of random courses are compared with a model that lists every sentence and every
 route. Those courses use every kind of line, written as one line or as several, with two to eight
@@ -274,4 +280,6 @@ features and up to three templates and four lessons. Other tests look through th
 that disagrees unreported, and compare the fillings that the proofs are about with the model's sentences.
 The model also makes every sentence's changes, and the search for them is compared with it on courses of
 eight nested templates. Blocks are compared with the model's sentences, and so is the search for their last
-sentences, on courses whose spellings repeat and run together.
+sentences, on courses whose spellings repeat and run together. That search is also tried on random templates
+of up to 44 slots that only agree side by side, and the mix on random slots that nest a large template
+among small fillers. Large courses are timed with their lessons in order, reversed and shuffled.
