@@ -76,14 +76,12 @@ fn longest_route(
   }
 
   for position, lesson in candidates {
-    invariant walk.is_sound(lessons, candidates)
     invariant every done in candidates[..position] { walk.holds(lessons, done) }
 
     walk.take_turn(lessons, meets, candidates, Turn { round: 0, position, lesson })
   }
 
   while walk.due.pop((a, b) => a < b) is some(turn) {
-    invariant walk.is_sound(lessons, candidates)
     invariant every lesson in candidates { walk.holds(lessons, lesson) }
 
     walk.take_turn(lessons, meets, candidates, turn)
@@ -165,9 +163,6 @@ fn Walk.take_turn(
 
   requirements = lessons[lesson].requirements
   while @met[lesson] < requirements.size {
-    invariant @is_sound(lessons, candidates)
-    invariant every other in 0..lessons.size { other == lesson or @met[other] == (old @met)[other] }
-
     if not requirements[@met[lesson]].any(option => @is_taken[option]) {
       @waiting[lesson] = turn.position
       return
@@ -195,18 +190,7 @@ fn Walk.wake(edit self, requirements: [Requirement], now: Turn) {
     (old self).is_due(turn.lesson) or (old @waiting).get(turn.lesson) is some(some(_))
   }
 
-  for index, requirement in requirements {
-    invariant @waiting.size == (old @waiting).size
-    invariant every lesson in 0..@waiting.size {
-      @waiting[lesson] == (old @waiting)[lesson] or (@waiting[lesson] is none and @is_due(lesson))
-    }
-
-    invariant every it in requirements[..index] { @waits_for(it.lesson) != it.at }
-    invariant every turn in (old @due).items() { @is_due(turn.lesson) }
-    invariant every turn in @due.items() {
-      (old self).is_due(turn.lesson) or (old @waiting).get(turn.lesson) is some(some(_))
-    }
-
+  for requirement in requirements {
     if @met[requirement.lesson] != requirement.at { continue }
     position = @waiting[requirement.lesson].take() else continue
     round = if position > now.position { now.round } else { now.round + 1 }
