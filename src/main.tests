@@ -4,6 +4,82 @@ import ./samples { Sample }
 
 fn with_tool(scene: fn()) { scenarios.run(main, autostart: false, scene) }
 
+fn text_of(lines: [Str]) -> Text { lines.join("\n") + "\n" }
+
+// Runs the tool on c.course, which has these lines. A grammar that they draw on goes in a file of
+// its own, g.course, so that they're always numbered from 1.
+fn run_course(grammar: Str = "", options: Str = "", lines: [Str]) -> CommandResult {
+  write_file("c.course", text_of(lines))
+  if grammar.is_empty() { return run_command("{options} c.course") }
+  write_file("g.course", grammar)
+  run_command("{options} g.course c.course")
+}
+
+const french = """
+  feature gender: m f
+  feature number: sg pl
+  feature person: 1st 3rd
+  class noun
+    has gender
+    inflects number
+  class article
+    inflects gender number
+    agrees gender number
+  class pronoun
+    has person
+  class verb
+    inflects person
+    agrees person
+  class plain
+  word je: pronoun 1st
+    form: je
+  word aimer: verb
+    form: aime
+  word de: plain
+    form: de
+  word le: article
+    form m sg: le
+    form f sg: la
+    form pl: les
+  word ami: noun m
+    form sg: ami
+    form pl: amis
+  word chat: noun m
+    form sg: chat
+    form pl: chats
+  word héros: noun m
+    form: héros
+  word été: noun m
+    form sg: été
+    form pl: étés
+  word élève: noun m f
+    form sg: élève
+    form pl: élèves
+  list nouns: été chat ami
+  sound vowel: a e é i o u h
+    except héros
+  change elision
+    spell je before vowel: j'
+    spell le sg before vowel: l'
+  change contraction
+    merge de with le m sg: du
+    merge de with le pl: des
+  template the_ami: \{le} \{ami}
+    agree le with ami
+    head ami
+  template the_chat: \{le} \{chat}
+    agree le with chat
+    head chat
+  template the_pupil: \{le} \{élève}
+    agree le with élève
+    head élève
+  template the_noun: \{le} \{noun: nouns}
+    agree le with noun
+    head noun
+  template of_the: \{de} \{x: the_noun}.
+    head x
+  """
+
 test "a course that can't be read exits with 2" with scenarios {
   with_tool(() => {
     write_file("bad", "\nlesson one two\n")
@@ -58,15 +134,9 @@ test "a reader that goes away ends the tool quietly" with scenarios {
   })
 }
 
-// Runs the tool on a course of one file.
-fn run_on(lines: [Str]) -> CommandResult {
-  write_file("a.course", lines.join("\n") + "\n")
-  run_command("a.course")
-}
-
 test "a `#` that would cut a spelling short is refused" with scenarios {
   with_tool(() => {
-    expect run_on([
+    expect run_course(lines: [
       "class plain",
       "word csharp: plain",
       "  form: C#",
@@ -77,14 +147,14 @@ test "a `#` that would cut a spelling short is refused" with scenarios {
     ])
       == CommandResult {
         exit_code: 2,
-        stderr: "a.course:3: write `\\#` for the sign `#`, or start a comment with a space on each side of the `#`\n",
+        stderr: "c.course:3: write `\\#` for the sign `#`, or start a comment with a space on each side of the `#`\n",
       }
   })
 }
 
 test "a `#` that would hide a slot is refused" with scenarios {
   with_tool(() => {
-    expect run_on([
+    expect run_course(lines: [
       "class plain",
       "word room: plain",
       "  form: room",
@@ -97,14 +167,14 @@ test "a `#` that would hide a slot is refused" with scenarios {
     ])
       == CommandResult {
         exit_code: 2,
-        stderr: "a.course:6: write `\\#` for the sign `#`, or start a comment with a space on each side of the `#` and no `\{` after it\n",
+        stderr: "c.course:6: write `\\#` for the sign `#`, or start a comment with a space on each side of the `#` and no `\{` after it\n",
       }
   })
 }
 
 test "a `#` after a backslash is shown in the sentence" with scenarios {
   with_tool(() => {
-    expect run_on([
+    expect run_course(lines: [
       "class plain",
       "word csharp: plain",
       `  form: C\# # the note`,
@@ -117,14 +187,14 @@ test "a `#` after a backslash is shown in the sentence" with scenarios {
     ])
       == CommandResult {
         exit_code: 1,
-        stdout: "a.course:9: untaught word: lesson `one` uses `number`\n  sentence from `t`: C# #a\\b\n  no lesson teaches it\n1 problem.\n",
+        stdout: "c.course:9: untaught word: lesson `one` uses `number`\n  sentence from `t`: C# #a\\b\n  no lesson teaches it\n1 problem.\n",
       }
   })
 }
 
 test "a comment only has to be set apart from a spelling or a template's text" with scenarios {
   with_tool(() => {
-    expect run_on([
+    expect run_course(lines: [
       `#Unit 1 {draft}`,
       "class plain#simple",
       "word room: plain #a noun",
@@ -141,14 +211,14 @@ test "a comment only has to be set apart from a spelling or a template's text" w
     ])
       == CommandResult {
         exit_code: 1,
-        stdout: "a.course:13: untaught word: lesson `one` uses `five`\n  sentence from `t`: five!\n  no lesson teaches it\n1 problem.\n",
+        stdout: "c.course:13: untaught word: lesson `one` uses `five`\n  sentence from `t`: five!\n  no lesson teaches it\n1 problem.\n",
       }
   })
 }
 
 test "a slot with no fitting word is reported if it needs three features" with scenarios {
   with_tool(() => {
-    result = run_on([
+    result = run_course(lines: [
       "feature gender: m f",
       "feature number: sg pl",
       "feature case: nom dat",
@@ -170,14 +240,14 @@ test "a slot with no fitting word is reported if it needs three features" with s
     ])
     expect result == CommandResult {
       exit_code: 1,
-      stdout: "a.course:14: no fitting word: slot `die` of `t` has nothing that is f sg dat\n  incomplete sentence from `t`: [die?] Frau\n1 problem.\n",
+      stdout: "c.course:14: no fitting word: slot `die` of `t` has nothing that is f sg dat\n  incomplete sentence from `t`: [die?] Frau\n1 problem.\n",
     }
   })
 }
 
 test "each `agrees` line of a class counts" with scenarios {
   with_tool(() => {
-    result = run_on([
+    result = run_course(lines: [
       "feature gender: m f",
       "feature number: sg pl",
       "class noun",
@@ -199,14 +269,14 @@ test "each `agrees` line of a class counts" with scenarios {
     ])
     expect result == CommandResult {
       exit_code: 1,
-      stdout: "a.course:14: no fitting word: slot `el` of `t` has nothing that is f sg\n  incomplete sentence from `t`: [el?] vaca\n1 problem.\n",
+      stdout: "c.course:14: no fitting word: slot `el` of `t` has nothing that is f sg\n  incomplete sentence from `t`: [el?] vaca\n1 problem.\n",
     }
   })
 }
 
 test "each `head` line of a template counts" with scenarios {
   with_tool(() => {
-    result = run_on([
+    result = run_course(lines: [
       "feature gender: m f",
       "class noun",
       "  has gender",
@@ -235,71 +305,14 @@ test "each `head` line of a template counts" with scenarios {
     ])
     expect result == CommandResult {
       exit_code: 1,
-      stdout: "a.course:17: no agreement: nothing makes slot `el` of `t` agree in gender\na.course:20: no fitting word: slot `t` of `u` has nothing that is m\n  incomplete sentence from `u`: el gato es [t?]\n2 problems.\n",
+      stdout: "c.course:17: no agreement: nothing makes slot `el` of `t` agree in gender\nc.course:20: no fitting word: slot `t` of `u` has nothing that is m\n  incomplete sentence from `u`: el gato es [t?]\n2 problems.\n",
     }
   })
 }
 
-const french = """
-  feature gender: m f
-  feature number: sg pl
-  feature person: 1st 3rd
-  class noun
-    has gender
-    inflects number
-  class article
-    inflects gender number
-    agrees gender number
-  class pronoun
-    has person
-  class verb
-    inflects person
-    agrees person
-  class plain
-  word je: pronoun 1st
-    form: je
-  word aimer: verb
-    form: aime
-  word de: plain
-    form: de
-  word le: article
-    form m sg: le
-    form f sg: la
-    form pl: les
-  word ami: noun m
-    form sg: ami
-    form pl: amis
-  word chat: noun m
-    form sg: chat
-    form pl: chats
-  word héros: noun m
-    form: héros
-  sound vowel: a e é i o u h
-    except héros
-  change elision
-    spell je before vowel: j'
-    spell le sg before vowel: l'
-  change contraction
-    merge de with le m sg: du
-    merge de with le pl: des
-  template the_ami: \{le} \{ami}
-    agree le with ami
-    head ami
-  template the_chat: \{le} \{chat}
-    agree le with chat
-    head chat
-  """
-
-// Runs the tool on those few words of French, and a second file.
-fn run_with_french(lines: [Str]) -> CommandResult {
-  write_file("fr.course", french)
-  write_file("c.course", lines.join("\n"))
-  run_command("fr.course c.course")
-}
-
 test "a course that teaches its changes passes, with the same count of ways" with scenarios {
   with_tool(() => {
-    result = run_with_french([
+    result = run_course(french, lines: [
       `template likes: {je} {aimer} {a: the_ami the_chat} {de} {b: the_ami the_chat}.`,
       "  agree aimer with je",
       "lesson one",
@@ -316,7 +329,7 @@ test "a course that teaches its changes passes, with the same count of ways" wit
 
 test "an untaught change is shown in a sentence with all its changes" with scenarios {
   with_tool(() => {
-    result = run_with_french([
+    result = run_course(french, lines: [
       `template likes: {je} {aimer} {the_ami} {de} {the_chat}.`,
       "  agree aimer with je",
       "  only the_ami the_chat: sg",
@@ -333,7 +346,7 @@ test "an untaught change is shown in a sentence with all its changes" with scena
 
 test "a change is only untaught where it applies, and the route around it is shown" with scenarios {
   with_tool(() => {
-    result = run_with_french([
+    result = run_course(french, lines: [
       `template of_friend: {de} {the_ami}`,
       "  head the_ami",
       `template of_either: {de} {whom: the_ami the_chat}`,
@@ -359,16 +372,16 @@ test "a change is only untaught where it applies, and the route around it is sho
 
 test "an exception, a capital and punctuation are heeded in any example" with scenarios {
   with_tool(() => {
-    result = run_with_french([
-      "word élève: noun f sg",
+    result = run_course(french, lines: [
+      "word pupil: noun f sg",
       "  form: Élève",
-      `template mixed: {a: le} {héros}, {b: le} {élève}, {c: le} « {ami} », {de} {the_chat}`,
+      `template mixed: {a: le} {héros}, {b: le} {pupil}, {c: le} « {ami} », {de} {the_chat}`,
       "  agree a with héros",
-      "  agree b with élève",
+      "  agree b with pupil",
       "  agree c with ami",
       "  only héros ami the_chat: sg",
       "lesson one",
-      "  teaches le héros élève ami chat elision contraction",
+      "  teaches le héros pupil ami chat elision contraction",
       "  exercise mixed",
     ])
     expect result == CommandResult {
@@ -380,7 +393,7 @@ test "an exception, a capital and punctuation are heeded in any example" with sc
 
 test "a missing form neither changes nor causes a change" with scenarios {
   with_tool(() => {
-    result = run_with_french([
+    result = run_course(french, lines: [
       "word arbre: noun m",
       "  form pl: arbres",
       "word ce: article",
@@ -405,7 +418,7 @@ test "a missing form neither changes nor causes a change" with scenarios {
 test "a merge with a sound comes first, and then a plain merge, and then a new spelling"
     with scenarios {
   with_tool(() => {
-    result = run_on([
+    result = run_course(lines: [
       "class plain",
       "word di: plain",
       "  form: di",
@@ -438,14 +451,14 @@ test "a merge with a sound comes first, and then a plain merge, and then a new s
     ])
     expect result == CommandResult {
       exit_code: 1,
-      stdout: "a.course:29: untaught change: lesson `one` uses `merged`\n  sentence from `all`: dell’amico, dello zio, del gatto ed il gatto d’amico\n  no lesson teaches it\n1 problem.\n",
+      stdout: "c.course:29: untaught change: lesson `one` uses `merged`\n  sentence from `all`: dell’amico, dello zio, del gatto ed il gatto d’amico\n  no lesson teaches it\n1 problem.\n",
     }
   })
 }
 
 test "a trillion sentences are checked for a change that never applies" with scenarios {
   with_tool(() => {
-    result = run_on([
+    result = run_course(lines: [
       "feature gender: m f",
       "class noun",
       "  has gender",
@@ -488,7 +501,7 @@ test "a trillion sentences are checked for a change that never applies" with sce
 
 test "two lines that could both fit are refused" with scenarios {
   with_tool(() => {
-    result = run_with_french([
+    result = run_course(french, lines: [
       "sound open: a",
       "change other",
       "  spell le m before open: lo",
@@ -497,57 +510,12 @@ test "two lines that could both fit are refused" with scenarios {
     ])
     expect result == CommandResult {
       exit_code: 2,
-      stderr: "c.course:3: this line overlaps the one at fr.course:38, so one of them would be a guess\n",
+      stderr: "c.course:3: this line overlaps the one at g.course:45, so one of them would be a guess\n",
     }
   })
 }
 
-const nouns_course = """
-  feature gender: m f
-  feature number: sg pl
-  class noun
-    has gender
-    inflects number
-  class article
-    inflects gender number
-    agrees gender number
-  class plain
-  word de: plain
-    form: de
-  word le: article
-    form m sg: le
-    form f sg: la
-    form pl: les
-  word ami: noun m
-    form sg: ami
-    form pl: amis
-  word chat: noun m
-    form sg: chat
-    form pl: chats
-  word été: noun m
-    form sg: été
-    form pl: étés
-  word élève: noun m f
-    form sg: élève
-    form pl: élèves
-  list nouns: été chat ami
-  sound vowel: a e é i o u
-  change elision
-    spell le sg before vowel: l'
-  change contraction
-    merge de with le m sg: du
-    merge de with le pl: des
-  template the_noun: \{le} \{noun: nouns}
-    agree le with noun
-    head noun
-  template of_the: \{de} \{x: the_noun}.
-    head x
-  template the_pupil: \{le} \{élève}
-    agree le with élève
-    head élève
-  """
-
-const pronouns_course = """
+const pronouns = """
   feature gender: m f
   class pronoun
     has gender
@@ -568,17 +536,9 @@ const pronouns_course = """
   list both: too not
   """
 
-fn text_of(lines: [Str]) -> Text { lines.join("\n") + "\n" }
-
-// Runs the tool on c.course, which has these lessons after its grammar.
-fn run_lessons(options: Str, grammar: Str, lessons: [Str]) -> CommandResult {
-  write_file("c.course", "{grammar}\n{text_of(lessons)}")
-  run_command("{options} c.course")
-}
-
 test "each `exercise` line gets a block as it narrows it, but only with --samples" with scenarios {
   with_tool(() => {
-    expect run_lessons("--samples 6", nouns_course, [
+    expect run_course(french, "--samples 6", lines: [
       "lesson one",
       "  teaches le nouns elision",
       "  exercise the_noun",
@@ -590,18 +550,18 @@ test "each `exercise` line gets a block as it narrows it, but only with --sample
     ])
       == CommandResult {
         stdout: text_of([
-          "c.course:45: lesson `one`, exercise `the_noun`",
+          "c.course:3: lesson `one`, exercise `the_noun`",
           "  l'ami",
           "  l'été",
           "  le chat",
           "  les amis",
           "  les chats",
           "  les étés",
-          "c.course:49: lesson `two`, exercise `of_the`",
+          "c.course:7: lesson `two`, exercise `of_the`",
           "  de l'ami.",
           "  de l'été.",
           "  du chat.",
-          "c.course:50: lesson `two`, exercise `of_the`",
+          "c.course:8: lesson `two`, exercise `of_the`",
           "  des amis.",
           "  des chats.",
           "  des étés.",
@@ -609,14 +569,14 @@ test "each `exercise` line gets a block as it narrows it, but only with --sample
         ]),
       }
 
-    expect run_command("c.course")
+    expect run_command("g.course c.course")
       == CommandResult { stdout: "No problems in 2 lessons, with 12 ways to fill the exercises.\n" }
   })
 }
 
 test "a course with problems gets its blocks, with their untaught changes" with scenarios {
   with_tool(() => {
-    result = run_lessons("--samples 100", nouns_course, [
+    result = run_course(french, "--samples 100", lines: [
       "lesson one",
       "  teaches le de nouns elision",
       "  exercise of_the: sg",
@@ -624,11 +584,11 @@ test "a course with problems gets its blocks, with their untaught changes" with 
     expect result == CommandResult {
       exit_code: 1,
       stdout: text_of([
-        "c.course:45: lesson `one`, exercise `of_the`",
+        "c.course:3: lesson `one`, exercise `of_the`",
         "  de l'ami.",
         "  de l'été.",
         "  du chat.",
-        "c.course:45: untaught change: lesson `one` uses `contraction`",
+        "c.course:3: untaught change: lesson `one` uses `contraction`",
         "  sentence from `of_the`: du chat.",
         "  no lesson teaches it",
         "1 problem.",
@@ -639,14 +599,14 @@ test "a course with problems gets its blocks, with their untaught changes" with 
 
 test "sentences that are spelled alike are shown once" with scenarios {
   with_tool(() => {
-    result = run_lessons("--samples 5", nouns_course, [
+    result = run_course(french, "--samples 5", lines: [
       "lesson one",
       "  teaches le élève elision",
       "  exercise the_pupil",
     ])
     expect result == CommandResult {
       stdout: text_of([
-        "c.course:45: lesson `one`, exercise `the_pupil`",
+        "c.course:3: lesson `one`, exercise `the_pupil`",
         "  l'élève",
         "  les élèves",
         "No problems in 1 lesson, with 4 ways to fill the exercises.",
@@ -657,12 +617,12 @@ test "sentences that are spelled alike are shown once" with scenarios {
 
 test "a template that no `exercise` line names gets no block" with scenarios {
   with_tool(() => {
-    result = run_lessons("--samples 1", pronouns_course, [
+    result = run_course(pronouns, "--samples 1", lines: [
       "lesson one", "  teaches yo no", "  exercise not",
     ])
     expect result == CommandResult {
       stdout: text_of([
-        "c.course:21: lesson `one`, exercise `not`",
+        "c.course:3: lesson `one`, exercise `not`",
         "  ¡yo no!",
         "No problems in 1 lesson, with 2 ways to fill the exercises.",
       ]),
@@ -672,10 +632,7 @@ test "a template that no `exercise` line names gets no block" with scenarios {
 
 test "blocks go by file, line and the order written, and sentences by code point" with scenarios {
   with_tool(() => {
-    write_file(
-      "a.course",
-      "{pronouns_course}\nlesson later\n  requires first\n  exercise not both\n",
-    )
+    write_file("a.course", "{pronouns}\nlesson later\n  requires first\n  exercise not both\n")
     write_file("b.course", text_of([
       "lesson first",
       "  teaches yo ella Zoe también no",
@@ -705,7 +662,7 @@ test "blocks go by file, line and the order written, and sentences by code point
 test "a count that isn't a whole number from 1 to 100 is refused" with scenarios {
   with_tool(() => {
     count = each("0", "101", "-1", "2.5", "many", "1e1", "18446744073709551617")
-    result = run_lessons("--samples {count}", pronouns_course, [])
+    result = run_course(pronouns, "--samples {count}", lines: [])
     expect result.exit_code == 2 and result.stdout == "" and result.stderr.contains("--samples")
     expect run_command("--help").stdout.contains("--samples N")
   })
@@ -713,9 +670,9 @@ test "a count that isn't a whole number from 1 to 100 is refused" with scenarios
 
 test "a course that can't be read gets no blocks" with scenarios {
   with_tool(() => {
-    expect run_lessons("--samples 1", pronouns_course, [
+    expect run_course(pronouns, "--samples 1", lines: [
       "lesson one", "  exercise not", "lesson one two",
-    ]) == CommandResult { exit_code: 2, stderr: "c.course:21: expected `lesson NAME`\n" }
+    ]) == CommandResult { exit_code: 2, stderr: "c.course:3: expected `lesson NAME`\n" }
   })
 }
 
@@ -751,10 +708,14 @@ test "a sound whose beginnings are parted by commas or semicolons is refused" wi
       template t: \{le} \{noun: ami chat}
       """
 
-    expect run_lessons(options, grammar, ["lesson one", "  teaches le ami chat", "  exercise t"])
+    expect run_course(grammar, options, lines: [
+      "lesson one",
+      "  teaches le ami chat",
+      "  exercise t",
+    ])
       == CommandResult {
         exit_code: 2,
-        stderr: "c.course:8: beginnings are parted by spaces, but `{culprit}` has a comma or a semicolon\n",
+        stderr: "g.course:8: beginnings are parted by spaces, but `{culprit}` has a comma or a semicolon\n",
       }
   })
 }
@@ -777,14 +738,14 @@ test "a beginning may be a digit or a sign, and its comment may have commas" wit
       template t: \{a} \{noun: eight hour cat}
       """
 
-    expect run_lessons("--samples 3", grammar, [
+    expect run_course(grammar, "--samples 3", lines: [
       "lesson one",
       "  teaches a eight hour cat an",
       "  exercise t",
     ])
       == CommandResult {
         stdout: text_of([
-          "c.course:16: lesson `one`, exercise `t`",
+          "c.course:3: lesson `one`, exercise `t`",
           "  a cat",
           "  an 'our",
           "  an 8",
@@ -807,7 +768,7 @@ test "a route is shown in the order it's taken, whatever order it's declared in"
       template t: \{hi} \{two}
       """
 
-    expect run_lessons("", grammar, [
+    expect run_course(grammar, lines: [
       "lesson third",
       "  requires second or placement",
       "  teaches two",
@@ -822,7 +783,7 @@ test "a route is shown in the order it's taken, whatever order it's declared in"
       == CommandResult {
         exit_code: 1,
         stdout: text_of([
-          "c.course:12: untaught word: lesson `third` uses `hi`",
+          "c.course:4: untaught word: lesson `third` uses `hi`",
           "  sentence from `t`: hi two",
           "  taught in `placement`, but not on the route first > second > third",
           "1 problem.",
@@ -866,13 +827,13 @@ test "a block has every sentence where only slots that are side by side agree" w
     }
 
     expect sentences.size == 47
-    expect run_lessons("--samples 100", grammar.join("\n"), [
+    expect run_course(grammar.join("\n"), "--samples 100", lines: [
       "lesson one",
       "  teaches ha haha x y",
       "  exercise t",
     ])
       == CommandResult {
-        stdout: "c.course:28: lesson `one`, exercise `t`\n"
+        stdout: "c.course:3: lesson `one`, exercise `t`\n"
           + sentences.keys().sorted().join("")
           + "No problems in 1 lesson, with 2,048 ways to fill the exercises.\n",
       }
@@ -897,16 +858,16 @@ test "an untaught change follows its exercise's word, though an earlier exercise
       template short: \{le} \{été}
       """
 
-    expect run_lessons("", grammar, [
+    expect run_course(grammar, lines: [
       "lesson one", "  teaches le ami", "  exercise long", "  exercise short",
     ])
       == CommandResult {
         exit_code: 1,
         stdout: text_of([
-          "c.course:16: untaught word: lesson `one` uses `été`",
+          "c.course:4: untaught word: lesson `one` uses `été`",
           "  sentence from `short`: l'été",
           "  no lesson teaches it",
-          "c.course:16: untaught change: lesson `one` uses `elision`",
+          "c.course:4: untaught change: lesson `one` uses `elision`",
           "  sentence from `short`: l'été",
           "  no lesson teaches it",
           "2 problems.",
@@ -936,7 +897,7 @@ test "an exercise's untaught changes are in the order they're declared" with sce
       template short: \{le} \{ami} \{de} \{été}
       """
 
-    expect run_lessons("", grammar, [
+    expect run_course(grammar, lines: [
       "lesson one",
       "  teaches de le ami",
       "  exercise long",
@@ -945,13 +906,13 @@ test "an exercise's untaught changes are in the order they're declared" with sce
       == CommandResult {
         exit_code: 1,
         stdout: text_of([
-          "c.course:20: untaught word: lesson `one` uses `été`",
+          "c.course:4: untaught word: lesson `one` uses `été`",
           "  sentence from `short`: l'ami d'été",
           "  no lesson teaches it",
-          "c.course:20: untaught change: lesson `one` uses `first`",
+          "c.course:4: untaught change: lesson `one` uses `first`",
           "  sentence from `short`: l'ami d'été",
           "  no lesson teaches it",
-          "c.course:20: untaught change: lesson `one` uses `second`",
+          "c.course:4: untaught change: lesson `one` uses `second`",
           "  sentence from `short`: l'ami d'été",
           "  no lesson teaches it",
           "3 problems.",
