@@ -1,0 +1,227 @@
+// The blocks of sentences that `--samples` prints.
+import server/scenarios { CommandResult, run_command, write_file }
+import ../samples { Sample }
+import ./tool { french, run_course, text_of, with_tool }
+
+const pronouns = """
+  feature gender: m f
+  class pronoun
+    has gender
+  class plain
+  word yo: pronoun m f
+    form: yo
+  word ella: pronoun f
+    form: ella
+  word Zoe: pronoun f
+    form: Zoe
+  word también: plain
+    form: también
+  word no: plain
+    form: no
+  template too: \{who: yo ella Zoe} \{también}
+  template not: ¡\{yo} \{no}!
+  template spare: \{no}, \{again: no}
+  list both: too not
+  """
+
+test "a count that isn't a whole number from 1 to 100 is refused" with scenarios {
+  with_tool(() => {
+    count = each("0", "101", "-1", "2.5", "many", "1e1", "18446744073709551617")
+    result = run_course(pronouns, "--samples {count}", lines: [])
+    expect result.exit_code == 2 and result.stdout == "" and result.stderr.contains("--samples")
+    expect run_command("--help").stdout.contains("--samples N")
+  })
+}
+
+test "each `exercise` line gets a block as it narrows it, but only with --samples" with scenarios {
+  with_tool(() => {
+    expect run_course(french, "--samples 6", lines: [
+      "lesson one",
+      "  teaches le nouns elision",
+      "  exercise the_noun",
+      "lesson two",
+      "  requires one",
+      "  teaches de contraction",
+      "  exercise of_the: sg",
+      "  exercise of_the: pl",
+    ])
+      == CommandResult {
+        stdout: text_of([
+          "c.course:3: lesson `one`, exercise `the_noun`",
+          "  l'ami",
+          "  l'été",
+          "  le chat",
+          "  les amis",
+          "  les chats",
+          "  les étés",
+          "c.course:7: lesson `two`, exercise `of_the`",
+          "  de l'ami.",
+          "  de l'été.",
+          "  du chat.",
+          "c.course:8: lesson `two`, exercise `of_the`",
+          "  des amis.",
+          "  des chats.",
+          "  des étés.",
+          "No problems in 2 lessons, with 12 ways to fill the exercises.",
+        ]),
+      }
+
+    expect run_command("g.course c.course")
+      == CommandResult { stdout: "No problems in 2 lessons, with 12 ways to fill the exercises.\n" }
+  })
+}
+
+test "a template that no `exercise` line names gets no block" with scenarios {
+  with_tool(() => {
+    result = run_course(pronouns, "--samples 1", lines: [
+      "lesson one", "  teaches yo no", "  exercise not",
+    ])
+    expect result == CommandResult {
+      stdout: text_of([
+        "c.course:3: lesson `one`, exercise `not`",
+        "  ¡yo no!",
+        "No problems in 1 lesson, with 2 ways to fill the exercises.",
+      ]),
+    }
+  })
+}
+
+test "blocks go by file, line and the order written, and sentences by code point" with scenarios {
+  with_tool(() => {
+    write_file("a.course", "{pronouns}\nlesson later\n  requires first\n  exercise not both\n")
+    write_file("b.course", text_of([
+      "lesson first",
+      "  teaches yo ella Zoe también no",
+      "  exercise both",
+      "lesson rest",
+    ]))
+    expect run_command("--samples 3 b.course a.course") == CommandResult {
+      stdout: text_of([
+        "a.course:21: lesson `later`, exercise `not`",
+        "  ¡yo no!",
+        "a.course:21: lesson `later`, exercise `too`",
+        "  Zoe también",
+        "  ella también",
+        "  yo también",
+        "b.course:3: lesson `first`, exercise `too`",
+        "  Zoe también",
+        "  ella también",
+        "  yo también",
+        "b.course:3: lesson `first`, exercise `not`",
+        "  ¡yo no!",
+        "No problems in 3 lessons, with 6 ways to fill the exercises.",
+      ]),
+    }
+  })
+}
+
+test "sentences that are spelled alike are shown once" with scenarios {
+  with_tool(() => {
+    result = run_course(french, "--samples 5", lines: [
+      "lesson one",
+      "  teaches le élève elision",
+      "  exercise the_pupil",
+    ])
+    expect result == CommandResult {
+      stdout: text_of([
+        "c.course:3: lesson `one`, exercise `the_pupil`",
+        "  l'élève",
+        "  les élèves",
+        "No problems in 1 lesson, with 4 ways to fill the exercises.",
+      ]),
+    }
+  })
+}
+
+test "a block has every sentence where only slots that are side by side agree" with scenarios {
+  with_tool(() => {
+    words = """
+      feature g: m f
+      class plain
+      class noun
+        has g
+      word ha: plain
+        form: ha
+      word haha: plain
+        form: ha ha
+      word x: noun m
+        form: ha
+      word y: noun m
+        form: ho
+      """
+
+    slots = List.filled_by(10, n => "\{a{n}: ha haha} \{b{n}: x} \{c{n}: x}")
+    grammar = [
+      words,
+      "template t: {slots[..5].join(" ")} \{p: x y} \{q: x} \{r: x} {slots[5..].join(" ")}",
+      List.filled_by(10, n => "  agree c{n} with b{n}: g").join("\n"),
+      "  agree q with p: g\n  agree r with q: g",
+    ]
+
+    var sentences = Set<Text>()
+    for before in 15..=20 {
+      for after in 17..=22 {
+        for p in ["ha", "ho"] {
+          sentences.add("  {"ha ".repeat(before)}{p}{" ha".repeat(after)}\n")
+        }
+      }
+    }
+
+    expect sentences.size == 47
+    expect run_course(grammar.join("\n"), "--samples 100", lines: [
+      "lesson one",
+      "  teaches ha haha x y",
+      "  exercise t",
+    ])
+      == CommandResult {
+        stdout: "c.course:3: lesson `one`, exercise `t`\n"
+          + sentences.keys().sorted().join("")
+          + "No problems in 1 lesson, with 2,048 ways to fill the exercises.\n",
+      }
+  })
+}
+
+test "a course with problems gets its blocks, with their untaught changes" with scenarios {
+  with_tool(() => {
+    result = run_course(french, "--samples 100", lines: [
+      "lesson one",
+      "  teaches le de nouns elision",
+      "  exercise of_the: sg",
+    ])
+    expect result == CommandResult {
+      exit_code: 1,
+      stdout: text_of([
+        "c.course:3: lesson `one`, exercise `of_the`",
+        "  de l'ami.",
+        "  de l'été.",
+        "  du chat.",
+        "c.course:3: untaught change: lesson `one` uses `contraction`",
+        "  sentence from `of_the`: du chat.",
+        "  no lesson teaches it",
+        "1 problem.",
+      ]),
+    }
+  })
+}
+
+test "a course that can't be read gets no blocks" with scenarios {
+  with_tool(() => {
+    expect run_course(pronouns, "--samples 1", lines: [
+      "lesson one", "  exercise not", "lesson one two",
+    ]) == CommandResult { exit_code: 2, stderr: "c.course:3: expected `lesson NAME`\n" }
+  })
+}
+
+test "--samples always adds the same blocks, and changes nothing else" (seed: u64) with scenarios {
+  set_time_limit(120s)
+  with_tool(() => {
+    write_file("c", Sample(seed).text)
+    result = run_command("--samples 3 c")
+    expect run_command("c --samples 3") == result
+
+    plain = run_command("c")
+    blocks = result.stdout.strip_suffix(plain.stdout) else panic("the report comes last")
+    expect CommandResult { ..result, stdout: plain.stdout } == plain
+    expect blocks.lines().all(line => line.starts_with("  ") or line.contains("`, exercise `"))
+  })
+}
