@@ -1,7 +1,7 @@
 import ./findings
 import ./helpers { mistake_in, outline_of, with_spanish }
 import ./report
-import ./samples { Sample }
+import ./random_courses { RandomCourse }
 
 fn refusal(detail: Str) -> Text {
   mistake_in(() => {
@@ -20,7 +20,7 @@ fn word_named(course: Course, name: Str) -> WordId {
     if word.name == name { return id }
   }
 
-  panic("it's in the sample")
+  panic("the course has this word")
 }
 
 test "a lesson teaches all of a word's forms, or those that it names" {
@@ -66,8 +66,8 @@ test "a malformed lesson is refused" {
 }
 
 test "a generated course can be read" (seed: u64) {
-  sample = Sample(seed, each(2..=8))
-  expect Course.read(outline_of(sample.text)).lessons.size == sample.lessons.size
+  generated = RandomCourse(seed, each(2..=8))
+  expect Course.read(outline_of(generated.text)).lessons.size == generated.lessons.size
 }
 
 // Each run of the test changes one byte of a valid course, or cuts the course off there.
@@ -76,7 +76,7 @@ test "a damaged course is refused or checked, and never panics" (
   position: u16,
   new_byte: u8?,
 ) {
-  var bytes = Sample(seed).text.into_bytes()
+  var bytes = RandomCourse(seed).text.into_bytes()
   at = Int(position) % bytes.size
   if new_byte is some(byte) { bytes[at] = byte } else { bytes.truncate(at) }
   course = Course.read(outline_of(bytes.utf8_lossy())) catch _ { return }

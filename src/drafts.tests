@@ -1,9 +1,9 @@
 import ./course { Course }
 import ./helpers { outline_of, with_spanish }
 import ./model
-import ./samples { Sample }
+import ./random_courses { RandomCourse }
 
-fn sample() -> Course {
+fn question_course() -> Course {
   Course.read(with_spanish([
     `template phrase: {el} {noun: gato casa pez}`,
     "  agree el with noun",
@@ -28,7 +28,7 @@ fn word(course: Course, name: Str, values: Str) -> Fill {
 
 // Returns none if the draft is rejected. Each argument but `noun` gives a word's values.
 fn example(article: Str, noun: Str, noun_values: Str, adjective: Str) -> Example? {
-  course = sample()
+  course = question_course()
   exercise = course.lessons[0].assignments[0].exercise
   phrase = Draft {
     template: TemplateId.at(course.grammar.templates, 0),
@@ -109,7 +109,7 @@ fn all_drafts(grammar: Grammar, template: TemplateId) -> List<Draft> {
 // are about the right sentences, and that a template's lines are read as they were written.
 test "the drafts that pass the check are exactly the model's sentences" (seed: u64) {
   set_time_limit(120s)
-  generated = Sample(seed, each(2, 5))
+  generated = RandomCourse(seed, each(2, 5))
   course = Course.read(outline_of(generated.text))
   for at, lesson in course.lessons {
     var texts = List<Text>()

@@ -1,15 +1,17 @@
 import ./helpers { mistake_in, outline_of }
 
-const sample = "feature gender: m f n\nfeature number: sg pl"
+const declared = "feature gender: m f n\nfeature number: sg pl"
 
 fn features_of(text: Str) -> Features { Features.read(outline_of(text).all(:feature)) }
 
-fn some_line() -> Line { outline_of(sample).all(:feature)[0].line }
+fn some_line() -> Line { outline_of(declared).all(:feature)[0].line }
 
-fn pattern(names: Str) -> Pattern { features_of(sample).pattern(some_line(), split_names(names)) }
+fn pattern(names: Str) -> Pattern {
+  features_of(declared).pattern(some_line(), split_names(names))
+}
 
 fn intersection(a: Str, b: Str) -> Text? {
-  features_of(sample).describe((try pattern(a).intersect(pattern(b))).values)
+  features_of(declared).describe((try pattern(a).intersect(pattern(b))).values)
 }
 
 test "two patterns allow what both do" {
@@ -19,7 +21,7 @@ test "two patterns allow what both do" {
 }
 
 test "combinations have one allowed value of each feature" {
-  features = features_of(sample)
+  features = features_of(declared)
   both = features.find_all(some_line(), ["gender", "number", "gender"])
   expect features.combinations(both, pattern("m n")).map(values => features.describe(values))
     == ["m sg", "m pl", "n sg", "n pl"]

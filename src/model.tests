@@ -12,7 +12,9 @@ import ./listing { list_sentences }
 import ./neighbors { find_uses }
 import ./propagation { expand }
 import ./report
-import ./samples { ChangeLine, Exercise, Filler, Reading, Sample, Template, about, allows }
+import ./random_courses {
+  ChangeLine, Exercise, Filler, Reading, RandomCourse, Template, about, allows,
+}
 import ./selection { Selection }
 
 // A word that's written down, or else a gap or some of a template's text.
@@ -30,8 +32,8 @@ pub data Filling {
   has_clash: Bool = false,  // among its own slots, and not inside them
 }
 
-fn word_fillings(sample: Sample, word: Size) -> List<Filling> {
-  sample.words[word].map(it => Filling {
+fn word_fillings(course: RandomCourse, word: Size) -> List<Filling> {
+  course.words[word].map(it => Filling {
     tokens: [
       match it.spelling {
         some(text) => Token { text, word: it }
@@ -46,7 +48,7 @@ fn word_fillings(sample: Sample, word: Size) -> List<Filling> {
 
 // `source` says which slot a head's feature is read from.
 fn joined(
-  sample: Sample,
+  course: RandomCourse,
   template: Template,
   slots: [Filling],
   source: fn(Size, Str) -> Size,
@@ -58,8 +60,8 @@ fn joined(
 
   Filling {
     tokens,
-    values: sample.feature_names().flat_map(feature => {
-      head = sample.head(template, feature) else return about(template.own, feature)
+    values: course.feature_names().flat_map(feature => {
+      head = course.head(template, feature) else return about(template.own, feature)
       about(slots[source(head, feature)].values, feature)
     }),
     words: slots.flat_map(slot => slot.words),
@@ -78,7 +80,7 @@ fn next_neighbor(tokens: [Token], at: Size) -> Size? {
 }
 
 // Returns the position of the last word that the line would replace, if it fits at `at`.
-fn fit_of(sample: Sample, line: ChangeLine, tokens: [Token], at: Size) -> Size? {
+fn fit_of(course: RandomCourse, line: ChangeLine, tokens: [Token], at: Size) -> Size? {
   if not line.first.covers(try tokens[at].word) { return none }
   var last = at
   if line.second is some(second) {
@@ -87,7 +89,7 @@ fn fit_of(sample: Sample, line: ChangeLine, tokens: [Token], at: Size) -> Size? 
   }
 
   sound = line.sound else return last
-  if sample.has_sound(try tokens[try next_neighbor(tokens, last)].word, sound) {
+  if course.has_sound(try tokens[try next_neighbor(tokens, last)].word, sound) {
     last
   } else {
     none
@@ -95,18 +97,18 @@ fn fit_of(sample: Sample, line: ChangeLine, tokens: [Token], at: Size) -> Size? 
 }
 
 // Makes a pass over the sentence for each of the three kinds of line.
-fn with_changes(sample: Sample, take filling: Filling) -> Filling {
+fn with_changes(course: RandomCourse, take filling: Filling) -> Filling {
   tokens = copy filling.tokens
-  spells = sample.change_lines.filter(line => line.second is none)
-  merges = sample.change_lines.filter(line => line.second is not none)
+  spells = course.change_lines.filter(line => line.second is none)
+  merges = course.change_lines.filter(line => line.second is not none)
   var new_texts = Map<Size, Text>()
   for line in merges.filter(it => it.sound is not none)
       + merges.filter(it => it.sound is none)
       + spells {
     for at in 0..tokens.size {
-      last = fit_of(sample, line, tokens, at) else continue
+      last = fit_of(course, line, tokens, at) else continue
       if new_texts.has(at) or new_texts.has(last) { continue }
-      if line.sound is none and spells.any(it => fit_of(sample, it, tokens, last) is not none) {
+      if line.sound is none and spells.any(it => fit_of(course, it, tokens, last) is not none) {
         continue
       }
 
@@ -130,15 +132,15 @@ fn with_changes(sample: Sample, take filling: Filling) -> Filling {
 
 // The first model tries every combination of fillers, and keeps those that meet each line as
 // written.
-fn agreeing(sample: Sample, filler: Filler) -> List<Filling> {
+fn agreeing(course: RandomCourse, filler: Filler) -> List<Filling> {
   template = match filler {
-    :word(word) => return word_fillings(sample, word)
-    :template(at) => sample.templates[at]
+    :word(word) => return word_fillings(course, word)
+    :template(at) => course.templates[at]
   }
 
   var rows: List<List<Filling>> = [[]]
   for slot in template.slots {
-    choices = slot.fillers.flat_map(inner => agreeing(sample, inner))
+    choices = slot.fillers.flat_map(inner => agreeing(course, inner))
     rows = rows.flat_map(row => choices.map(choice => row + [choice]))
   }
 
@@ -149,7 +151,7 @@ fn agreeing(sample: Sample, filler: Filler) -> List<Filling> {
     }
   }
 
-  rows.map(row => judged(template, row, joined(sample, template, row, (head, _) => head)))
+  rows.map(row => judged(template, row, joined(course, template, row, (head, _) => head)))
 }
 
 // Notes whether a reader would see a word disagree. This only compares the values in one filling,
@@ -174,38 +176,43 @@ fn judged(template: Template, row: [Filling], take whole: Filling) -> Filling {
 
 // The second model fills the slots one by one, leaders first, so it also meets those that nothing
 // fits.
-fn attempts(sample: Sample, id: Size, demand: [Text], edit reached: Set<Size>) -> List<Filling> {
-  reached.add(id)
-  template = sample.templates[id]
-  var rows: List<List<Filling>> = [[]]
-  for at in 0..template.slots.size {
-    rows = rows.flat_map(row => {
-      slot_attempts(sample, id, at, demand, row, edit reached).map(choice => row + [choice])
-    })
-  }
-
-  rows.map(row => joined(sample, template, row, (head, feature) => template.origin(head, feature)))
-}
-
-fn whole_attempts(
-  sample: Sample,
+fn attempts(
+  course: RandomCourse,
   id: Size,
   demand: [Text],
   edit reached: Set<Size>,
 ) -> List<Filling> {
-  attempts(sample, id, demand, edit reached).map(it => with_changes(sample, it))
+  reached.add(id)
+  template = course.templates[id]
+  var rows: List<List<Filling>> = [[]]
+  for at in 0..template.slots.size {
+    rows = rows.flat_map(row => {
+      slot_attempts(course, id, at, demand, row, edit reached).map(choice => row + [choice])
+    })
+  }
+
+  rows.map(row => joined(course, template, row, (head, feature) => template.origin(head, feature)))
+}
+
+fn whole_attempts(
+  course: RandomCourse,
+  id: Size,
+  demand: [Text],
+  edit reached: Set<Size>,
+) -> List<Filling> {
+  attempts(course, id, demand, edit reached).map(it => with_changes(course, it))
 }
 
 fn slot_attempts(
-  sample: Sample,
+  course: RandomCourse,
   id: Size,
   at: Size,
   demand: [Text],
   row: [Filling],
   edit reached: Set<Size>,
 ) -> List<Filling> {
-  template = sample.templates[id]
-  var needed = restrictions(sample, template, at, demand) else panic("the demand was checked")
+  template = course.templates[id]
+  var needed = restrictions(course, template, at, demand) else panic("the demand was checked")
   for feature, _ in template.slots[at].leaders {
     value = about(row[template.origin(at, feature)].values, feature)
     if value.is_empty() { return [Filling { tokens: [Token { text: "[s{at}?]" }] }] }
@@ -213,15 +220,15 @@ fn slot_attempts(
   }
 
   choices = template.slots[at].fillers
-    .filter(filler => fits(sample, filler, needed))
+    .filter(filler => fits(course, filler, needed))
     .flat_map(filler => match filler {
-      :word(word) => word_fillings(sample, word).filter(it => allows(needed, it.values))
-      :template(inner) => attempts(sample, inner, needed, edit reached)
+      :word(word) => word_fillings(course, word).filter(it => allows(needed, it.values))
+      :template(inner) => attempts(course, inner, needed, edit reached)
     })
 
   if not choices.is_empty() { return choices }
 
-  wanted = sample.feature_names().map(feature => about(needed, feature).join("/"))
+  wanted = course.feature_names().map(feature => about(needed, feature).join("/"))
   why = if needed.is_empty() {
     "draws from an empty list"
   } else {
@@ -237,27 +244,32 @@ fn slot_attempts(
 }
 
 fn is_demanded(
-  sample: Sample,
+  course: RandomCourse,
   template: Template,
   slot: Size,
   demand: [Text],
   feature: Str,
 ) -> Bool {
-  sample.head(template, feature) is some(head)
+  course.head(template, feature) is some(head)
     and template.origin(head, feature) == slot
     and not about(demand, feature).is_empty()
 }
 
 // Returns the values that a slot may choose from, or none if a feature has none left.
-fn restrictions(sample: Sample, template: Template, slot: Size, demand: [Text]) -> List<Text>? {
+fn restrictions(
+  course: RandomCourse,
+  template: Template,
+  slot: Size,
+  demand: [Text],
+) -> List<Text>? {
   var allowed = List<Text>()
-  for feature in sample.feature_names() {
+  for feature in course.feature_names() {
     var limits = List<List<Text>>()
     for at, other in template.slots {
       if template.origin(at, feature) == slot { limits.push(about(other.only, feature)) }
     }
 
-    if is_demanded(sample, template, slot, demand, feature) { limits.push(about(demand, feature)) }
+    if is_demanded(course, template, slot, demand, feature) { limits.push(about(demand, feature)) }
     first = limits.first_where(limit => not limit.is_empty()) else continue
     values = first.filter(value => limits.all(limit => allows(limit, [value])))
     if values.is_empty() { return none }
@@ -267,32 +279,32 @@ fn restrictions(sample: Sample, template: Template, slot: Size, demand: [Text]) 
   allowed
 }
 
-fn fits(sample: Sample, filler: Filler, demand: [Text]) -> Bool {
+fn fits(course: RandomCourse, filler: Filler, demand: [Text]) -> Bool {
   template = match filler {
-    :word(word) => return sample.words[word].any(reading => allows(demand, reading.values))
-    :template(at) => sample.templates[at]
+    :word(word) => return course.words[word].any(reading => allows(demand, reading.values))
+    :template(at) => course.templates[at]
   }
 
   for at, slot in template.slots {
-    if not sample.feature_names()
-        .any(feature => is_demanded(sample, template, at, demand, feature)) {
+    if not course.feature_names()
+        .any(feature => is_demanded(course, template, at, demand, feature)) {
       continue
     }
 
-    needed = restrictions(sample, template, at, demand) else return false
-    if not slot.fillers.any(inner => fits(sample, inner, needed)) { return false }
+    needed = restrictions(course, template, at, demand) else return false
+    if not slot.fillers.any(inner => fits(course, inner, needed)) { return false }
   }
 
   allows(demand, template.own)
 }
 
 // Returns every permitted route that starts with this one.
-fn routes_from(sample: Sample, route: List<Size>) -> List<List<Size>> {
+fn routes_from(course: RandomCourse, route: List<Size>) -> List<List<Size>> {
   var routes = List<List<Size>>()
-  for at, lesson in sample.lessons {
+  for at, lesson in course.lessons {
     if not route.has(at) and lesson.requirements.all(options => options.any(it => route.has(it))) {
       longer = route + [at]
-      routes += [longer] + routes_from(sample, longer)
+      routes += [longer] + routes_from(course, longer)
     }
   }
 
@@ -300,12 +312,12 @@ fn routes_from(sample: Sample, route: List<Size>) -> List<List<Size>> {
 }
 
 // An empty form stands for any form of the word, or for a change of that name.
-fn introduces(sample: Sample, route: [Size], word: Str, form: Str) -> Bool {
-  if route.any(lesson => sample.lessons[lesson].changes.any(it => it == word)) { return true }
-  forms = sample.words
+fn introduces(course: RandomCourse, route: [Size], word: Str, form: Str) -> Bool {
+  if route.any(lesson => course.lessons[lesson].changes.any(it => it == word)) { return true }
+  forms = course.words
     .flat_map(it => it)
     .filter(it => it.word == word and (form == "" or it.form == form))
-  route.any(lesson => sample.lessons[lesson].teaches.any(((taught, values)) => {
+  route.any(lesson => course.lessons[lesson].teaches.any(((taught, values)) => {
     taught == word and forms.any(it => allows(values, it.values))
   }))
 }
@@ -329,22 +341,22 @@ fn Expected.add_gaps(edit self, template: Size, fillings: [Filling]) {
   }
 }
 
-fn routes_to(sample: Sample, lesson: Size) -> List<List<Size>> {
-  routes_from(sample, []).filter(route => route.last() == lesson)
+fn routes_to(course: RandomCourse, lesson: Size) -> List<List<Size>> {
+  routes_from(course, []).filter(route => route.last() == lesson)
 }
 
 fn Expected.add_untaught(
   edit self,
-  sample: Sample,
+  course: RandomCourse,
   lesson: Size,
   template: Size,
   fillings: [Filling],
 ) {
-  routes = routes_to(sample, lesson)
-  for it in sample.words.flat_map(readings => readings) {
-    headline = if not routes.all(route => introduces(sample, route, it.word, "")) {
+  routes = routes_to(course, lesson)
+  for it in course.words.flat_map(readings => readings) {
+    headline = if not routes.all(route => introduces(course, route, it.word, "")) {
       "untaught word: lesson `l{lesson}` uses `{it.word}`"
-    } else if not routes.all(route => introduces(sample, route, it.word, it.form)) {
+    } else if not routes.all(route => introduces(course, route, it.word, it.form)) {
       "untaught form: lesson `l{lesson}` uses `{it.word}` as {it.form}"
     } else {
       continue
@@ -356,7 +368,7 @@ fn Expected.add_untaught(
   }
 
   for change in Set.of(fillings.flat_map(filling => filling.changes)) {
-    if routes.all(route => introduces(sample, route, change, "")) { continue }
+    if routes.all(route => introduces(course, route, change, "")) { continue }
     for filling in fillings {
       if filling.changes.has(change) {
         @add("untaught change: lesson `l{lesson}` uses `{change}`", template, filling)
@@ -366,13 +378,13 @@ fn Expected.add_untaught(
 }
 
 // A slot may leave a feature to the outer template if it gives the value of every head.
-fn speaks_for_heads(sample: Sample, template: Template, slot: Size, feature: Str) -> Bool {
-  sample.head(template, feature) is some(first)
+fn speaks_for_heads(course: RandomCourse, template: Template, slot: Size, feature: Str) -> Bool {
+  course.head(template, feature) is some(first)
     and template.origin(first, feature) == slot
     and template.heads.all(head => {
       template.origin(head, feature) == slot
         or template.slots[head].is_alone
-        or template.slots[head].fillers.all(filler => not sample.all_have([filler], feature))
+        or template.slots[head].fillers.all(filler => not course.all_have([filler], feature))
     })
 }
 
@@ -382,40 +394,40 @@ fn Expected.add_unlinked(edit self, what: Str, features: [Text]) {
 }
 
 // Also returns the number of ways to fill the lessons' exercises.
-fn expected_for(sample: Sample) -> (Expected, Int) {
+fn expected_for(course: RandomCourse) -> (Expected, Int) {
   var expected = Expected {}, reached = Set<Size>(), ways = Map<Exercise, Int>()
-  for at, lesson in sample.lessons {
-    if routes_to(sample, at).is_empty() {
+  for at, lesson in course.lessons {
+    if routes_to(course, at).is_empty() {
       expected.examples["no route: the prerequisites of lesson `l{at}` can never be met"] = Set()
     }
 
     for exercise in lesson.exercises {
       template = exercise.template
-      fillings = whole_attempts(sample, template, exercise.demand, edit reached)
+      fillings = whole_attempts(course, template, exercise.demand, edit reached)
       expected.add_gaps(template, fillings)
-      expected.add_untaught(sample, at, template, fillings)
+      expected.add_untaught(course, at, template, fillings)
       ways[exercise] = fillings.size
       expected.add_unlinked(
         "`t{template}` is an exercise, so nothing makes its head",
-        sample.feature_names().filter(feature => sample.agrees_in(:template(template), feature)),
+        course.feature_names().filter(feature => course.agrees_in(:template(template), feature)),
       )
     }
   }
 
-  for id, template in sample.templates {
+  for id, template in course.templates {
     for at, slot in template.slots {
       expected.add_unlinked(
         "nothing makes slot `s{at}` of `t{id}`",
-        sample.feature_names().filter(feature => {
-          sample.is_loose(slot, feature) and not speaks_for_heads(sample, template, at, feature)
+        course.feature_names().filter(feature => {
+          course.is_loose(slot, feature) and not speaks_for_heads(course, template, at, feature)
         }),
       )
     }
   }
 
-  for at in reverse 0..sample.templates.size {
+  for at in reverse 0..course.templates.size {
     if not reached.has(at) {
-      expected.add_gaps(at, whole_attempts(sample, at, [], edit reached))
+      expected.add_gaps(at, whole_attempts(course, at, [], edit reached))
     }
   }
 
@@ -430,9 +442,9 @@ fn cost(example: Str) -> (Int, Int) {
 const feature_counts: List<Size> = [2, 2, 2, 2, 2, 2, 2, 2, 3, 4, 5, 8]
 
 // Some mixes of lines are rare, so each seed gives several courses.
-fn each_sample(seed: u64) -> Sample {
+fn each_course(seed: u64) -> RandomCourse {
   at = each(0..feature_counts.size)
-  Sample(seed +% u64(at), feature_counts[at])
+  RandomCourse(seed +% u64(at), feature_counts[at])
 }
 
 // The report names features in the order that the slot's fillers have them.
@@ -443,21 +455,21 @@ fn with_features_sorted(headline: Str) -> Text {
 
 test "the attempts with no blank are exactly the combinations that agree" (seed: u64) {
   set_time_limit(120s)
-  sample = each_sample(seed)
+  generated = each_course(seed)
   var reached = Set<Size>()
-  for exercise in sample.lessons.flat_map(lesson => lesson.exercises) {
-    whole = whole_attempts(sample, exercise.template, exercise.demand, edit reached)
+  for exercise in generated.lessons.flat_map(lesson => lesson.exercises) {
+    whole = whole_attempts(generated, exercise.template, exercise.demand, edit reached)
       .filter(it => it.blanks.is_empty())
     expect whole
-      == sentences_of(sample, exercise).map(it => Filling { ..it, loose: [], has_clash: false })
+      == sentences_of(generated, exercise).map(it => Filling { ..it, loose: [], has_clash: false })
   }
 }
 
 test "the report has just the model's problems, each with one of its best examples" (seed: u64) {
   set_time_limit(120s)
-  sample = each_sample(seed)
-  (expected, ways) = expected_for(sample)
-  course = Course.read(outline_of(sample.text))
+  generated = each_course(seed)
+  (expected, ways) = expected_for(generated)
+  course = Course.read(outline_of(generated.text))
   found = findings.check(course)
   expect found.ways == ways
 
@@ -478,15 +490,15 @@ test "the report has just the model's problems, each with one of its best exampl
     route: List<Size> =
       shown.split_text(" > ").map(name => Size(name[1..].to_int() else panic("it's l1 or so")))
     names = headline.split('`').list()
-    expect routes_from(sample, []).has(route) and "l{try route.last()}" == names[1]
-    expect not introduces(sample, route, names[3], names[4].trim_prefix(" as "))
+    expect routes_from(generated, []).has(route) and "l{try route.last()}" == names[1]
+    expect not introduces(generated, route, names[3], names[4].trim_prefix(" as "))
   }
 
   expect headlines.sorted() == expected.examples.keys().sorted()
 }
 
-fn report_on(sample: Sample) -> Text {
-  course = Course.read(outline_of(sample.text))
+fn report_on(generated: RandomCourse) -> Text {
+  course = Course.read(outline_of(generated.text))
   report.render(course, findings.check(course))
 }
 
@@ -499,17 +511,17 @@ test "problems go by line, and an exercise's changes come last and as declared" 
 
   // The templates share their few changes, and each lesson has them all, in any order, on a few
   // lines.
-  var rng = random.new(seed), sample = Sample.deeply_nested(seed +% u64(each(0..4)))
+  var rng = random.new(seed), generated = RandomCourse.deeply_nested(seed +% u64(each(0..4)))
   for lesson in 0..2 {
-    var names = List.filled_by(sample.templates.size, at => "t{at}")
+    var names = List.filled_by(generated.templates.size, at => "t{at}")
     rng.shuffle(edit names)
-    sample.text += "lesson l{lesson}\n  teaches w{rng.below(5)} w{rng.below(5)}\n"
+    generated.text += "lesson l{lesson}\n  teaches w{rng.below(5)} w{rng.below(5)}\n"
     for some_names in names.chunks(1 + rng.below(3)) {
-      sample.text += "  exercise {some_names.join(" ")}\n"
+      generated.text += "  exercise {some_names.join(" ")}\n"
     }
   }
 
-  text = report_on(sample)
+  text = report_on(generated)
   lines = text.lines()
   var found = List<Untaught>()
   for at, line in lines {
@@ -528,54 +540,54 @@ test "problems go by line, and an exercise's changes come last and as declared" 
   }
 }
 
-pub fn sentences_of(sample: Sample, exercise: Exercise) -> List<Filling> {
-  agreeing(sample, :template(exercise.template))
+pub fn sentences_of(generated: RandomCourse, exercise: Exercise) -> List<Filling> {
+  agreeing(generated, :template(exercise.template))
     .filter(it => allows(exercise.demand, it.values))
-    .map(it => with_changes(sample, it))
+    .map(it => with_changes(generated, it))
 }
 
 // An unlinked word may match its own template by chance, and only clash further out. So it's enough
 // that the report blames a slot of the template, or of one inside it.
-fn is_blamed(sample: Sample, text: Str, id: Size) -> Bool {
-  text.contains("of `t{id}` agree in") or sample.templates[id].slots.any(slot => {
-    slot.fillers.any(filler => filler is :template(inner) and is_blamed(sample, text, inner))
+fn is_blamed(generated: RandomCourse, text: Str, id: Size) -> Bool {
+  text.contains("of `t{id}` agree in") or generated.templates[id].slots.any(slot => {
+    slot.fillers.any(filler => filler is :template(inner) and is_blamed(generated, text, inner))
   })
 }
 
 test "no sentence disagrees unless the report says that an agreement is forgotten" (seed: u64) {
   set_time_limit(120s)
-  sample = each_sample(seed)
-  text = report_on(sample)
-  for id in 0..sample.templates.size {
-    if agreeing(sample, :template(id)).any(it => it.has_clash) {
-      expect is_blamed(sample, text, id)
+  generated = each_course(seed)
+  text = report_on(generated)
+  for id in 0..generated.templates.size {
+    if agreeing(generated, :template(id)).any(it => it.has_clash) {
+      expect is_blamed(generated, text, id)
     }
   }
 
-  for exercise in sample.lessons.flat_map(lesson => lesson.exercises) {
-    if sentences_of(sample, exercise).any(it => not it.loose.is_empty()) {
+  for exercise in generated.lessons.flat_map(lesson => lesson.exercises) {
+    if sentences_of(generated, exercise).any(it => not it.loose.is_empty()) {
       expect text.contains("no agreement: `t{exercise.template}` is an exercise")
-        or is_blamed(sample, text, exercise.template)
+        or is_blamed(generated, text, exercise.template)
     }
   }
 }
 
 test "a course that passes has sentences, and shows no learner a gap or a new form" (seed: u64) {
   set_time_limit(120s)
-  sample = each_sample(seed)
-  if not report_on(sample).starts_with("No problems") { return }
-  for at, lesson in sample.lessons {
-    routes = routes_to(sample, at)
+  generated = each_course(seed)
+  if not report_on(generated).starts_with("No problems") { return }
+  for at, lesson in generated.lessons {
+    routes = routes_to(generated, at)
     for exercise in lesson.exercises {
-      sentences = sentences_of(sample, exercise)
+      sentences = sentences_of(generated, exercise)
       expect not routes.is_empty() and not sentences.is_empty()
       for it in Set.of(sentences.flat_map(sentence => sentence.words)) {
         expect it.spelling is not none
-        expect routes.all(route => introduces(sample, route, it.word, it.form))
+        expect routes.all(route => introduces(generated, route, it.word, it.form))
       }
 
       for change in Set.of(sentences.flat_map(sentence => sentence.changes)) {
-        expect routes.all(route => introduces(sample, route, change, ""))
+        expect routes.all(route => introduces(generated, route, change, ""))
       }
     }
   }
@@ -585,12 +597,12 @@ test "just the changes that apply in nested templates are found, with their best
   seed: u64,
 ) {
   set_time_limit(120s)
-  sample = Sample.deeply_nested(seed +% u64(each(0..4)))
-  grammar = Course.read(outline_of(sample.text)).grammar
+  generated = RandomCourse.deeply_nested(seed +% u64(each(0..4)))
+  grammar = Course.read(outline_of(generated.text)).grammar
   for id: TemplateId, template in grammar.templates {
     var reached = Set<Size>(), expanded = Set<TemplateId>()
     at = Size(try template.name[1..].to_int())
-    fillings = whole_attempts(sample, at, [], edit reached)
+    fillings = whole_attempts(generated, at, [], edit reached)
     exercise = course.Exercise { template: id, demand: Pattern {} }
     found = find_uses(grammar, expand(grammar, exercise, edit expanded))
     for change: ChangeId, name in grammar.changes.names {
@@ -605,9 +617,9 @@ test "just the changes that apply in nested templates are found, with their best
 }
 
 // For each text that a whole sentence has before its changes, the ways that it may be shown.
-fn shown_by_written(sample: Sample, exercise: Exercise) -> Map<Text, List<Text>> {
+fn shown_by_written(generated: RandomCourse, exercise: Exercise) -> Map<Text, List<Text>> {
   var shown = Map<Text, List<Text>>()
-  for it in sentences_of(sample, exercise) {
+  for it in sentences_of(generated, exercise) {
     if it.words.any(word => word.spelling is none) { continue }
     shown.get_or_insert(it.tokens.map(token => token.text).join(""), []).push(it.text)
   }
@@ -617,20 +629,20 @@ fn shown_by_written(sample: Sample, exercise: Exercise) -> Map<Text, List<Text>>
 
 test "each block has as many of the model's sentences as it should, in order" (seed: u64) {
   set_time_limit(120s)
-  sample = each_sample(seed)
+  generated = each_course(seed)
   var rng = random.new(seed), text = "\n"
   count = [1, 2, 3, 5, 10, 30, 100][rng.below(7)]
-  each_block(Course.read(outline_of(sample.text)), count, piece => text.add(piece))
+  each_block(Course.read(outline_of(generated.text)), count, piece => text.add(piece))
   blocks = text.split_text("\nc:").list()[1..].map(block => block.lines().map(line => copy line))
 
   var next = 0
-  for at, lesson in sample.lessons {
+  for at, lesson in generated.lessons {
     for exercise in lesson.exercises {
       expect blocks[next][0].ends_with(": lesson `l{at}`, exercise `t{exercise.template}`")
       lines = blocks[next][1..].map(line => copy line[2..])
       next += 1
 
-      shown = shown_by_written(sample, exercise).values()
+      shown = shown_by_written(generated, exercise).values()
       expect lines == Set.of(lines).keys().sorted()
       expect lines.all(line => shown.any(texts => texts.has(line)))
 
@@ -645,12 +657,12 @@ test "each block has as many of the model's sentences as it should, in order" (s
 
 test "enough sentences are listed where many ways are spelled alike" (seed: u64) {
   set_time_limit(120s)
-  sample = Sample.spelled_alike(seed +% u64(each(0..4)))
-  grammar = Course.read(outline_of(sample.text)).grammar
+  generated = RandomCourse.spelled_alike(seed +% u64(each(0..4)))
+  grammar = Course.read(outline_of(generated.text)).grammar
   for id: TemplateId, template in grammar.templates {
     var reached = Set<TemplateId>()
     at = Size(try template.name[1..].to_int())
-    all = shown_by_written(sample, Exercise { template: at, demand: [] })
+    all = shown_by_written(generated, Exercise { template: at, demand: [] })
     exercise = course.Exercise { template: id, demand: Pattern {} }
     expansion = expand(grammar, exercise, edit reached)
     for wanted in [1, 2, 3, all.size - 1, all.size, all.size + 1] {
@@ -664,13 +676,13 @@ test "enough sentences are listed where many ways are spelled alike" (seed: u64)
 }
 
 test "a line of a change is refused just where the model refuses it" (seed: u64) {
-  sample = each_sample(seed)
-  if sample.sounds.is_empty() { return }
+  generated = each_course(seed)
+  if generated.sounds.is_empty() { return }
   var rng = random.new(seed)
-  line = sample.random_line(edit rng, "extra")
-  text = "{sample.text}change extra\n{line.written()}"
+  line = generated.random_line(edit rng, "extra")
+  text = "{generated.text}change extra\n{line.written()}"
   refusal = mistake_in(() => Course.read(outline_of(text)))
-  expect if sample.refuses(line) {
+  expect if generated.refuses(line) {
     refusal.starts_with("{text.count("\n")}: ")
   } else {
     refusal == "no mistake"
@@ -682,25 +694,25 @@ test "random courses have every kind of problem, and pass with every kind of lin
   set_time_limit(120s)
   var seen = Map<Text, Int>()
   for seed in 0..1000 {
-    sample = Sample(u64(seed))
-    text = report_on(sample)
+    generated = RandomCourse(u64(seed))
+    text = report_on(generated)
     for kind in problem_kinds {
       if text.contains(kind) { seen.increment(kind) }
     }
 
     if not text.starts_with("No problems") { continue }
-    for (kind, is_used) in uses_of_lines(sample) {
+    for (kind, is_used) in uses_of_lines(generated) {
       if is_used { seen.increment(kind) }
     }
   }
 
-  kinds = problem_kinds + uses_of_lines(Sample(0)).map(((kind, _)) => kind)
+  kinds = problem_kinds + uses_of_lines(RandomCourse(0)).map(((kind, _)) => kind)
   expect kinds.filter(kind => (seen.get(kind) else 0) < 5) == []
 }
 
 test "random courses with many features pass, and have slots that nothing fits in all of them" {
   set_time_limit(120s)
-  reports = List.filled_by(200, seed => report_on(Sample(u64(seed), 8)))
+  reports = List.filled_by(200, seed => report_on(RandomCourse(u64(seed), 8)))
   needs = reports.flat_map(text => text.lines().filter_map(line => {
     (try line.cut_text("has nothing that is ").1).words().count()
   }))
@@ -722,33 +734,33 @@ const problem_kinds: List<Text> = [
   "not on the route",
 ]
 
-fn uses_of_lines(sample: Sample) -> List<(Text, Bool)> {
-  slots = sample.templates.flat_map(template => template.slots)
-  agreeing_slots = slots.filter(slot => slot.fillers.any(it => sample.agrees_in(it, "a")))
-  used = sample.lessons
+fn uses_of_lines(generated: RandomCourse) -> List<(Text, Bool)> {
+  slots = generated.templates.flat_map(template => template.slots)
+  agreeing_slots = slots.filter(slot => slot.fillers.any(it => generated.agrees_in(it, "a")))
+  used = generated.lessons
     .flat_map(lesson => lesson.exercises)
-    .flat_map(exercise => sentences_of(sample, exercise))
+    .flat_map(exercise => sentences_of(generated, exercise))
     .flat_map(sentence => sentence.changes)
-  applied = sample.change_lines.filter(line => used.has(line.change))
+  applied = generated.change_lines.filter(line => used.has(line.change))
   [
     ("a class's agreement", agreeing_slots.any(slot => slot.leaders.has("a"))),
     ("alone", agreeing_slots.any(slot => slot.is_alone)),
     ("only on a follower", slots.any(slot => not slot.only.is_empty() and slot.leaders.size > 0)),
     ("a list", slots.any(slot => slot.sources.has('g'))),
     ("a nested template", slots.any(slot => slot.sources.has('t'))),
-    ("a filler without a feature", slots.any(slot => not sample.all_have(slot.fillers, "a"))),
-    ("two heads", sample.templates.any(template => template.heads.size > 1)),
-    ("own values", sample.templates.any(template => not template.own.is_empty())),
-    ("two exercises", sample.lessons.any(lesson => Set.of(lesson.exercises).size > 1)),
+    ("a filler without a feature", slots.any(slot => not generated.all_have(slot.fillers, "a"))),
+    ("two heads", generated.templates.any(template => template.heads.size > 1)),
+    ("own values", generated.templates.any(template => not template.own.is_empty())),
+    ("two exercises", generated.lessons.any(lesson => Set.of(lesson.exercises).size > 1)),
     ("a new spelling", applied.any(line => line.second is none)),
     ("a plain merge", applied.any(line => line.sound is none)),
-    ("two `agrees` lines", has_two_lines(sample, "agrees")),
-    ("two `head` lines", has_two_lines(sample, "head")),
-    ("two `alone` lines", has_two_lines(sample, "alone")),
+    ("two `agrees` lines", has_two_lines(generated, "agrees")),
+    ("two `head` lines", has_two_lines(generated, "head")),
+    ("two `alone` lines", has_two_lines(generated, "alone")),
   ]
 }
 
-fn has_two_lines(sample: Sample, keyword: Str) -> Bool {
-  declarations = sample.text.replace("\n  ", "|")
+fn has_two_lines(generated: RandomCourse, keyword: Str) -> Bool {
+  declarations = generated.text.replace("\n  ", "|")
   declarations.lines().any(it => it.count("|{keyword} ") > 1)
 }

@@ -1,6 +1,6 @@
 // The blocks of sentences that `--samples` prints.
 import server/scenarios { CommandResult, run_command, write_file }
-import ../samples { Sample }
+import ../random_courses { RandomCourse }
 import ./tool { french, run_course, text_of, with_tool }
 
 const pronouns = """
@@ -215,7 +215,7 @@ test "a course that can't be read gets no blocks" with scenarios {
 test "--samples always adds the same blocks, and changes nothing else" (seed: u64) with scenarios {
   set_time_limit(120s)
   with_tool(() => {
-    write_file("c", Sample(seed).text)
+    write_file("c", RandomCourse(seed).text)
     result = run_command("--samples 3 c")
     expect run_command("c --samples 3") == result
 

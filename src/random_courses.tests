@@ -96,7 +96,7 @@ pub data Pick { word: Text, values: List<Text> }
 // A `spell` line, or a `merge` line if it has a second word.
 pub data ChangeLine { change: Text, first: Pick, second: Pick?, sound: Size?, spelling: Text }
 
-pub data Sample {
+pub data RandomCourse {
   is_careful: Bool,  // Its author seldom slips, so it may well pass.
   features: Map<Text, Feature>,
   words: List<List<Reading>> = [],
@@ -108,7 +108,7 @@ pub data Sample {
   text: Text = "",
 }
 
-pub fn Sample.feature_names(self) -> List<Text> { @features.keys() }
+pub fn RandomCourse.feature_names(self) -> List<Text> { @features.keys() }
 
 pub fn about(values: [Text], feature: Str) -> List<Text> {
   values.filter(it => it.starts_with(feature))
@@ -119,12 +119,12 @@ pub fn Template.origin(self, slot: Size, feature: Str) -> Size {
 }
 
 // Returns the head that gives the template this feature.
-pub fn Sample.head(self, template: Template, feature: Str) -> Size? {
+pub fn RandomCourse.head(self, template: Template, feature: Str) -> Size? {
   if not about(template.own, feature).is_empty() { return none }
   template.heads.first_where(head => @all_have(template.slots[head].fillers, feature))
 }
 
-pub fn Sample.all_have(self, fillers: [Filler], feature: Str) -> Bool {
+pub fn RandomCourse.all_have(self, fillers: [Filler], feature: Str) -> Bool {
   fillers.all(filler => match filler {
     :word(word) => not about(@words[word][0].values, feature).is_empty()
     :template(at) => not about(@templates[at].own, feature).is_empty()
@@ -133,13 +133,13 @@ pub fn Sample.all_have(self, fillers: [Filler], feature: Str) -> Bool {
 }
 
 // Says whether the slot has to agree in the feature, and its own template doesn't see to that.
-pub fn Sample.is_loose(self, slot: Slot, feature: Str) -> Bool {
+pub fn RandomCourse.is_loose(self, slot: Slot, feature: Str) -> Bool {
   not slot.is_alone
     and not slot.leaders.has(feature)
     and slot.fillers.any(filler => @agrees_in(filler, feature))
 }
 
-pub fn Sample.agrees_in(self, filler: Filler, feature: Str) -> Bool {
+pub fn RandomCourse.agrees_in(self, filler: Filler, feature: Str) -> Bool {
   template = match filler {
     :word(word) => return @words[word][0].agrees.has(feature)
     :template(at) => @templates[at]
@@ -152,74 +152,74 @@ pub fn Sample.agrees_in(self, filler: Filler, feature: Str) -> Bool {
 // The model lists every combination of fillers, so a template may only have this many.
 const max_combinations = 600
 
-pub fn Sample.new(seed: u64, feature_count: Size = 2) -> Sample {
+pub fn RandomCourse.new(seed: u64, feature_count: Size = 2) -> RandomCourse {
   var rng = random.new(seed)
   features = random_features(edit rng, feature_count)
-  var sample = Sample.with_words(edit rng, features)
+  var course = RandomCourse.with_words(edit rng, features)
   for _ in 0..=rng.below(3) {
-    for _ in 0..rng.below(3) { sample.add_list(edit rng) }
-    sample.add_template(edit rng)
+    for _ in 0..rng.below(3) { course.add_list(edit rng) }
+    course.add_template(edit rng)
   }
 
-  if rng.below(4) > 0 { sample.add_changes(edit rng) }
+  if rng.below(4) > 0 { course.add_changes(edit rng) }
 
   count = 1 + rng.below(4)
-  for _ in 0..count { sample.add_lesson(edit rng, count) }
-  sample
+  for _ in 0..count { course.add_lesson(edit rng, count) }
+  course
 }
 
 // Returns a course with few forms, which leaves room for many nested templates. It has no lessons.
-pub fn Sample.deeply_nested(seed: u64) -> Sample {
+pub fn RandomCourse.deeply_nested(seed: u64) -> RandomCourse {
   var rng = random.new(seed)
-  var sample = Sample.with_few_forms(edit rng)
-  sample.add_changes(edit rng)
-  sample
+  var course = RandomCourse.with_few_forms(edit rng)
+  course.add_changes(edit rng)
+  course
 }
 
 // Like `deeply_nested`, with no changes, and with spellings that repeat and run into one another.
-pub fn Sample.spelled_alike(seed: u64) -> Sample {
+pub fn RandomCourse.spelled_alike(seed: u64) -> RandomCourse {
   var rng = random.new(seed)
-  var sample = Sample.with_few_forms(edit rng)
-  for edit readings in sample.words {
+  var course = RandomCourse.with_few_forms(edit rng)
+  for edit readings in course.words {
     for written in Set.of(readings.filter_map(it => it.spelling)) {
       spelling = ["w", "w", "ww", "w w", "w w w", "x"][rng.below(6)]
-      sample.text = sample.text.replace(": {written}\n", ": {spelling}\n")
+      course.text = course.text.replace(": {written}\n", ": {spelling}\n")
       for edit it in readings {
         if it.spelling == written { it.spelling = spelling }
       }
     }
   }
 
-  sample
+  course
 }
 
-fn Sample.with_few_forms(edit rng: Rng) -> Sample {
-  var sample = Sample.with_words(edit rng, Map.of_pairs([
+fn RandomCourse.with_few_forms(edit rng: Rng) -> RandomCourse {
+  var course = RandomCourse.with_words(edit rng, Map.of_pairs([
     ("a", Feature { kind: :gender, values: ["a0"] }),
     ("b", Feature { kind: :number, values: ["b0", "b1"] }),
   ]))
 
-  for _ in 0..8 { sample.add_template(edit rng) }
-  sample
+  for _ in 0..8 { course.add_template(edit rng) }
+  course
 }
 
-fn Sample.with_words(edit rng: Rng, features: Map<Text, Feature>) -> Sample {
-  var sample = Sample { is_careful: rng.below(2) == 0, features }
+fn RandomCourse.with_words(edit rng: Rng, features: Map<Text, Feature>) -> RandomCourse {
+  var course = RandomCourse { is_careful: rng.below(2) == 0, features }
   for name, feature in features {
-    sample.text += "feature {name}: {feature.values.join(" ")}\n"
+    course.text += "feature {name}: {feature.values.join(" ")}\n"
   }
 
-  for class in Class.all { sample.add_class(edit rng, class) }
-  for _ in 0..5 { sample.add_word(edit rng) }
-  sample
+  for class in Class.all { course.add_class(edit rng, class) }
+  for _ in 0..5 { course.add_word(edit rng) }
+  course
 }
 
 // Decides whether the author slips, which a careless one does one time in `odds`.
-fn Sample.slips(self, edit rng: Rng, odds: Int) -> Bool {
+fn RandomCourse.slips(self, edit rng: Rng, odds: Int) -> Bool {
   rng.below(if @is_careful { odds * 20 } else { odds }) == 0
 }
 
-fn Sample.some_values(self, edit rng: Rng, feature: Str) -> List<Text> {
+fn RandomCourse.some_values(self, edit rng: Rng, feature: Str) -> List<Text> {
   var values = copy @features[feature].values
   rng.shuffle(edit values)
   values.truncate(1 + rng.below(values.size))
@@ -227,21 +227,21 @@ fn Sample.some_values(self, edit rng: Rng, feature: Str) -> List<Text> {
 }
 
 // Returns some of the feature's values, always with the one that's in `safe`.
-fn Sample.safe_values(self, edit rng: Rng, feature: Str, safe: [Text]) -> List<Text> {
+fn RandomCourse.safe_values(self, edit rng: Rng, feature: Str, safe: [Text]) -> List<Text> {
   chosen = @some_values(edit rng, feature)
   @features[feature].values.filter(value => safe.has(value) or chosen[1..].has(value))
 }
 
 // Returns the features that a column of `Class` stands for.
-fn Sample.features_in(self, column: Str) -> List<Text> {
+fn RandomCourse.features_in(self, column: Str) -> List<Text> {
   @feature_names().filter(feature => column.contains(@features[feature].kind.name))
 }
 
-fn Sample.fixed_values(self, class: Class) -> List<Text> {
+fn RandomCourse.fixed_values(self, class: Class) -> List<Text> {
   @features_in(class.fixed).flat_map(feature => copy @features[feature].values.first_items(2))
 }
 
-fn Sample.add_class(edit self, edit rng: Rng, class: Class) {
+fn RandomCourse.add_class(edit self, edit rng: Rng, class: Class) {
   var lines = List<Text>()
   for (keyword, names) in [
     ("has", @features_in(class.has)),
@@ -256,7 +256,7 @@ fn Sample.add_class(edit self, edit rng: Rng, class: Class) {
   @text += "class {class.name}\n{lines.join("")}"
 }
 
-fn Sample.add_word(edit self, edit rng: Rng) {
+fn RandomCourse.add_word(edit self, edit rng: Rng) {
   word = "w{@words.size}"
   class = class_odds[rng.below(class_odds.size)]
   inflects = @features_in(class.inflects)
@@ -296,7 +296,7 @@ fn Sample.add_word(edit self, edit rng: Rng) {
   @words.push(readings)
 }
 
-fn Sample.combinations(self, fillers: [Filler]) -> Int {
+fn RandomCourse.combinations(self, fillers: [Filler]) -> Int {
   if fillers.is_empty() { return 1 }  // The slot is left blank.
   fillers.sum(filler => match filler {
     :word(word) => Int(@words[word].size)
@@ -309,7 +309,7 @@ fn Sample.combinations(self, fillers: [Filler]) -> Int {
 }
 
 // Returns the names of some words, templates and lists, and all that they stand for.
-fn Sample.draw(self, edit rng: Rng, count: Int) -> (List<Text>, List<Filler>) {
+fn RandomCourse.draw(self, edit rng: Rng, count: Int) -> (List<Text>, List<Filler>) {
   var names = List<Text>(), fillers = Set<Filler>()
   for _ in 0..count {
     if not @lists.is_empty() and rng.below(4) == 0 {
@@ -330,7 +330,7 @@ fn Sample.draw(self, edit rng: Rng, count: Int) -> (List<Text>, List<Filler>) {
   (names, fillers.into_list())
 }
 
-fn Sample.add_list(edit self, edit rng: Rng) {
+fn RandomCourse.add_list(edit self, edit rng: Rng) {
   count = [0, 1, 1, 2, 2, 2, 3, 3][rng.below(8)]
   (names, fillers) = @draw(edit rng, count)
   @text += "list g{@lists.size}: {spread(edit rng, names).join("\n  ")}\n"
@@ -338,7 +338,7 @@ fn Sample.add_list(edit self, edit rng: Rng) {
 }
 
 // Returns each word, template and list by its name, with what it stands for.
-fn Sample.sources(self) -> List<(Text, List<Filler>)> {
+fn RandomCourse.sources(self) -> List<(Text, List<Filler>)> {
   var sources = List<(Text, List<Filler>)>()
   for at in 0..@words.size { sources.push(("w{at}", [:word(at)])) }
   for at in 0..@templates.size { sources.push(("t{at}", [:template(at)])) }
@@ -346,7 +346,7 @@ fn Sample.sources(self) -> List<(Text, List<Filler>)> {
   sources
 }
 
-fn Sample.add_template(edit self, edit rng: Rng) {
+fn RandomCourse.add_template(edit self, edit rng: Rng) {
   var template = Template { safe: @feature_names().map(it => @some_values(edit rng, it)[0]) }
   var combinations = 1
   for _ in 0..=rng.below(5) {
@@ -382,7 +382,7 @@ fn Sample.add_template(edit self, edit rng: Rng) {
 }
 
 // Narrows the template's next slot, and links it to earlier ones.
-fn Sample.constrain(self, edit rng: Rng, template: Template, edit slot: Slot) {
+fn RandomCourse.constrain(self, edit rng: Rng, template: Template, edit slot: Slot) {
   var leader = rng.below(max(template.slots.size, 1))
   for feature in @feature_names() {
     if not @all_have(slot.fillers, feature) { continue }
@@ -415,7 +415,7 @@ fn Template.wording(self) -> Text {
 }
 
 // Returns the lines below a template, in any order. Slots may share a line, or each have their own.
-fn Sample.details(self, edit rng: Rng, template: Template) -> List<Text> {
+fn RandomCourse.details(self, edit rng: Rng, template: Template) -> List<Text> {
   var lines = Map<(Text, Text), List<Text>>()
   for at, slot in template.slots {
     if slot.is_alone { lines.get_or_insert(("alone", ""), []).push("s{at}") }
@@ -460,7 +460,7 @@ fn narrowing(values: [Text]) -> Text {
   if values.is_empty() { "" } else { ": {values.join(" ")}" }
 }
 
-fn Sample.add_lesson(edit self, edit rng: Rng, lesson_count: Size) {
+fn RandomCourse.add_lesson(edit self, edit rng: Rng, lesson_count: Size) {
   @text += "lesson l{@lessons.size}\n"
   var lesson = Lesson { requirements: [], teaches: [], exercises: [] }
   for _ in 0..rng.below(@lessons.size + 1) {
@@ -494,7 +494,7 @@ fn Sample.add_lesson(edit self, edit rng: Rng, lesson_count: Size) {
   @lessons.push(lesson)
 }
 
-fn Sample.add_exercise_line(edit self, edit rng: Rng) -> List<Exercise> {
+fn RandomCourse.add_exercise_line(edit self, edit rng: Rng) -> List<Exercise> {
   choices = @sources().filter(((_, fillers)) => fillers.all(filler => filler is :template(_)))
   (name, fillers) = choices[rng.below(choices.size)]
   templates = fillers.filter_map(filler => if filler is :template(at) { at } else { none })
@@ -509,7 +509,7 @@ fn Sample.add_exercise_line(edit self, edit rng: Rng) -> List<Exercise> {
   templates.map(template => Exercise { template, demand })
 }
 
-fn Sample.add_changes(edit self, edit rng: Rng) {
+fn RandomCourse.add_changes(edit self, edit rng: Rng) {
   for _ in 0..=rng.below(3) { @add_sound(edit rng) }
 
   var count = 0
@@ -528,7 +528,7 @@ fn Sample.add_changes(edit self, edit rng: Rng) {
 }
 
 // A beginning covers all of a word's forms, or only some.
-fn Sample.add_sound(edit self, edit rng: Rng) {
+fn RandomCourse.add_sound(edit self, edit rng: Rng) {
   beginnings = List.filled_by(1 + rng.below(4), _ => {
     "{["w", "W"][rng.below(2)]}{rng.below(@words.size)}{["", "", "_a0", "_b1"][rng.below(4)]}"
   })
@@ -539,7 +539,7 @@ fn Sample.add_sound(edit self, edit rng: Rng) {
   @sounds.push(Sound { beginnings, except })
 }
 
-fn Sample.random_pick(self, edit rng: Rng) -> Pick {
+fn RandomCourse.random_pick(self, edit rng: Rng) -> Pick {
   reading = @words[rng.below(@words.size)][0]
   values = @feature_names().flat_map(feature => {
     if not reading.form.contains(feature) or rng.below(4) > 0 { return List<Text>() }
@@ -550,7 +550,7 @@ fn Sample.random_pick(self, edit rng: Rng) -> Pick {
 }
 
 // A new spelling has a "w" for each word that it stands for, as a form's has one.
-pub fn Sample.random_line(self, edit rng: Rng, change: Str) -> ChangeLine {
+pub fn RandomCourse.random_line(self, edit rng: Rng, change: Str) -> ChangeLine {
   is_merge = rng.below(3) > 0
   ChangeLine {
     change,
@@ -580,14 +580,14 @@ pub fn Pick.covers(self, reading: Reading) -> Bool {
   @word == reading.word and allows(@values, reading.values)
 }
 
-pub fn Sample.has_sound(self, reading: Reading, sound: Size) -> Bool {
+pub fn RandomCourse.has_sound(self, reading: Reading, sound: Size) -> Bool {
   spelling = reading.spelling else return false
   @sounds[sound].beginnings.any(it => spelling.starts_with(it.lower_ascii()))
     and not @sounds[sound].except.has(reading.word)
 }
 
 // Says whether README.md refuses this line beside those that the course has.
-pub fn Sample.refuses(self, line: ChangeLine) -> Bool {
+pub fn RandomCourse.refuses(self, line: ChangeLine) -> Bool {
   merges = (@change_lines + [line]).filter(it => it.second is not none)
   if merges.any(a => merges.any(b => a.first.word == b.second?.word)) { return true }
 
