@@ -1,12 +1,11 @@
 import random { Rng }
-import ./helpers { plain_words, with_spanish }
+import ./helpers { OneExercise, plain_words }
 
 // Returns the lines below the heading of template t's block.
 fn shown(count: SampleCount, lines: [Str]) -> List<Text> {
-  words = plain_words("a an b de le du")
-  course = Course.read(with_spanish(["lesson one\n  exercise t", lines.join("\n"), words]))
+  t = OneExercise([lines.join("\n"), plain_words("a an b de le du")])
   var text = ""
-  each_block(course, count, piece => text.add(piece))
+  each_block(t.course, count, piece => text.add(piece))
   text.strip_prefix("c:2: lesson `one`, exercise `t`\n")?.lines().map(line => copy line.trim())
     else panic("the block has no heading")
 }

@@ -1,5 +1,10 @@
 // Helpers that several modules' tests share.
+import ./course { Course, Exercise }
+import ./drafts { Draft }
+import ./forest { Expansion }
+import ./grammar { TemplateId }
 import ./outline { Mistake, Outline }
+import ./propagation { expand }
 
 pub fn outline_of(text: Str) -> Outline {
   var parsed = Outline.new()
@@ -57,6 +62,28 @@ const spanish = """
   """
 
 pub fn with_spanish(lines: [Str]) -> Outline { outline_of("{lines.join("\n")}\n{spanish}") }
+
+// A course whose only exercise is template t, in lesson `one` on line 2.
+pub data OneExercise { course: Course, exercise: Exercise }
+
+// The lines declare t, and may draw on the Spanish words.
+pub fn OneExercise.new(lines: [Str]) -> OneExercise {
+  course = Course.read(with_spanish(["lesson one", "  exercise t", lines.join("\n")]))
+  exercise = course.lessons[0].assignments[0].exercise
+  OneExercise { course, exercise }
+}
+
+pub fn OneExercise.expand(self) -> Expansion {
+  var reached = Set<TemplateId>()
+  expand(@course.grammar, @exercise, edit reached)
+}
+
+// Returns the draft as a report shows it, with or without gaps.
+pub fn OneExercise.example(self, draft: Draft) -> Text {
+  match draft.example(@course.grammar, @exercise) {
+    :sentence(text) | :sketch(text) => text
+  }
+}
 
 // Words that don't inflect, each spelled as its name, and one whose form is missing.
 pub fn plain_words(names: Str) -> Text {

@@ -1,7 +1,5 @@
 import random
-import ./course { Course }
-import ./helpers { plain_words, with_spanish }
-import ./propagation { expand }
+import ./helpers { OneExercise, plain_words }
 import ./selection { SampleCount }
 
 const declared = """
@@ -21,14 +19,9 @@ const declared = """
 
 // Lists up to `count` sentences of template t.
 fn listed(count: SampleCount, lines: [Str]) -> List<Text> {
-  words = plain_words("a aa b")
-  course =
-    Course.read(with_spanish([lines.join("\n"), "lesson one\n  exercise t", declared, words]))
-  exercise = course.lessons[0].assignments[0].exercise
-  var reached = Set<TemplateId>()
-  expansion = expand(course.grammar, exercise, edit reached)
-  var selection = Selection.new(course.grammar, exercise, count)
-  list_sentences(course.grammar, expansion, edit selection)
+  t = OneExercise([lines.join("\n"), declared, plain_words("a aa b")])
+  var selection = Selection.new(t.course.grammar, t.exercise, count)
+  list_sentences(t.course.grammar, t.expand(), edit selection)
   selection.lines()
 }
 

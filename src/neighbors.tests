@@ -1,6 +1,4 @@
-import ./course { Course }
-import ./helpers { with_spanish }
-import ./propagation { expand }
+import ./helpers { OneExercise }
 
 const declared = """
   sound back: c
@@ -18,17 +16,13 @@ const declared = """
 
 // Returns each change that applies in template t, with its best example.
 fn uses(lines: [Str]) -> List<Text> {
-  course = Course.read(with_spanish([lines.join("\n"), "lesson one", "  exercise t", declared]))
-  grammar = course.grammar
-  exercise = course.lessons[0].assignments[0].exercise
-  var reached = Set<TemplateId>(), examples = List<Text>()
-  found = find_uses(grammar, expand(grammar, exercise, edit reached))
-  for id: ChangeId, name in grammar.changes.names {
+  t = OneExercise([lines.join("\n"), declared])
+  found = find_uses(t.course.grammar, t.expand())
+  var examples = List<Text>()
+  for id: ChangeId, name in t.course.grammar.changes.names {
     if found.cost_with(id) is none { continue }
-    examples.push(match found.draft_with(id).map(draft => draft.example(grammar, exercise)) {
-      some(:sentence(text) | :sketch(text)) => "{name}: {text}"
-      none => "{name}: too long"
-    })
+    example = found.draft_with(id).map(draft => t.example(draft)) else "too long"
+    examples.push("{name}: {example}")
   }
 
   examples

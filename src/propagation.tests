@@ -1,25 +1,12 @@
 import random
-import ./course { Course }
-import ./helpers { with_spanish }
-
-fn expansion_of(course: Course) -> Expansion {
-  var reached = Set<TemplateId>()
-  expand(course.grammar, course.lessons[0].assignments[0].exercise, edit reached)
-}
-
-fn course_of(lines: [Str]) -> Course {
-  Course.read(with_spanish([lines.join("\n"), "lesson one", "  exercise t"]))
-}
+import ./helpers { OneExercise }
 
 // Returns the distinct best examples of all the leaves of template t.
 fn examples(lines: [Str]) -> List<Text> {
-  course = course_of(lines)
-  expansion = expansion_of(course)
+  t = OneExercise(lines)
+  expansion = t.expand()
   texts = expansion.leaves().map(((leaf, _)) => {
-    draft = expansion.draft_with(leaf) else panic("it's short")
-    match draft.example(course.grammar, course.lessons[0].assignments[0].exercise) {
-      :sentence(text) | :sketch(text) => text
-    }
+    t.example(expansion.draft_with(leaf) else panic("it's short"))
   })
 
   Set.of(texts).into_list().sorted()
@@ -65,7 +52,7 @@ test "independent choices multiply the ways, but not the work" {
   nouns = List.filled_by(30, n => "\{n{n}: gato casa}").join(" ")
   articles = List.filled_by(30, n => "\{a{n}: el}").join(" ")
   links = List.filled_by(30, n => "  agree a{n} with n{n}").join("\n")
-  expect expansion_of(course_of(["template t: {nouns} {articles}", links])).ways() == 1 << 60
+  expect OneExercise(["template t: {nouns} {articles}", links]).expand().ways() == 1 << 60
 }
 
 test "a long chain of leaders with a follower each is no more work, in either order" {
@@ -76,7 +63,7 @@ test "a long chain of leaders with a follower each is no more work, in either or
   chain =
     List.filled_by(29, n => "  agree n{n + 1} with n{n}: {["gender", "number"][n % 2]}").join("\n")
   slots = each("{nouns} {articles}", "{articles} {nouns}")
-  expect expansion_of(course_of(["template t: {slots}", followers, chain])).ways() == 1 << 31
+  expect OneExercise(["template t: {slots}", followers, chain]).expand().ways() == 1 << 31
 }
 
 test "a template with two heads has the features of both" {
@@ -93,9 +80,8 @@ test "a template with two heads has the features of both" {
 // may draw from a word w with three features. It gives up once they pass 10,000.
 fn most_states(lines: [Str]) -> Int {
   word = "feature case: nom acc\nclass c\n  inflects gender number case\nword w: c"
-  course = course_of([word, lines.join("\n")])
+  OneExercise { course, exercise } = OneExercise([word, lines.join("\n")])
   grammar = course.grammar
-  exercise = course.lessons[0].assignments[0].exercise
   plan = Plan.new(grammar, exercise.template, exercise.demand)
   var search = Search {}, most = 1
   var states: List<State> = [State { chosen: Chosen {}, node: none }]
