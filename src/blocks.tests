@@ -1,5 +1,7 @@
 import random { Rng }
-import ./helpers { OneExercise, plain_words }
+import ./helpers { OneExercise, outline_of, plain_words }
+import ./model
+import ./random_courses { each_course }
 
 // Returns the lines below the heading of template t's block.
 fn shown(count: SampleCount, lines: [Str]) -> List<Text> {
@@ -200,4 +202,32 @@ test "words that are chosen one by one don't add up to a sentence that's too lon
   levels = List.filled_by(13, n => "template t{n + 1}: \{x: t{n}}\{y: t{n}}").join("\n")
   lines = shown(100, [`template t: {x: t13 b}{y: t13 b}{z: t13 b}`, `template t0: {a}`, levels])
   expect lines.map(line => line.replace("a".repeat(8192), "A")) == ["Abb", "bAb", "bbA", "bbb"]
+}
+
+test "each block has as many of the model's sentences as it should, in order" (seed: u64) {
+  set_time_limit(120s)
+  generated = each_course(seed)
+  var rng = random.new(seed), text = "\n"
+  count = [1, 2, 3, 5, 10, 30, 100][rng.below(7)]
+  each_block(Course.read(outline_of(generated.text)), count, piece => text.add(piece))
+  blocks = text.split_text("\nc:").list()[1..].map(block => block.lines().map(line => copy line))
+
+  var next = 0
+  for at, lesson in generated.lessons {
+    for exercise in lesson.exercises {
+      expect blocks[next][0].ends_with(": lesson `l{at}`, exercise `t{exercise.template}`")
+      lines = blocks[next][1..].map(line => copy line[2..])
+      next += 1
+
+      shown = model.shown_by_written(generated, exercise).values()
+      expect lines == Set.of(lines).keys().sorted()
+      expect lines.all(line => shown.any(texts => texts.has(line)))
+
+      // A line stands for more than one sentence only if they read alike after their changes.
+      stood_for = shown.count(texts => texts.any(it => lines.has(it)))
+      expect lines.size <= min(count, shown.size) <= stood_for
+    }
+  }
+
+  expect next == blocks.size
 }

@@ -1,4 +1,7 @@
-import ./helpers { mistake_in, with_spanish }
+import random
+import ./course { Course }
+import ./helpers { mistake_in, outline_of, with_spanish }
+import ./random_courses { each_course }
 
 const more_names = """
   sound front: e
@@ -121,4 +124,18 @@ test "lines may cover the same forms if no written form has both their sounds" {
 test "lines of different kinds may cover the same forms" {
   expect not clash("merge y with el", "merge y with el before vowel")
   expect not clash("merge y with el before vowel", "spell {each("y", "el")} before vowel")
+}
+
+test "a line of a change is refused just where the model refuses it" (seed: u64) {
+  generated = each_course(seed)
+  if generated.sounds.is_empty() { return }
+  var rng = random.new(seed)
+  line = generated.random_line(edit rng, "extra")
+  text = "{generated.text}change extra\n{line.written()}"
+  refusal = mistake_in(() => Course.read(outline_of(text)))
+  expect if generated.refuses(line) {
+    refusal.starts_with("{text.count("\n")}: ")
+  } else {
+    refusal == "no mistake"
+  }
 }

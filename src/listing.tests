@@ -1,5 +1,9 @@
 import random
-import ./helpers { OneExercise, plain_words }
+import ./course { Course, Exercise }
+import ./features { Pattern }
+import ./helpers { OneExercise, outline_of, plain_words }
+import ./model
+import ./random_courses { RandomCourse }
 import ./selection { SampleCount }
 
 const declared = """
@@ -184,4 +188,24 @@ test "slots that agree across others leave the rest of their template complete" 
   ])
 
   expect found.size == 11 + 6 * 6
+}
+
+test "enough sentences are listed where many ways are spelled alike" (seed: u64) {
+  set_time_limit(120s)
+  generated = RandomCourse.spelled_alike(seed +% u64(each(0..4)))
+  grammar = Course.read(outline_of(generated.text)).grammar
+  for id: TemplateId, template in grammar.templates {
+    var reached = Set<TemplateId>()
+    at = Size(try template.name[1..].to_int())
+    all = model.shown_by_written(generated, random_courses.Exercise { template: at, demand: [] })
+    exercise = Exercise { template: id, demand: Pattern {} }
+    expansion = expand(grammar, exercise, edit reached)
+    for wanted in [1, 2, 3, all.size - 1, all.size, all.size + 1] {
+      count = wanted.clamp(1, 100)
+      var selection = Selection.new(grammar, exercise, count)
+      list_sentences(grammar, expansion, edit selection)
+      listed = selection.lines()
+      expect listed.size == min(count, all.size) and listed.all(text => all.has(text))
+    }
+  }
 }

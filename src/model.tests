@@ -1,21 +1,9 @@
-// Compares the report on a random course with a slow model, which lists every sentence and every
-// route. The model follows README.md, and calls none of the program's code.
-import random
-import ./blocks { each_block }
-import ./changes { ChangeId }
-import ./course { Course }
-import ./features { Pattern }
-import ./findings
-import ./grammar { TemplateId }
-import ./helpers { mistake_in, outline_of }
-import ./listing { list_sentences }
-import ./neighbors { find_uses }
-import ./propagation { expand }
-import ./report
+// Slow models of the program, which list every sentence and every route of a random course. They
+// follow README.md, and call none of the program's code. Each module's own tests compare it with
+// them.
 import ./random_courses {
-  ChangeLine, Exercise, Filler, Reading, RandomCourse, Template, about, allows,
+  ChangeLine, Exercise, Filler, RandomCourse, Reading, Template, about, allows, each_course,
 }
-import ./selection { Selection }
 
 // A word that's written down, or else a gap or some of a template's text.
 pub data Token { text: Text, word: Reading? = none }
@@ -132,7 +120,7 @@ fn with_changes(course: RandomCourse, take filling: Filling) -> Filling {
 
 // The first model tries every combination of fillers, and keeps those that meet each line as
 // written.
-fn agreeing(course: RandomCourse, filler: Filler) -> List<Filling> {
+pub fn agreeing(course: RandomCourse, filler: Filler) -> List<Filling> {
   template = match filler {
     :word(word) => return word_fillings(course, word)
     :template(at) => course.templates[at]
@@ -194,7 +182,7 @@ fn attempts(
   rows.map(row => joined(course, template, row, (head, feature) => template.origin(head, feature)))
 }
 
-fn whole_attempts(
+pub fn whole_attempts(
   course: RandomCourse,
   id: Size,
   demand: [Text],
@@ -299,7 +287,7 @@ fn fits(course: RandomCourse, filler: Filler, demand: [Text]) -> Bool {
 }
 
 // Returns every permitted route that starts with this one.
-fn routes_from(course: RandomCourse, route: List<Size>) -> List<List<Size>> {
+pub fn routes_from(course: RandomCourse, route: List<Size>) -> List<List<Size>> {
   var routes = List<List<Size>>()
   for at, lesson in course.lessons {
     if not route.has(at) and lesson.requirements.all(options => options.any(it => route.has(it))) {
@@ -312,7 +300,7 @@ fn routes_from(course: RandomCourse, route: List<Size>) -> List<List<Size>> {
 }
 
 // An empty form stands for any form of the word, or for a change of that name.
-fn introduces(course: RandomCourse, route: [Size], word: Str, form: Str) -> Bool {
+pub fn introduces(course: RandomCourse, route: [Size], word: Str, form: Str) -> Bool {
   if route.any(lesson => course.lessons[lesson].changes.any(it => it == word)) { return true }
   forms = course.words
     .flat_map(it => it)
@@ -323,7 +311,7 @@ fn introduces(course: RandomCourse, route: [Size], word: Str, form: Str) -> Bool
 }
 
 // For each headline, the lines that could be its example.
-type Expected { examples: Map<Text, Set<Text>> = Map() }
+pub data Expected { examples: Map<Text, Set<Text>> = Map() }
 
 fn Expected.add(edit self, headline: Str, template: Size, filling: Filling) {
   label = if filling.text.has('[') { "incomplete sentence" } else { "sentence" }
@@ -341,7 +329,7 @@ fn Expected.add_gaps(edit self, template: Size, fillings: [Filling]) {
   }
 }
 
-fn routes_to(course: RandomCourse, lesson: Size) -> List<List<Size>> {
+pub fn routes_to(course: RandomCourse, lesson: Size) -> List<List<Size>> {
   routes_from(course, []).filter(route => route.last() == lesson)
 }
 
@@ -394,7 +382,7 @@ fn Expected.add_unlinked(edit self, what: Str, features: [Text]) {
 }
 
 // Also returns the number of ways to fill the lessons' exercises.
-fn expected_for(course: RandomCourse) -> (Expected, Int) {
+pub fn expected_for(course: RandomCourse) -> (Expected, Int) {
   var expected = Expected {}, reached = Set<Size>(), ways = Map<Exercise, Int>()
   for at, lesson in course.lessons {
     if routes_to(course, at).is_empty() {
@@ -435,22 +423,25 @@ fn expected_for(course: RandomCourse) -> (Expected, Int) {
 }
 
 // Returns an example's gaps and words. Each word has one "w", and each blank has one "?".
-fn cost(example: Str) -> (Int, Int) {
+pub fn cost(example: Str) -> (Int, Int) {
   (example.count("["), example.count("w") + example.count("?"))
 }
 
-const feature_counts: List<Size> = [2, 2, 2, 2, 2, 2, 2, 2, 3, 4, 5, 8]
-
-// Some mixes of lines are rare, so each seed gives several courses.
-fn each_course(seed: u64) -> RandomCourse {
-  at = each(0..feature_counts.size)
-  RandomCourse(seed +% u64(at), feature_counts[at])
+pub fn sentences_of(course: RandomCourse, exercise: Exercise) -> List<Filling> {
+  agreeing(course, :template(exercise.template))
+    .filter(it => allows(exercise.demand, it.values))
+    .map(it => with_changes(course, it))
 }
 
-// The report names features in the order that the slot's fillers have them.
-fn with_features_sorted(headline: Str) -> Text {
-  (start, some(features)) = headline.cut_text(" agree in ") else return headline
-  "{start} agree in {features.split_text(" and ").sorted().join(" and ")}"
+// For each text that a whole sentence has before its changes, the ways that it may be shown.
+pub fn shown_by_written(course: RandomCourse, exercise: Exercise) -> Map<Text, List<Text>> {
+  var shown = Map<Text, List<Text>>()
+  for it in sentences_of(course, exercise) {
+    if it.words.any(word => word.spelling is none) { continue }
+    shown.get_or_insert(it.tokens.map(token => token.text).join(""), []).push(it.text)
+  }
+
+  shown
 }
 
 test "the attempts with no blank are exactly the combinations that agree" (seed: u64) {
@@ -463,304 +454,4 @@ test "the attempts with no blank are exactly the combinations that agree" (seed:
     expect whole
       == sentences_of(generated, exercise).map(it => Filling { ..it, loose: [], has_clash: false })
   }
-}
-
-test "the report has just the model's problems, each with one of its best examples" (seed: u64) {
-  set_time_limit(120s)
-  generated = each_course(seed)
-  (expected, ways) = expected_for(generated)
-  course = Course.read(outline_of(generated.text))
-  found = findings.check(course)
-  expect found.ways == ways
-
-  text = report.render(course, found)
-  lines = text.lines()
-  var headlines = List<Text>()
-  for at, line in lines {
-    if not line.starts_with("c:") { continue }
-    headline = with_features_sorted(try line.cut(' ').1)
-    headlines.push(headline)
-    examples = expected.examples.get(headline) else continue
-    if examples.is_empty() { continue }
-    example = lines[at + 1]
-    expect examples.has(example) and examples.all(other => cost(other) >= cost(example))
-
-    // A route that's shown is permitted, leads to the lesson and misses the material.
-    (_, some(shown)) = lines[at + 2].cut_text("but not on the route ") else continue
-    route: List<Size> =
-      shown.split_text(" > ").map(name => Size(name[1..].to_int() else panic("it's l1 or so")))
-    names = headline.split('`').list()
-    expect routes_from(generated, []).has(route) and "l{try route.last()}" == names[1]
-    expect not introduces(generated, route, names[3], names[4].trim_prefix(" as "))
-  }
-
-  expect headlines.sorted() == expected.examples.keys().sorted()
-}
-
-fn report_on(generated: RandomCourse) -> Text {
-  course = Course.read(outline_of(generated.text))
-  report.render(course, findings.check(course))
-}
-
-// An untaught word, form or change. A change's rank is its position among the changes, counting
-// from 1.
-data Untaught { line: Int, template: Text, rank: Int }
-
-test "problems go by line, and an exercise's changes come last and as declared" (seed: u64) {
-  set_time_limit(120s)
-
-  // The templates share their few changes, and each lesson has them all, in any order, on a few
-  // lines.
-  var rng = random.new(seed), generated = RandomCourse.deeply_nested(seed +% u64(each(0..4)))
-  for lesson in 0..2 {
-    var names = List.filled_by(generated.templates.size, at => "t{at}")
-    rng.shuffle(edit names)
-    generated.text += "lesson l{lesson}\n  teaches w{rng.below(5)} w{rng.below(5)}\n"
-    for some_names in names.chunks(1 + rng.below(3)) {
-      generated.text += "  exercise {some_names.join(" ")}\n"
-    }
-  }
-
-  text = report_on(generated)
-  lines = text.lines()
-  var found = List<Untaught>()
-  for at, line in lines {
-    if not line.contains(": untaught ") { continue }
-    material = try line.split('`').get(3)
-    found.push(Untaught {
-      line: try (try line.split(':').get(1)).to_int(),
-      template: try lines[at + 1].split('`').get(1),
-      rank: if line.contains("untaught change") { 1 + try material[1..].to_int() } else { 0 },
-    })
-  }
-
-  expect found.map(it => it.line).is_sorted()
-  for _, its in found.group_by(it => (it.line, it.template)) {
-    expect its.map(it => it.rank).is_sorted()
-  }
-}
-
-pub fn sentences_of(generated: RandomCourse, exercise: Exercise) -> List<Filling> {
-  agreeing(generated, :template(exercise.template))
-    .filter(it => allows(exercise.demand, it.values))
-    .map(it => with_changes(generated, it))
-}
-
-// An unlinked word may match its own template by chance, and only clash further out. So it's enough
-// that the report blames a slot of the template, or of one inside it.
-fn is_blamed(generated: RandomCourse, text: Str, id: Size) -> Bool {
-  text.contains("of `t{id}` agree in") or generated.templates[id].slots.any(slot => {
-    slot.fillers.any(filler => filler is :template(inner) and is_blamed(generated, text, inner))
-  })
-}
-
-test "no sentence disagrees unless the report says that an agreement is forgotten" (seed: u64) {
-  set_time_limit(120s)
-  generated = each_course(seed)
-  text = report_on(generated)
-  for id in 0..generated.templates.size {
-    if agreeing(generated, :template(id)).any(it => it.has_clash) {
-      expect is_blamed(generated, text, id)
-    }
-  }
-
-  for exercise in generated.lessons.flat_map(lesson => lesson.exercises) {
-    if sentences_of(generated, exercise).any(it => not it.loose.is_empty()) {
-      expect text.contains("no agreement: `t{exercise.template}` is an exercise")
-        or is_blamed(generated, text, exercise.template)
-    }
-  }
-}
-
-test "a course that passes has sentences, and shows no learner a gap or a new form" (seed: u64) {
-  set_time_limit(120s)
-  generated = each_course(seed)
-  if not report_on(generated).starts_with("No problems") { return }
-  for at, lesson in generated.lessons {
-    routes = routes_to(generated, at)
-    for exercise in lesson.exercises {
-      sentences = sentences_of(generated, exercise)
-      expect not routes.is_empty() and not sentences.is_empty()
-      for it in Set.of(sentences.flat_map(sentence => sentence.words)) {
-        expect it.spelling is not none
-        expect routes.all(route => introduces(generated, route, it.word, it.form))
-      }
-
-      for change in Set.of(sentences.flat_map(sentence => sentence.changes)) {
-        expect routes.all(route => introduces(generated, route, change, ""))
-      }
-    }
-  }
-}
-
-test "just the changes that apply in nested templates are found, with their best examples" (
-  seed: u64,
-) {
-  set_time_limit(120s)
-  generated = RandomCourse.deeply_nested(seed +% u64(each(0..4)))
-  grammar = Course.read(outline_of(generated.text)).grammar
-  for id: TemplateId, template in grammar.templates {
-    var reached = Set<Size>(), expanded = Set<TemplateId>()
-    at = Size(try template.name[1..].to_int())
-    fillings = whole_attempts(generated, at, [], edit reached)
-    exercise = course.Exercise { template: id, demand: Pattern {} }
-    found = find_uses(grammar, expand(grammar, exercise, edit expanded))
-    for change: ChangeId, name in grammar.changes.names {
-      examples = fillings.filter(it => it.changes.has(name)).map(it => it.text)
-      expect found.cost_with(change).map(it => (it.gaps, it.words))
-        == examples.map(it => cost(it)).min()
-      if examples.is_empty() { continue }
-      example = (try found.draft_with(change)).example(grammar, exercise)
-      expect example is :sentence(text) | :sketch(text) and examples.has(text)
-    }
-  }
-}
-
-// For each text that a whole sentence has before its changes, the ways that it may be shown.
-fn shown_by_written(generated: RandomCourse, exercise: Exercise) -> Map<Text, List<Text>> {
-  var shown = Map<Text, List<Text>>()
-  for it in sentences_of(generated, exercise) {
-    if it.words.any(word => word.spelling is none) { continue }
-    shown.get_or_insert(it.tokens.map(token => token.text).join(""), []).push(it.text)
-  }
-
-  shown
-}
-
-test "each block has as many of the model's sentences as it should, in order" (seed: u64) {
-  set_time_limit(120s)
-  generated = each_course(seed)
-  var rng = random.new(seed), text = "\n"
-  count = [1, 2, 3, 5, 10, 30, 100][rng.below(7)]
-  each_block(Course.read(outline_of(generated.text)), count, piece => text.add(piece))
-  blocks = text.split_text("\nc:").list()[1..].map(block => block.lines().map(line => copy line))
-
-  var next = 0
-  for at, lesson in generated.lessons {
-    for exercise in lesson.exercises {
-      expect blocks[next][0].ends_with(": lesson `l{at}`, exercise `t{exercise.template}`")
-      lines = blocks[next][1..].map(line => copy line[2..])
-      next += 1
-
-      shown = shown_by_written(generated, exercise).values()
-      expect lines == Set.of(lines).keys().sorted()
-      expect lines.all(line => shown.any(texts => texts.has(line)))
-
-      // A line stands for more than one sentence only if they read alike after their changes.
-      stood_for = shown.count(texts => texts.any(it => lines.has(it)))
-      expect lines.size <= min(count, shown.size) <= stood_for
-    }
-  }
-
-  expect next == blocks.size
-}
-
-test "enough sentences are listed where many ways are spelled alike" (seed: u64) {
-  set_time_limit(120s)
-  generated = RandomCourse.spelled_alike(seed +% u64(each(0..4)))
-  grammar = Course.read(outline_of(generated.text)).grammar
-  for id: TemplateId, template in grammar.templates {
-    var reached = Set<TemplateId>()
-    at = Size(try template.name[1..].to_int())
-    all = shown_by_written(generated, Exercise { template: at, demand: [] })
-    exercise = course.Exercise { template: id, demand: Pattern {} }
-    expansion = expand(grammar, exercise, edit reached)
-    for wanted in [1, 2, 3, all.size - 1, all.size, all.size + 1] {
-      count = wanted.clamp(1, 100)
-      var selection = Selection.new(grammar, exercise, count)
-      list_sentences(grammar, expansion, edit selection)
-      listed = selection.lines()
-      expect listed.size == min(count, all.size) and listed.all(text => all.has(text))
-    }
-  }
-}
-
-test "a line of a change is refused just where the model refuses it" (seed: u64) {
-  generated = each_course(seed)
-  if generated.sounds.is_empty() { return }
-  var rng = random.new(seed)
-  line = generated.random_line(edit rng, "extra")
-  text = "{generated.text}change extra\n{line.written()}"
-  refusal = mistake_in(() => Course.read(outline_of(text)))
-  expect if generated.refuses(line) {
-    refusal.starts_with("{text.count("\n")}: ")
-  } else {
-    refusal == "no mistake"
-  }
-}
-
-// The tests above would pass on courses that never use a rule, so this one watches the generator.
-test "random courses have every kind of problem, and pass with every kind of line" {
-  set_time_limit(120s)
-  var seen = Map<Text, Int>()
-  for seed in 0..1000 {
-    generated = RandomCourse(u64(seed))
-    text = report_on(generated)
-    for kind in problem_kinds {
-      if text.contains(kind) { seen.increment(kind) }
-    }
-
-    if not text.starts_with("No problems") { continue }
-    for (kind, is_used) in uses_of_lines(generated) {
-      if is_used { seen.increment(kind) }
-    }
-  }
-
-  kinds = problem_kinds + uses_of_lines(RandomCourse(0)).map(((kind, _)) => kind)
-  expect kinds.filter(kind => (seen.get(kind) else 0) < 5) == []
-}
-
-test "random courses with many features pass, and have slots that nothing fits in all of them" {
-  set_time_limit(120s)
-  reports = List.filled_by(200, seed => report_on(RandomCourse(u64(seed), 8)))
-  needs = reports.flat_map(text => text.lines().filter_map(line => {
-    (try line.cut_text("has nothing that is ").1).words().count()
-  }))
-
-  expect reports.count(text => text.starts_with("No problems")) >= 5
-  expect needs.count(features => features == 8) >= 5
-}
-
-const problem_kinds: List<Text> = [
-  "nothing makes slot",
-  "is an exercise",
-  "has nothing that is",
-  "an empty list",
-  "missing form",
-  "no route",
-  "untaught word",
-  "untaught form",
-  "untaught change",
-  "not on the route",
-]
-
-fn uses_of_lines(generated: RandomCourse) -> List<(Text, Bool)> {
-  slots = generated.templates.flat_map(template => template.slots)
-  agreeing_slots = slots.filter(slot => slot.fillers.any(it => generated.agrees_in(it, "a")))
-  used = generated.lessons
-    .flat_map(lesson => lesson.exercises)
-    .flat_map(exercise => sentences_of(generated, exercise))
-    .flat_map(sentence => sentence.changes)
-  applied = generated.change_lines.filter(line => used.has(line.change))
-  [
-    ("a class's agreement", agreeing_slots.any(slot => slot.leaders.has("a"))),
-    ("alone", agreeing_slots.any(slot => slot.is_alone)),
-    ("only on a follower", slots.any(slot => not slot.only.is_empty() and slot.leaders.size > 0)),
-    ("a list", slots.any(slot => slot.sources.has('g'))),
-    ("a nested template", slots.any(slot => slot.sources.has('t'))),
-    ("a filler without a feature", slots.any(slot => not generated.all_have(slot.fillers, "a"))),
-    ("two heads", generated.templates.any(template => template.heads.size > 1)),
-    ("own values", generated.templates.any(template => not template.own.is_empty())),
-    ("two exercises", generated.lessons.any(lesson => Set.of(lesson.exercises).size > 1)),
-    ("a new spelling", applied.any(line => line.second is none)),
-    ("a plain merge", applied.any(line => line.sound is none)),
-    ("two `agrees` lines", has_two_lines(generated, "agrees")),
-    ("two `head` lines", has_two_lines(generated, "head")),
-    ("two `alone` lines", has_two_lines(generated, "alone")),
-  ]
-}
-
-fn has_two_lines(generated: RandomCourse, keyword: Str) -> Bool {
-  declarations = generated.text.replace("\n  ", "|")
-  declarations.lines().any(it => it.count("|{keyword} ") > 1)
 }

@@ -1,4 +1,9 @@
-import ./helpers { OneExercise }
+import ./course { Course, Exercise }
+import ./features { Pattern }
+import ./helpers { OneExercise, outline_of }
+import ./model
+import ./propagation { expand }
+import ./random_courses { RandomCourse }
 
 const declared = """
   sound back: c
@@ -85,4 +90,27 @@ test "the example has the fewest gaps, and then the fewest words" {
 test "a change is found in a sentence of 2^100 words, where its two halves meet" {
   levels = List.filled_by(100, n => "template t{n + 1}: \{a: t{n}} \{b: t{n}}").join("\n")
   expect uses([`template t0: {casa} {muy}`, levels, `template t: {t100}`]) == ["intense: too long"]
+}
+
+test "just the changes that apply in nested templates are found, with their best examples" (
+  seed: u64,
+) {
+  set_time_limit(120s)
+  generated = RandomCourse.deeply_nested(seed +% u64(each(0..4)))
+  grammar = Course.read(outline_of(generated.text)).grammar
+  for id: TemplateId, template in grammar.templates {
+    var reached = Set<Size>(), expanded = Set<TemplateId>()
+    at = Size(try template.name[1..].to_int())
+    fillings = model.whole_attempts(generated, at, [], edit reached)
+    exercise = Exercise { template: id, demand: Pattern {} }
+    found = find_uses(grammar, expand(grammar, exercise, edit expanded))
+    for change: ChangeId, name in grammar.changes.names {
+      examples = fillings.filter(it => it.changes.has(name)).map(it => it.text)
+      expect found.cost_with(change).map(it => (it.gaps, it.words))
+        == examples.map(it => model.cost(it)).min()
+      if examples.is_empty() { continue }
+      example = (try found.draft_with(change)).example(grammar, exercise)
+      expect example is :sentence(text) | :sketch(text) and examples.has(text)
+    }
+  }
 }

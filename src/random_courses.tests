@@ -168,6 +168,14 @@ pub fn RandomCourse.new(seed: u64, feature_count: Size = 2) -> RandomCourse {
   course
 }
 
+const feature_counts: List<Size> = [2, 2, 2, 2, 2, 2, 2, 2, 3, 4, 5, 8]
+
+// Some mixes of lines are rare, so each seed gives several courses.
+pub fn each_course(seed: u64) -> RandomCourse {
+  at = each(0..feature_counts.size)
+  RandomCourse(seed +% u64(at), feature_counts[at])
+}
+
 // Returns a course with few forms, which leaves room for many nested templates. It has no lessons.
 pub fn RandomCourse.deeply_nested(seed: u64) -> RandomCourse {
   var rng = random.new(seed)

@@ -1,5 +1,7 @@
+import random
 import ./findings { check }
-import ./helpers { with_spanish }
+import ./helpers { outline_of, with_spanish }
+import ./random_courses { RandomCourse }
 
 fn report_on(lines: [Str]) -> List<Text> {
   course = Course.read(with_spanish(lines))
@@ -248,4 +250,43 @@ test "the exercises on one line each have their own words and then their own cha
     "c:3: untaught change: lesson `a` uses `joined`",
     "c:3: untaught word: lesson `a` uses `un`",
   ]
+}
+
+// An untaught word, form or change. A change's rank is its position among the changes, counting
+// from 1.
+data Untaught { line: Int, template: Text, rank: Int }
+
+test "problems go by line, and an exercise's changes come last and as declared" (seed: u64) {
+  set_time_limit(120s)
+
+  // The templates share their few changes, and each lesson has them all, in any order, on a few
+  // lines.
+  var rng = random.new(seed), generated = RandomCourse.deeply_nested(seed +% u64(each(0..4)))
+  for lesson in 0..2 {
+    var names = List.filled_by(generated.templates.size, at => "t{at}")
+    rng.shuffle(edit names)
+    generated.text += "lesson l{lesson}\n  teaches w{rng.below(5)} w{rng.below(5)}\n"
+    for some_names in names.chunks(1 + rng.below(3)) {
+      generated.text += "  exercise {some_names.join(" ")}\n"
+    }
+  }
+
+  course = Course.read(outline_of(generated.text))
+  text = render(course, check(course))
+  lines = text.lines()
+  var found = List<Untaught>()
+  for at, line in lines {
+    if not line.contains(": untaught ") { continue }
+    material = try line.split('`').get(3)
+    found.push(Untaught {
+      line: try (try line.split(':').get(1)).to_int(),
+      template: try lines[at + 1].split('`').get(1),
+      rank: if line.contains("untaught change") { 1 + try material[1..].to_int() } else { 0 },
+    })
+  }
+
+  expect found.map(it => it.line).is_sorted()
+  for _, its in found.group_by(it => (it.line, it.template)) {
+    expect its.map(it => it.rank).is_sorted()
+  }
 }
