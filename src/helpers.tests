@@ -19,7 +19,7 @@ pub fn mistake_in<T>(attempt: fn() -> T fails Mistake) -> Text {
 }
 
 // A few words of Spanish. It goes after a test's own lines, so that those are numbered from 1.
-const spanish = """
+pub const spanish = """
   feature gender: m f
   feature number: sg pl
   class noun

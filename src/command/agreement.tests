@@ -1,6 +1,6 @@
 // What the command reports about slots that have to agree.
 import server/scenarios { CommandResult }
-import ./tool { run_course, with_tool }
+import ./tool { animals, run_course, text_of, with_tool }
 
 test "a slot with no fitting word is reported if it needs three features" with scenarios {
   with_tool(() => {
@@ -92,6 +92,45 @@ test "each `head` line of a template counts" with scenarios {
     expect result == CommandResult {
       exit_code: 1,
       stdout: "c.course:17: no agreement: nothing makes slot `el` of `t` agree in gender\nc.course:20: no fitting word: slot `t` of `u` has nothing that is m\n  incomplete sentence from `u`: el gato es [t?]\n2 problems.\n",
+    }
+  })
+}
+
+test "an unused template is checked, and so is the head of an exercise" with scenarios {
+  with_tool(() => {
+    result = run_course(animals, lines: [
+      "word perro: noun m",
+      "  form sg: perro",
+      `template spare: {el} {perro}`,
+      "  agree el with perro",
+      `template verb_only: {comer}`,
+      "  head comer",
+      "lesson one",
+      "  teaches comer",
+      "  exercise verb_only",
+    ])
+    expect result == CommandResult {
+      exit_code: 1,
+      stdout: text_of([
+        "c.course:1: missing form: `perro` has no form for pl",
+        "  incomplete sentence from `spare`: los [perro: pl]",
+        "c.course:5: no agreement: `verb_only` is an exercise, so nothing makes its head agree in number",
+        "2 problems.",
+      ]),
+    }
+  })
+}
+
+test "two slots can't follow each other, even in different features" with scenarios {
+  with_tool(() => {
+    result = run_course(animals, lines: [
+      `template t: {el} {gato}`,
+      "  agree el with gato: gender",
+      "  agree gato with el: number",
+    ])
+    expect result == CommandResult {
+      exit_code: 2,
+      stderr: "c.course:1: these slots follow each other in a circle: el, gato\n",
     }
   })
 }

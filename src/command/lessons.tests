@@ -1,6 +1,6 @@
 // What the command reports about lessons and their routes.
 import server/scenarios { CommandResult }
-import ./tool { run_course, text_of, with_tool }
+import ./tool { animals, run_course, text_of, with_tool }
 
 test "a route is shown in the order it's taken, whatever order it's declared in" with scenarios {
   with_tool(() => {
@@ -36,5 +36,43 @@ test "a route is shown in the order it's taken, whatever order it's declared in"
           "1 problem.",
         ]),
       }
+  })
+}
+
+test "a route around a teacher, a later teacher and a lesson with no route are told apart"
+    with scenarios {
+  with_tool(() => {
+    result = run_course(animals, lines: [
+      "lesson goal",
+      "  requires left or right",
+      "  exercise np",
+      "lesson right",
+      "  requires start",
+      "lesson left",
+      "  requires start",
+      "  teaches gato: pl",
+      "lesson start",
+      "  teaches el",
+      "  teaches gato: sg",
+      "lesson later",
+      "  requires goal",
+      "  teaches vaca",
+      "lesson loop",
+      "  requires loop",
+      "  exercise np",
+    ])
+    expect result == CommandResult {
+      exit_code: 1,
+      stdout: text_of([
+        "c.course:3: untaught form: lesson `goal` uses `gato` as pl",
+        "  sentence from `np`: los gatos",
+        "  taught in `left`, but not on the route start > right > goal",
+        "c.course:3: untaught word: lesson `goal` uses `vaca`",
+        "  sentence from `np`: la vaca",
+        "  taught in `later`, which this lesson doesn't require",
+        "c.course:15: no route: the prerequisites of lesson `loop` can never be met",
+        "3 problems.",
+      ]),
+    }
   })
 }

@@ -91,3 +91,45 @@ test "an exercise's untaught changes are in the order they're declared" with sce
       }
   })
 }
+
+test "a change waits for its own exercise's word, but not for the next one's" with scenarios {
+  with_tool(() => {
+    result = run_course(lines: [
+      "class plain",
+      "word le: plain",
+      "  form: le",
+      "word de: plain",
+      "  form: de",
+      "word ami: plain",
+      "  form: ami",
+      "word été: plain",
+      "  form: été",
+      "word chat: plain",
+      "  form: chat",
+      "sound vowel: a é",
+      "change elision",
+      "  spell le before vowel: l'",
+      `template long: {le} {ami}, {other: ami}`,
+      `template short: {le} {été}`,
+      `template last: {de} {chat}`,
+      "lesson one",
+      "  teaches le ami de",
+      "  exercise long short last",
+    ])
+    expect result == CommandResult {
+      exit_code: 1,
+      stdout: text_of([
+        "c.course:20: untaught word: lesson `one` uses `été`",
+        "  sentence from `short`: l'été",
+        "  no lesson teaches it",
+        "c.course:20: untaught change: lesson `one` uses `elision`",
+        "  sentence from `short`: l'été",
+        "  no lesson teaches it",
+        "c.course:20: untaught word: lesson `one` uses `chat`",
+        "  sentence from `last`: de chat",
+        "  no lesson teaches it",
+        "3 problems.",
+      ]),
+    }
+  })
+}

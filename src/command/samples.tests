@@ -1,7 +1,8 @@
 // The blocks of sentences that `--samples` prints.
 import server/scenarios { CommandResult, run_command, write_file }
+import ../helpers { plain_words }
 import ../random_courses { RandomCourse }
-import ./tool { french, run_course, text_of, with_tool }
+import ./tool { animals, french, run_course, text_of, with_tool }
 
 const pronouns = """
   feature gender: m f
@@ -223,5 +224,105 @@ test "--samples always adds the same blocks, and changes nothing else" (seed: u6
     blocks = result.stdout.strip_suffix(plain.stdout) else panic("the report comes last")
     expect CommandResult { ..result, stdout: plain.stdout } == plain
     expect blocks.lines().all(line => line.starts_with("  ") or line.contains("`, exercise `"))
+  })
+}
+
+test "a block agrees with a template's own values, and has every form of a slot alone"
+    with scenarios {
+  with_tool(() => {
+    result = run_course(animals, "--samples 9", lines: [
+      `template both: {a: np} {y} {b: np}`,
+      "  only a b: sg",
+      "  is pl",
+      `template eat: {both} {comer}.`,
+      "  agree comer with both",
+      `template order: ¡{comer}!`,
+      "  alone comer",
+      "lesson one",
+      "  teaches el gato vaca y comer",
+      "  exercise eat order",
+    ])
+    expect result == CommandResult {
+      stdout: text_of([
+        "c.course:10: lesson `one`, exercise `eat`",
+        "  el gato y el gato comen.",
+        "  el gato y la vaca comen.",
+        "  la vaca y el gato comen.",
+        "  la vaca y la vaca comen.",
+        "c.course:10: lesson `one`, exercise `order`",
+        "  ¡come!",
+        "  ¡comen!",
+        "No problems in 1 lesson, with 6 ways to fill the exercises.",
+      ]),
+    }
+  })
+}
+
+test "an exercise with an empty list gets a heading, and then its problem" with scenarios {
+  with_tool(() => {
+    result = run_course(animals, "--samples 3", lines: [
+      "list foods:",
+      `template t: {el} {foods}`,
+      "  agree el with foods",
+      "lesson one",
+      "  teaches el",
+      "  exercise t",
+    ])
+    expect result == CommandResult {
+      exit_code: 1,
+      stdout: text_of([
+        "c.course:6: lesson `one`, exercise `t`",
+        "c.course:2: no fitting word: slot `foods` of `t` draws from an empty list",
+        "  incomplete sentence from `t`: [el?] [foods?]",
+        "1 problem.",
+      ]),
+    }
+  })
+}
+
+test "sentences that read alike after their changes leave a block shorter" with scenarios {
+  with_tool(() => {
+    result = run_course(plain_words("de le du des"), "--samples 3", lines: [
+      "change contraction",
+      "  merge de with le: du",
+      `template of_the: {de} {le}`,
+      `template t: {x: of_the du des}`,
+      "lesson one",
+      "  teaches de le du des contraction",
+      "  exercise t",
+    ])
+    expect result == CommandResult {
+      stdout: text_of([
+        "c.course:7: lesson `one`, exercise `t`",
+        "  des",
+        "  du",
+        "No problems in 1 lesson, with 3 ways to fill the exercises.",
+      ]),
+    }
+  })
+}
+
+test "the same six sentences are always chosen out of 114" with scenarios {
+  with_tool(() => {
+    words = "Ann Bob big old red shy tall wet cat dog elk fox hen owl eats runs sings"
+    result = run_course(plain_words(words), "--samples 6", lines: [
+      `template phrase: {adjective: big old red shy tall wet} {noun: cat dog elk fox hen owl}`,
+      `template t: {who: Ann Bob phrase} {verb: eats runs sings}.`,
+      "lesson one",
+      "  teaches {words}",
+      "  exercise t",
+    ])
+    expect result == CommandResult {
+      stdout: text_of([
+        "c.course:5: lesson `one`, exercise `t`",
+        "  Ann runs.",
+        "  Bob sings.",
+        "  big cat eats.",
+        "  old hen sings.",
+        "  shy fox runs.",
+        "  wet elk eats.",
+        "No problems in 1 lesson, with 114 ways to fill the exercises.",
+      ]),
+    }
   })
 }

@@ -1,5 +1,6 @@
 // Runs the real main on a simulated machine, for the tests in this folder.
 import server/scenarios { CommandResult, run_command, write_file }
+import ../helpers { spanish }
 import ../main
 
 pub fn with_tool(scene: fn()) { scenarios.run(main.main, autostart: false, scene) }
@@ -79,4 +80,18 @@ pub const french = """
     head noun
   template of_the: \{de} \{x: the_noun}.
     head x
+  """
+
+// The Spanish words of the other tests, with a phrase that names an animal and a verb for it.
+pub const animals = """
+  {spanish}
+  word vaca: noun f
+    form sg: vaca
+    form pl: vacas
+  word comer: verb
+    form sg: come
+    form pl: comen
+  template np: \{el} \{noun: gato vaca}
+    agree el with noun
+    head noun
   """
