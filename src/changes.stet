@@ -16,7 +16,7 @@ pub const nobody = Neighbor { form: none, onset: none }
 data Forms { word: WordId, positions: List<Size> }
 
 // A `spell` or a `merge` line.
-pub type Rule {
+pub type Rewrite {
   pub readonly change: ChangeId,
   pub readonly spelling: Text,
   place: Place,
@@ -30,7 +30,7 @@ const merge_shape = "merge WORD VALUE... with WORD VALUE... [before SOUND]: SPEL
 
 // The grammar has to have its sounds already. `with` and `before` are found by where they stand,
 // since English has words of those names.
-pub fn Rule.read(grammar: Grammar, change: ChangeId, line: Line) -> Rule {
+pub fn Rewrite.read(grammar: Grammar, change: ChangeId, line: Line) -> Rewrite {
   shape = match line.keyword {
     "spell" => spell_shape
     "merge" => merge_shape
@@ -52,7 +52,7 @@ pub fn Rule.read(grammar: Grammar, change: ChangeId, line: Line) -> Rule {
     sound = its_sound
   }
 
-  Rule {
+  Rewrite {
     change,
     spelling,
     place: line.place,
@@ -87,7 +87,7 @@ fn Forms.overlap(self, other: Forms) -> Bool {
 }
 
 // Says that the two lines are of one kind, and could both fit in one place.
-fn Rule.clashes_with(self, other: Rule) -> Bool {
+fn Rewrite.clashes_with(self, other: Rewrite) -> Bool {
   shares_second = match (@second, other.second) {
     (some(ours), some(theirs)) => ours.overlap(theirs)
     (ours, theirs) => ours is none and theirs is none
@@ -103,13 +103,13 @@ fn Rule.clashes_with(self, other: Rule) -> Bool {
 
 pub type Changes {
   pub readonly names: List<Text>,
-  by_words: Map<(WordId, WordId?), List<Rule>> = Map(),
+  by_words: Map<(WordId, WordId?), List<Rewrite>> = Map(),
   // The words that come first in a merge, and those that come second, each with such a line.
   firsts: Map<WordId, Place> = Map(),
   seconds: Map<WordId, Place> = Map(),
 }
-  claim every words, rules in @by_words {
-    every rule in rules { words == (rule.first.word, rule.second?.word) }
+  claim every words, rewrites in @by_words {
+    every rewrite in rewrites { words == (rewrite.first.word, rewrite.second?.word) }
   }
 
   // No word comes first in a merge and second in a merge.
@@ -118,16 +118,16 @@ pub type Changes {
   }
   claim every word, _ in @firsts { not @seconds.has(word) }
 
-  claim every _, rules in @by_words {
-    every at, rule in rules {
-      every earlier in rules[..at] { not earlier.clashes_with(rule) }
+  claim every _, rewrites in @by_words {
+    every at, rewrite in rewrites {
+      every earlier in rewrites[..at] { not earlier.clashes_with(rewrite) }
     }
   }
 
 // Says that some `spell` line fits the word.
 spec fn Changes.can_spell(self, word: Neighbor, next: Neighbor) -> Bool {
-  any _, rules in @by_words {
-    any rule in rules { rule.fits(word, none, next) }
+  any _, rewrites in @by_words {
+    any rewrite in rewrites { rewrite.fits(word, none, next) }
   }
 }
 
@@ -139,23 +139,23 @@ spec fn Changes.can_merge(
   next: Neighbor,
   has_sound: Bool,
 ) -> Bool {
-  any _, rules in @by_words {
-    any rule in rules {
-      (rule.before is not none) == has_sound and rule.fits(first, second, next)
+  any _, rewrites in @by_words {
+    any rewrite in rewrites {
+      (rewrite.before is not none) == has_sound and rewrite.fits(first, second, next)
     }
   }
 }
 
 // Two lines of one kind never fit in the same place, so no spelling depends on their order.
 pub proof fn one_line_fits(changes: Changes, first: Neighbor, second: Neighbor?, next: Neighbor) {
-  claim every _, rules in changes.by_words {
+  claim every _, rewrites in changes.by_words {
     every _, others in changes.by_words {
-      every rule in rules {
+      every rewrite in rewrites {
         every other in others {
-          if rule.fits(first, second, next)
+          if rewrite.fits(first, second, next)
               and other.fits(first, second, next)
-              and (rule.before is none) == (other.before is none) {
-            rule == other
+              and (rewrite.before is none) == (other.before is none) {
+            rewrite == other
           }
         }
       }
@@ -166,38 +166,38 @@ pub proof fn one_line_fits(changes: Changes, first: Neighbor, second: Neighbor?,
 // These changes have no lines yet.
 pub fn Changes.new(take names: List<Text>) -> Changes { Changes { names } }
 
-pub fn Changes.add(edit self, take rule: Rule) {
-  first = rule.first.word
-  second = rule.second?.word
+pub fn Changes.add(edit self, take rewrite: Rewrite) {
+  first = rewrite.first.word
+  second = rewrite.second?.word
   if second is some(word) {
     // Otherwise two merges could want the same word.
-    both = if word == first { rule.place } else { @seconds.get(first) else @firsts.get(word) }
+    both = if word == first { rewrite.place } else { @seconds.get(first) else @firsts.get(word) }
     if both is some(other) {
-      fail rule.mistake("a word can't come both first and second in merges, here and at {other}")
+      fail rewrite.mistake("a word can't come both first and second in merges, here and at {other}")
     }
 
-    @firsts[first] = rule.place
-    @seconds[word] = rule.place
+    @firsts[first] = rewrite.place
+    @seconds[word] = rewrite.place
   }
 
-  edit rules = @by_words.get_or_insert((first, second), [])
-  if rules.first_where(other => other.clashes_with(rule)) is some(other) {
-    fail rule.mistake(
+  edit rewrites = @by_words.get_or_insert((first, second), [])
+  if rewrites.first_where(other => other.clashes_with(rewrite)) is some(other) {
+    fail rewrite.mistake(
       "this line overlaps the one at {other.place}, so one of them would be a guess"
     )
   }
 
-  rules.push(rule)
+  rewrites.push(rewrite)
 }
 
-fn Rule.mistake(self, message: Str) -> Mistake { Mistake { place: @place, message } }
+fn Rewrite.mistake(self, message: Str) -> Mistake { Mistake { place: @place, message } }
 
 fn Forms.has(self, word: Neighbor) -> Bool {
   word.form is some(it) and it.word == @word and @positions.has(it.form)
 }
 
 // A `spell` line fits only where there's no second word, and a merge only where there is one.
-fn Rule.fits(self, first: Neighbor, second: Neighbor?, next: Neighbor) -> Bool {
+fn Rewrite.fits(self, first: Neighbor, second: Neighbor?, next: Neighbor) -> Bool {
   fits_second = match (@second, second) {
     (some(forms), some(word)) => forms.has(word)
     (forms, word) => forms is none and word is none
@@ -210,18 +210,18 @@ fn Rule.fits(self, first: Neighbor, second: Neighbor?, next: Neighbor) -> Bool {
 }
 
 // Returns the `spell` line that fits the word. It applies unless the word is merged.
-pub fn Changes.spell_for(self, word: Neighbor, next: Neighbor) -> read Rule? {
+pub fn Changes.spell_for(self, word: Neighbor, next: Neighbor) -> read Rewrite? {
   from self
 
   claim (result is not none) == @can_spell(word, next)
-  claim if result is some(rule) { rule.fits(word, none, next) }
+  claim if result is some(rewrite) { rewrite.fits(word, none, next) }
 
-  rules = try @by_words.get(((try word.form).word, none))
-  rules.first_where(rule => rule.fits(word, none, next))
+  rewrites = try @by_words.get(((try word.form).word, none))
+  rewrites.first_where(rewrite => rewrite.fits(word, none, next))
 }
 
 // Returns the merge that applies to the first two of these three.
-pub fn Changes.merge_for(self, first: Neighbor, second: Neighbor, next: Neighbor) -> read Rule? {
+pub fn Changes.merge_for(self, first: Neighbor, second: Neighbor, next: Neighbor) -> read Rewrite? {
   from self
 
   // A merge with a sound applies wherever it fits. Otherwise a plain one does, unless a `spell`
@@ -229,18 +229,18 @@ pub fn Changes.merge_for(self, first: Neighbor, second: Neighbor, next: Neighbor
   claim (result is not none)
     == (@can_merge(first, second, next, true)
       or (@can_merge(first, second, next, false) and not @can_spell(second, next)))
-  claim if result is some(rule) {
-    rule.fits(first, second, next)
-      and (rule.before is not none) == @can_merge(first, second, next, true)
+  claim if result is some(rewrite) {
+    rewrite.fits(first, second, next)
+      and (rewrite.before is not none) == @can_merge(first, second, next, true)
   }
 
-  rules = try @by_words.get(((try first.form).word, (try second.form).word))
-  for rule in rules {
-    if rule.before is not none and rule.fits(first, second, next) { return rule }
+  rewrites = try @by_words.get(((try first.form).word, (try second.form).word))
+  for rewrite in rewrites {
+    if rewrite.before is not none and rewrite.fits(first, second, next) { return rewrite }
   }
 
   if @spell_for(second, next) is not none { return none }
-  rules.first_where(rule => rule.fits(first, second, next))
+  rewrites.first_where(rewrite => rewrite.fits(first, second, next))
 }
 
 pub fn Changes.is_first_in_a_merge(self, word: Neighbor) -> Bool {

@@ -12,7 +12,7 @@ import ./fillings {
 import ./forest { Cost, Expansion, Leaf, Site }
 import ./grammar { Grammar, TemplateId }
 import ./lexicon { WordId }
-import ./neighbors { Uses, find_uses }
+import ./neighbors { AppliedChanges, find_applied_changes }
 import ./outline { Place }
 import ./propagation { expand }
 import ./syllabus { Syllabus }
@@ -35,7 +35,7 @@ pub type Findings {
   pub readonly by_fault: Map<Fault, Finding> = Map(),
   // How many ways there are to fill the lessons' exercises, or none if that's more than an Int
   // holds.
-  pub readonly ways: Int? = 0,
+  pub readonly way_count: Int? = 0,
 }
 
 // Says that a learner can be shown this filling in this lesson.
@@ -190,7 +190,7 @@ fn Findings.check_exercise(
   if not template.agrees.is_empty() { @add(:unlinked_exercise(exercise.template), template.place) }
 
   expansion = expand(course.grammar, exercise, edit reached)
-  @ways = sum(@ways, expansion.ways())
+  @way_count = sum(@way_count, expansion.way_count())
   @check_fillers(course, exercise, expansion)
   @check_taught(course, edit syllabus, exercise, expansion, users)
   @check_changes(course, edit syllabus, exercise, expansion, users)
@@ -358,7 +358,7 @@ fn Findings.check_changes(
   claim every change: ChangeId, _ in course.grammar.changes.names {
     every user in users {
       course.is_taught(user.0, :change(change))
-        or find_uses(course.grammar, expansion).cost_with(change) is none
+        or find_applied_changes(course.grammar, expansion).cost_with(change) is none
         or @by_fault.has(:untaught(user.0, :change(change)))
     }
   }
@@ -367,7 +367,7 @@ fn Findings.check_changes(
   untaught = untaught_changes(course, edit syllabus, users)
   if untaught.is_empty() { return }
 
-  found = find_uses(course.grammar, expansion)
+  found = find_applied_changes(course.grammar, expansion)
   for index, (change, lesson, place) in untaught {
     invariant every done in untaught[..index] {
       found.cost_with(done.0) is none or @by_fault.has(:untaught(done.1, :change(done.0)))
@@ -407,7 +407,7 @@ fn untaught_changes(
 fn change_witness(
   grammar: Grammar,
   exercise: Exercise,
-  found: Uses,
+  found: AppliedChanges,
   change: ChangeId,
   cost: Cost,
 ) -> Witness {

@@ -21,7 +21,7 @@ test "the report has just the model's problems, each with one of its best exampl
   (expected, ways) = model.expected_for(generated)
   course = Course.read(outline_of(generated.text))
   found = check(course)
-  expect found.ways == ways
+  expect found.way_count == ways
 
   text = report.render(course, found)
   lines = text.lines()

@@ -48,8 +48,8 @@ pub fn Shape.children(self) -> List<NodeId> {
 
 pub type Node {
   pub readonly shape: Shape,
-  cost: Cost,  // of its cheapest way
-  ways: Int?,  // none if there are more than an Int holds
+  cost: Cost,       // of its cheapest way
+  way_count: Int?,  // none if there are more than an Int holds
 }
 
 // A node comes after all of its children.
@@ -67,7 +67,7 @@ fn Forest.add(edit self, take node: Node) -> NodeId {
 pub fn Forest.leaf(edit self, leaf: Leaf, is_gap: Bool) -> NodeId {
   if @leaves.get(leaf) is some(known) { return known }
   cost = Cost { gaps: if is_gap { 1 } else { 0 }, words: 1 }
-  id = @add(Node { shape: :leaf(leaf), cost, ways: 1 })
+  id = @add(Node { shape: :leaf(leaf), cost, way_count: 1 })
   @leaves[leaf] = id
   id
 }
@@ -77,13 +77,13 @@ pub fn Forest.either(edit self, take choices: List<NodeId>) -> NodeId {
   if choices.size == 1 { return choices[0] }
   choices.swap(0, cheapest)
   cost = @nodes[choices[0]].cost
-  ways = @total_ways(choices)
-  @add(Node { shape: :either(choices), cost, ways })
+  way_count = @total_way_count(choices)
+  @add(Node { shape: :either(choices), cost, way_count })
 }
 
-fn Forest.total_ways(self, choices: [NodeId]) -> Int? {
+fn Forest.total_way_count(self, choices: [NodeId]) -> Int? {
   var total = 0
-  for id in choices { total = try total.checked_add(try @nodes[id].ways) }
+  for id in choices { total = try total.checked_add(try @nodes[id].way_count) }
   total
 }
 
@@ -94,16 +94,20 @@ pub fn Forest.cost_of_step(self, before: NodeId?, fill: NodeId) -> Cost {
 }
 
 pub fn Forest.step(edit self, before: NodeId?, site: Site, fill: NodeId) -> NodeId {
-  var ways = @nodes[fill].ways
-  if before is some(earlier) { ways = product(ways, @nodes[earlier].ways) }
-  @add(Node { shape: :step(before, site, fill), cost: @cost_of_step(before, fill), ways })
+  var way_count = @nodes[fill].way_count
+  if before is some(earlier) { way_count = product(way_count, @nodes[earlier].way_count) }
+  @add(Node { shape: :step(before, site, fill), cost: @cost_of_step(before, fill), way_count })
 }
 
 fn product(a: Int?, b: Int?) -> Int? { (try a).checked_mul(try b) }
 
 // `steps` has to fill each of the template's slots once.
 pub fn Forest.phrase(edit self, template: TemplateId, steps: NodeId) -> NodeId {
-  @add(Node { shape: :phrase(template, steps), cost: @nodes[steps].cost, ways: @nodes[steps].ways })
+  @add(Node {
+    shape: :phrase(template, steps),
+    cost: @nodes[steps].cost,
+    way_count: @nodes[steps].way_count,
+  })
 }
 
 // Returns the last node that has each node as a child.
@@ -156,7 +160,7 @@ fn offer(edit best: Context?, parent: NodeId, cost: Cost) {
 }
 
 // Returns how many ways there are to fill the exercise, or none if that's more than an Int holds.
-pub fn Expansion.ways(self) -> Int? { @forest.nodes[@root].ways }
+pub fn Expansion.way_count(self) -> Int? { @forest.nodes[@root].way_count }
 
 pub spec fn Expansion.has(self, leaf: Leaf) -> Bool { @forest.has(leaf) }
 

@@ -24,7 +24,7 @@ test "an example has the leaf that was asked for, and no other gap that it can a
   root = forest.twice(template, choice)
   expansion = forest.finish(root)
 
-  expect expansion.ways() == 4
+  expect expansion.way_count() == 4
   expect expansion.leaves()
     == [(:word(word, 0), Cost { gaps: 1, words: 2 }), (:word(word, 1), Cost { gaps: 0, words: 2 })]
 
@@ -44,6 +44,6 @@ test "a sentence of 2^100 words is neither counted nor built" {
   for _ in 0..100 { root = forest.twice(template, root) }
   expansion = forest.finish(root)
 
-  expect expansion.ways() is none and expansion.leaves().size == 2
+  expect expansion.way_count() is none and expansion.leaves().size == 2
   expect expansion.draft_with(:word(word, 0)) is none
 }

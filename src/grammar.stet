@@ -1,6 +1,6 @@
 // Everything that a course says about its language: its words, templates, sounds and changes.
 import graph
-import ./changes { ChangeId, Changes, Neighbor, Rule, nobody }
+import ./changes { ChangeId, Changes, Neighbor, Rewrite, nobody }
 import ./features { Feature, Features }
 import ./lexicon { Lexicon, WordForm, WordId }
 import ./outline { Declaration, Kind, Line, Names, Outline }
@@ -64,7 +64,7 @@ pub fn Grammar.read(parsed: Outline) -> Grammar {
   grammar.sounds = Sounds.read(grammar, parsed.all(:sound))
   for at, change in changes {
     id = ChangeId.at(grammar.changes.names, at)
-    for line in change.details { grammar.changes.add(Rule.read(grammar, id, line)) }
+    for line in change.details { grammar.changes.add(Rewrite.read(grammar, id, line)) }
   }
 
   grammar

@@ -12,7 +12,7 @@ import ./templates { Template }
 
 // For each text of a node, a node for the way to have it in the fewest words. A way is left out if
 // it has a gap, or only makes sentences that are too long to show.
-type Ways = Map<Patchwork, NodeId>
+type Texts = Map<Patchwork, NodeId>
 
 // Two ways with an open slot may differ and still come to one sentence, as "ha ha _ ha" and
 // "ha _ ha ha" may. Such ways can double with each pair of linked slots, so only this many are
@@ -23,7 +23,7 @@ type Listing {
   grammar: read Grammar,
   expansion: read Expansion,
   forest: Forest,  // a copy of the expansion's, with the ways added
-  found: SideTable<NodeId, Ways> = SideTable.new(),
+  found: SideTable<NodeId, Texts> = SideTable.new(),
   margins: Map<TemplateId, List<Fingerprint>> = Map(),
 }
 
@@ -50,14 +50,14 @@ fn list_from(
   var listing = Listing { grammar, expansion, forest: copy expansion.forest }
   last_parents = expansion.forest.last_parents()
   for id: NodeId, node in expansion.forest.nodes {
-    var ways = listing.ways_of(id)
+    var texts = listing.texts_of(id)
 
     // Putting ways in an example is slow, and only a node that has grown is worth it.
-    has_grown = node.shape.children().all(child => listing.found[child].size < ways.size)
-    if (has_grown and ways.size >= selection.count) or id == expansion.root {
+    has_grown = node.shape.children().all(child => listing.found[child].size < texts.size)
+    if (has_grown and texts.size >= selection.count) or id == expansion.root {
       path = expansion.path_to(id)
-      var kept = Ways(), divisions = Map<Text, Int>()
-      for text, way in ways {
+      var kept = Texts(), divisions = Map<Text, Int>()
+      for text, way in texts {
         written = selection.add(listing.forest.draft_along(path, way))
         if selection.is_full() { return true }
         divisions.increment(written)
@@ -68,65 +68,71 @@ fn list_from(
         }
       }
 
-      ways = kept
+      texts = kept
     }
 
-    listing.found.push(ways)
+    listing.found.push(texts)
     for child in node.shape.children() {
-      if last_parents[child] == id { listing.found[child] = Ways() }
+      if last_parents[child] == id { listing.found[child] = Texts() }
     }
   }
 
   true
 }
 
-fn Listing.ways_of(edit self, id: NodeId) -> Ways {
-  var ways = Ways()
+fn Listing.texts_of(edit self, id: NodeId) -> Texts {
+  var texts = Texts()
   expansion = @expansion
-  if not expansion.has_room(id, @forest.cost(id)) { return ways }
+  if not expansion.has_room(id, @forest.cost(id)) { return texts }
   match expansion.forest.nodes[id].shape {
     :leaf(leaf) => {
       :word(word, reading) = leaf else panic("a blank is a gap")
       spelling =
         @grammar.lexicon.words[word].form_of(reading).spelling else panic("a missing form is a gap")
-      ways[Patchwork.of(Fingerprint.of(spelling))] = id
+      texts[Patchwork.of(Fingerprint.of(spelling))] = id
     }
     :either(choices) => for choice in choices {
       for text, way in @found[choice] {
-        if @is_wanted(id, @forest.cost(way), ways.get(text)) { ways[text] = way }
+        if @is_wanted(id, @forest.cost(way), texts.get(text)) { texts[text] = way }
       }
     }
-    :step(before, site, fill) => ways = @ways_of_step(id, before, site, fill)
+    :step(before, site, fill) => texts = @texts_of_step(id, before, site, fill)
     :phrase(template, steps) => {
       opening = @margin(template, 0)
       for text, way in @found[steps] {
-        ways[Patchwork.of(opening.then(text.whole()))] = @forest.phrase(template, way)
+        texts[Patchwork.of(opening.then(text.whole()))] = @forest.phrase(template, way)
       }
     }
   }
 
-  ways
+  texts
 }
 
-fn Listing.ways_of_step(edit self, id: NodeId, before: NodeId?, site: Site, fill: NodeId) -> Ways {
+fn Listing.texts_of_step(
+  edit self,
+  id: NodeId,
+  before: NodeId?,
+  site: Site,
+  fill: NodeId,
+) -> Texts {
   starts: List<(Patchwork, NodeId?)> = match before {
     some(earlier) => @found[earlier].map((text, way) => (text, some(way)))
     none => [(Patchwork.empty(), none)]
   }
 
   closing = @margin(site.template, site.slot + 1)
-  var ways = Ways()
+  var texts = Texts()
   for fill_text, fill_way in @found[fill] {
     print = fill_text.whole().then(closing)
     for (start, start_way) in starts {
       text = start.with_slot(site.slot, print)
-      if @is_wanted(id, @forest.cost_of_step(start_way, fill_way), ways.get(text)) {
-        ways[text] = @forest.step(start_way, site, fill_way)
+      if @is_wanted(id, @forest.cost_of_step(start_way, fill_way), texts.get(text)) {
+        texts[text] = @forest.step(start_way, site, fill_way)
       }
     }
   }
 
-  ways
+  texts
 }
 
 // `known` is the way that the node already has for the same text.

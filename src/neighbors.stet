@@ -126,12 +126,12 @@ fn settle(grammar: Grammar, window: Window, middle_slot: Int, keep: fn(Mark)) {
   }
 
   if window.last is some(last) {
-    if changes.merge_for(first, middle, last) is some(rule) {
-      keep(:applied(rule.change))
+    if changes.merge_for(first, middle, last) is some(rewrite) {
+      keep(:applied(rewrite.change))
       return
     }
 
-    if changes.spell_for(middle, last) is some(rule) { keep(:applied(rule.change)) }
+    if changes.spell_for(middle, last) is some(rewrite) { keep(:applied(rewrite.change)) }
   } else if changes.has_merge(first, middle) {
     keep(:open(window, middle_slot))
     return
@@ -139,7 +139,7 @@ fn settle(grammar: Grammar, window: Window, middle_slot: Int, keep: fn(Mark)) {
     keep(:open(Window { ..window, first: nobody }, middle_slot))
   }
 
-  if changes.spell_for(first, middle) is some(rule) { keep(:applied(rule.change)) }
+  if changes.spell_for(first, middle) is some(rewrite) { keep(:applied(rewrite.change)) }
 }
 
 // For each mark, a node for the cheapest way that has it.
@@ -244,9 +244,9 @@ fn mark_phrase(
 }
 
 // The changes that apply in an exercise, each with its best example.
-pub type Uses { forest: Forest, by_change: Map<ChangeId, NodeId> }
+pub type AppliedChanges { forest: Forest, by_change: Map<ChangeId, NodeId> }
 
-pub fn find_uses(grammar: Grammar, expansion: Expansion) -> Uses {
+pub fn find_applied_changes(grammar: Grammar, expansion: Expansion) -> AppliedChanges {
   // The marked ways are added to a copy of the forest.
   var forest = copy expansion.forest
   var found = SideTable<NodeId, Marks>.new(), layouts = Map<TemplateId, Layout>()
@@ -289,14 +289,16 @@ pub fn find_uses(grammar: Grammar, expansion: Expansion) -> Uses {
     if mark is :applied(change) { by_change[change] = way }
   }
 
-  Uses { forest, by_change }
+  AppliedChanges { forest, by_change }
 }
 
 // Returns the cost of the change's best example, or none if it never applies.
-pub fn Uses.cost_with(self, change: ChangeId) -> Cost? { @forest.cost(try @by_change.get(change)) }
+pub fn AppliedChanges.cost_with(self, change: ChangeId) -> Cost? {
+  @forest.cost(try @by_change.get(change))
+}
 
 // Returns the best way to fill the exercise in which the change applies, or none if it's too long
 // to show.
-pub fn Uses.draft_with(self, change: ChangeId) -> Draft? {
+pub fn AppliedChanges.draft_with(self, change: ChangeId) -> Draft? {
   @forest.cheapest_draft(@by_change[change])
 }

@@ -20,9 +20,9 @@ const declared = """
   """
 
 // Returns each change that applies in template t, with its best example.
-fn uses(lines: [Str]) -> List<Text> {
+fn applied(lines: [Str]) -> List<Text> {
   t = OneExercise([lines.join("\n"), declared])
-  found = find_uses(t.course.grammar, t.expand())
+  found = find_applied_changes(t.course.grammar, t.expand())
   var examples = List<Text>()
   for id: ChangeId, name in t.course.grammar.changes.names {
     if found.cost_with(id) is none { continue }
@@ -35,24 +35,24 @@ fn uses(lines: [Str]) -> List<Text> {
 
 test "words that agreement keeps apart don't count" {
   phrase = `template t: {el} {noun: gato casa}` + "\n  agree el with noun"
-  expect uses([phrase]) == ["stress: ell'casa"]
-  expect uses([phrase, each("  only el: m", "  only noun: pl")]) == []
+  expect applied([phrase]) == ["stress: ell'casa"]
+  expect applied([phrase, each("  only el: m", "  only noun: pl")]) == []
 }
 
 test "words that a slot far away keeps apart don't count" {
   lines = `template t: {muy} {noun: gato casa}, {y}, {x: el}` + "\n  agree x with noun"
-  expect uses([lines, "  only x: f sg"]) == ["intense: mui casa, y, la"]
-  expect uses([lines, "  only x: m"]) == []
+  expect applied([lines, "  only x: f sg"]) == ["intense: mui casa, y, la"]
+  expect applied([lines, "  only x: m"]) == []
 }
 
 test "a line that's always overruled doesn't count" {
   start = `template t: {y} {el} {noun: gato casa}` + "\n  agree el with noun"
-  expect uses([start, "  only noun: m sg"]) == ["joined: yel gato"]
-  expect uses([start, "  only noun: f sg"]) == ["stress: e ell'casa", "vowel: e ell'casa"]
+  expect applied([start, "  only noun: m sg"]) == ["joined: yel gato"]
+  expect applied([start, "  only noun: f sg"]) == ["stress: e ell'casa", "vowel: e ell'casa"]
 }
 
 test "three words in a row are found however templates divide them" {
-  expect uses([
+  expect applied([
     each(
       `template t: {a} {b} {c}`,
       `template t: {x: ab} {c}`,
@@ -70,15 +70,15 @@ test "three words in a row are found however templates divide them" {
 
 test "punctuation at a nested template's end parts its word from the next" {
   inner = `template x: ({casa}` + "\n  only casa: sg"
-  expect uses([`template t: {muy} {x}`, inner]) == []
-  expect uses([`template t: {x} {casa}`, `template x: {muy})`]) == []
-  expect uses([`template t: {y} {el} {x}`, "  only el: f sg", inner]) == ["joined: yel (casa"]
-  expect uses([`template t: {x} {el} {casa}`, "  only el casa: sg", `template x: {y})`])
+  expect applied([`template t: {muy} {x}`, inner]) == []
+  expect applied([`template t: {x} {casa}`, `template x: {muy})`]) == []
+  expect applied([`template t: {y} {el} {x}`, "  only el: f sg", inner]) == ["joined: yel (casa"]
+  expect applied([`template t: {x} {el} {casa}`, "  only el casa: sg", `template x: {y})`])
     == ["stress: y) never casa"]
 }
 
 test "the example has the fewest gaps, and then the fewest words" {
-  expect uses([
+  expect applied([
     `template t: {x: broken long short y} {casa}`,
     "  only casa: sg",
     `template broken: {pez} {muy}` + "\n  only pez: pl",
@@ -89,7 +89,8 @@ test "the example has the fewest gaps, and then the fewest words" {
 
 test "a change is found in a sentence of 2^100 words, where its two halves meet" {
   levels = List.filled_by(100, n => "template t{n + 1}: \{a: t{n}} \{b: t{n}}").join("\n")
-  expect uses([`template t0: {casa} {muy}`, levels, `template t: {t100}`]) == ["intense: too long"]
+  expect applied([`template t0: {casa} {muy}`, levels, `template t: {t100}`])
+    == ["intense: too long"]
 }
 
 test "just the changes that apply in nested templates are found, with their best examples" (
@@ -103,7 +104,7 @@ test "just the changes that apply in nested templates are found, with their best
     at = Size(try template.name[1..].to_int())
     fillings = model.whole_attempts(generated, at, [], edit reached)
     exercise = Exercise { template: id, demand: Pattern {} }
-    found = find_uses(grammar, expand(grammar, exercise, edit expanded))
+    found = find_applied_changes(grammar, expand(grammar, exercise, edit expanded))
     for change: ChangeId, name in grammar.changes.names {
       examples = fillings.filter(it => it.changes.has(name)).map(it => it.text)
       expect found.cost_with(change).map(it => (it.gaps, it.words))

@@ -1,6 +1,6 @@
 // A sentence as a row of pieces, in which neighbors stand side by side, and its text once the
 // changes are made.
-import ./changes { ChangeId, Changes, Neighbor, Rule, nobody }
+import ./changes { ChangeId, Changes, Neighbor, Rewrite, nobody }
 
 // A word, a gap or some punctuation, with the spaces and tabs that follow it.
 pub data Piece { word: Neighbor = nobody, text: Text, space: Text = "" }
@@ -30,14 +30,14 @@ pub fn add_text(edit pieces: List<Piece>, text: Str) {
 // There's nobody beyond either end.
 fn word_at(pieces: [Piece], at: Int) -> Neighbor { pieces.get(at)?.word else nobody }
 
-fn merge_at(changes: Changes, pieces: [Piece], at: Int) -> read Rule? {
+fn merge_at(changes: Changes, pieces: [Piece], at: Int) -> read Rewrite? {
   from changes
 
   changes.merge_for(word_at(pieces, at), word_at(pieces, at + 1), word_at(pieces, at + 2))
 }
 
 // Returns the line that applies to this piece. A merge applies to both of its words.
-fn rule_at(changes: Changes, pieces: [Piece], at: Size) -> read Rule? {
+fn rewrite_at(changes: Changes, pieces: [Piece], at: Size) -> read Rewrite? {
   from changes
 
   // A gap is never covered up with a spelling, and no punctuation is replaced.
@@ -54,15 +54,15 @@ fn rule_at(changes: Changes, pieces: [Piece], at: Size) -> read Rule? {
 // A merge is shown in place of its second word, and so has the space that follows that one.
 fn shown_at(changes: Changes, pieces: [Piece], at: Size) -> Text {
   piece = pieces[at]
-  rule = rule_at(changes, pieces, at) else return piece.text + piece.space
+  rewrite = rewrite_at(changes, pieces, at) else return piece.text + piece.space
   if merge_at(changes, pieces, at) is not none { return "" }
-  if rule.spelling.ends_with("'") or rule.spelling.ends_with("’") { return rule.spelling }
-  rule.spelling + piece.space
+  if rewrite.spelling.ends_with("'") or rewrite.spelling.ends_with("’") { return rewrite.spelling }
+  rewrite.spelling + piece.space
 }
 
 pub fn changed_text(changes: Changes, pieces: [Piece]) -> Text {
   // Where no line applies, the text is just as it was written.
-  claim if every at in 0..pieces.size { rule_at(changes, pieces, at) is none } {
+  claim if every at in 0..pieces.size { rewrite_at(changes, pieces, at) is none } {
     result.bytes == written_text(pieces)
   }
 
@@ -73,7 +73,7 @@ pub fn changed_text(changes: Changes, pieces: [Piece]) -> Text {
 
 pub fn applies_in(changes: Changes, pieces: [Piece], change: ChangeId) -> Bool {
   for at in 0..pieces.size {
-    if rule_at(changes, pieces, at)?.change == change { return true }
+    if rewrite_at(changes, pieces, at)?.change == change { return true }
   }
 
   false

@@ -52,7 +52,7 @@ test "independent choices multiply the ways, but not the work" {
   nouns = List.filled_by(30, n => "\{n{n}: gato casa}").join(" ")
   articles = List.filled_by(30, n => "\{a{n}: el}").join(" ")
   links = List.filled_by(30, n => "  agree a{n} with n{n}").join("\n")
-  expect OneExercise(["template t: {nouns} {articles}", links]).expand().ways() == 1 << 60
+  expect OneExercise(["template t: {nouns} {articles}", links]).expand().way_count() == 1 << 60
 }
 
 test "a long chain of leaders with a follower each is no more work, in either order" {
@@ -63,7 +63,7 @@ test "a long chain of leaders with a follower each is no more work, in either or
   chain =
     List.filled_by(29, n => "  agree n{n + 1} with n{n}: {["gender", "number"][n % 2]}").join("\n")
   slots = each("{nouns} {articles}", "{articles} {nouns}")
-  expect OneExercise(["template t: {slots}", followers, chain]).expand().ways() == 1 << 31
+  expect OneExercise(["template t: {slots}", followers, chain]).expand().way_count() == 1 << 31
 }
 
 test "a template with two heads has the features of both" {

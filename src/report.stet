@@ -116,7 +116,7 @@ fn summary(course: Course, found: Findings) -> Text {
     return "{found.by_fault.size.with_noun("problem", "problems")}.\n"
   }
 
-  ways = match found.ways {
+  ways = match found.way_count {
     some(1) => "1 way"
     some(count) => "{count.with_commas()} ways"
     none => "more than {Int.max_value().with_commas()} ways"
