@@ -31,6 +31,12 @@ pub data Witness { template: TemplateId, cost: Cost, example: Example? }
 
 pub data Finding { place: Place, witness: Witness? }
 
+// An `exercise` line, and the lesson that it's in.
+data ExerciseLine { lesson: Size, place: Place }
+
+// A change that the lesson of this line hasn't been taught.
+data UntaughtChange { change: ChangeId, line: ExerciseLine }
+
 pub type Findings {
   pub readonly by_fault: Map<Fault, Finding> = Map(),
   // How many ways there are to fill the lessons' exercises, or none if that's more than an Int
@@ -145,22 +151,22 @@ pub fn check(course: Course) -> Findings {
   spec linked = findings
 
   var reached = Set<TemplateId>(), syllabus = Syllabus.new(course)
-  uses_of = uses_by_exercise(course)
-  for exercise, users in uses_of {
+  lines_of = lines_by_exercise(course)
+  for exercise, lines in lines_of {
     invariant identical(syllabus.course, course) and findings.build_on(linked, course)
-    invariant every done, its_users in uses_of {
-      _rest.has(done) or findings.settle(course, done, its_users)
+    invariant every done, its_lines in lines_of {
+      _rest.has(done) or findings.settle(course, done, its_lines)
     }
 
     spec before = findings
-    findings.check_exercise(course, edit syllabus, edit reached, exercise, users)
+    findings.check_exercise(course, edit syllabus, edit reached, exercise, lines)
     proof stay_settled(course, before, findings)
   }
 
   spec used = findings
   findings.check_unused(course, edit reached)
   proof stay_settled(course, used, findings)
-  proof settled_course_is_sound(course, findings, uses_of)
+  proof settled_course_is_sound(course, findings, lines_of)
   findings
 }
 
@@ -180,11 +186,11 @@ fn Findings.check_exercise(
   edit syllabus: Syllabus,
   edit reached: Set<TemplateId>,
   exercise: Exercise,
-  users: [(Size, Place)],
+  lines: [ExerciseLine],
 ) {
   proved require identical(syllabus.course, course)
   claim identical(syllabus.course, course) and @build_on(old self, course)
-  claim @settle(course, exercise, users)
+  claim @settle(course, exercise, lines)
 
   template = course.grammar.templates[exercise.template]
   if not template.agrees.is_empty() { @add(:unlinked_exercise(exercise.template), template.place) }
@@ -192,8 +198,8 @@ fn Findings.check_exercise(
   expansion = expand(course.grammar, exercise, edit reached)
   @way_count = sum(@way_count, expansion.way_count())
   @check_fillers(course, exercise, expansion)
-  @check_taught(course, edit syllabus, exercise, expansion, users)
-  @check_changes(course, edit syllabus, exercise, expansion, users)
+  @check_taught(course, edit syllabus, exercise, expansion, lines)
+  @check_changes(course, edit syllabus, exercise, expansion, lines)
 }
 
 // A template that no lesson reaches is checked by itself. The outermost go first, so that a nested
@@ -211,32 +217,33 @@ fn Findings.check_unused(edit self, course: Course, edit reached: Set<TemplateId
 
 fn sum(a: Int?, b: Int?) -> Int? { (try a).checked_add(try b) }
 
-// Returns the lessons that use each exercise, with the lines where they do.
-fn uses_by_exercise(course: Course) -> Map<Exercise, List<(Size, Place)>> {
+// Returns the lines that assign each exercise.
+fn lines_by_exercise(course: Course) -> Map<Exercise, List<ExerciseLine>> {
   claim every at, lesson in course.lessons {
     every assignment in lesson.assignments { is_listed(result, assignment.exercise, at) }
   }
 
-  var uses_of = Map<Exercise, List<(Size, Place)>>()
+  var lines_of = Map<Exercise, List<ExerciseLine>>()
   for at, lesson in course.lessons {
     invariant every done, its in course.lessons[..at] {
-      every assignment in its.assignments { is_listed(uses_of, assignment.exercise, done) }
+      every assignment in its.assignments { is_listed(lines_of, assignment.exercise, done) }
     }
 
     for index, assignment in lesson.assignments {
       invariant every done, its in course.lessons[..at] {
-        every earlier in its.assignments { is_listed(uses_of, earlier.exercise, done) }
+        every earlier in its.assignments { is_listed(lines_of, earlier.exercise, done) }
       }
 
       invariant every earlier in lesson.assignments[..index] {
-        is_listed(uses_of, earlier.exercise, at)
+        is_listed(lines_of, earlier.exercise, at)
       }
 
-      uses_of.get_or_insert(assignment.exercise, []).push((at, assignment.place))
+      line = ExerciseLine { lesson: at, place: assignment.place }
+      lines_of.get_or_insert(assignment.exercise, []).push(line)
     }
   }
 
-  uses_of
+  lines_of
 }
 
 fn Findings.check_links(edit self, course: Course) {
@@ -277,9 +284,9 @@ fn Findings.check_fillers(edit self, course: Course, exercise: Exercise, expansi
   grammar = course.grammar
   leaves = expansion.leaves()
   for index, (leaf, cost) in leaves {
-    invariant every done in leaves[..index] { @account_for_fit(done.0) }
-    invariant every done in leaves[..index] {
-      if done.0 is :word(word, at) { @account_for_spelling(grammar, word, at) }
+    invariant every (done, _) in leaves[..index] { @account_for_fit(done) }
+    invariant every (done, _) in leaves[..index] {
+      if done is :word(word, at) { @account_for_spelling(grammar, word, at) }
     }
 
     (fault, place) = grammar_fault(grammar, leaf) else continue
@@ -305,14 +312,14 @@ fn Findings.check_taught(
   edit syllabus: Syllabus,
   exercise: Exercise,
   expansion: Expansion,
-  users: [(Size, Place)],
+  lines: [ExerciseLine],
 ) {
   proved require identical(syllabus.course, course) and expansion.uses_every_leaf()
   claim identical(syllabus.course, course) and @build_on(old self, course)
   claim every word: WordId {
     every at: Size {
       if expansion.has(:word(word, at)) {
-        every user in users { @account_for_teaching(course, user.0, word, at) }
+        every line in lines { @account_for_teaching(course, line.lesson, word, at) }
       }
     }
   }
@@ -320,23 +327,23 @@ fn Findings.check_taught(
   leaves = expansion.leaves()
   for index, (leaf, cost) in leaves {
     invariant identical(syllabus.course, course) and @build_on(old self, course)
-    invariant every done in leaves[..index] {
-      if done.0 is :word(its_word, at) {
-        every user in users { @account_for_teaching(course, user.0, its_word, at) }
+    invariant every (done, _) in leaves[..index] {
+      if done is :word(its_word, at) {
+        every line in lines { @account_for_teaching(course, line.lesson, its_word, at) }
       }
     }
 
     :word(word, reading) = leaf else continue
     form = course.grammar.lexicon.words[word].readings[reading].form
     spec before = self
-    for position, (lesson, place) in users {
+    for position, line in lines {
       invariant identical(syllabus.course, course) and @build_on(before, course)
-      invariant every user in users[..position] {
-        @account_for_teaching(course, user.0, word, reading)
+      invariant every done in lines[..position] {
+        @account_for_teaching(course, done.lesson, word, reading)
       }
 
-      material = syllabus.untaught(lesson, word, form) else continue
-      @offer(:untaught(lesson, material), place, cost, () => {
+      material = syllabus.untaught(line.lesson, word, form) else continue
+      @offer(:untaught(line.lesson, material), line.place, cost, () => {
         witness(course.grammar, exercise, expansion, leaf, cost)
       })
     }
@@ -349,32 +356,33 @@ fn Findings.check_changes(
   edit syllabus: Syllabus,
   exercise: Exercise,
   expansion: Expansion,
-  users: [(Size, Place)],
+  lines: [ExerciseLine],
 ) {
   proved require identical(syllabus.course, course)
   claim identical(syllabus.course, course) and @build_on(old self, course)
 
   // Each change that the search finds is reported for each lesson that lacks it.
   claim every change: ChangeId, _ in course.grammar.changes.names {
-    every user in users {
-      course.is_taught(user.0, :change(change))
+    every line in lines {
+      course.is_taught(line.lesson, :change(change))
         or find_applied_changes(course.grammar, expansion).cost_with(change) is none
-        or @by_fault.has(:untaught(user.0, :change(change)))
+        or @by_fault.has(:untaught(line.lesson, :change(change)))
     }
   }
 
   // Changes are only searched for if some lesson lacks one.
-  untaught = untaught_changes(course, edit syllabus, users)
+  untaught = untaught_changes(course, edit syllabus, lines)
   if untaught.is_empty() { return }
 
   found = find_applied_changes(course.grammar, expansion)
-  for index, (change, lesson, place) in untaught {
+  for index, UntaughtChange { change, line } in untaught {
     invariant every done in untaught[..index] {
-      found.cost_with(done.0) is none or @by_fault.has(:untaught(done.1, :change(done.0)))
+      found.cost_with(done.change) is none
+        or @by_fault.has(:untaught(done.line.lesson, :change(done.change)))
     }
 
     cost = found.cost_with(change) else continue
-    @offer(:untaught(lesson, :change(change)), place, cost, () => {
+    @offer(:untaught(line.lesson, :change(change)), line.place, cost, () => {
       change_witness(course.grammar, exercise, found, change, cost)
     })
   }
@@ -383,21 +391,23 @@ fn Findings.check_changes(
 fn untaught_changes(
   course: Course,
   edit syllabus: Syllabus,
-  users: [(Size, Place)],
-) -> List<(ChangeId, Size, Place)> {
+  lines: [ExerciseLine],
+) -> List<UntaughtChange> {
   proved require identical(syllabus.course, course)
   claim identical(syllabus.course, course)
-  claim every it in result { not course.is_taught(it.1, :change(it.0)) }
+  claim every it in result { not course.is_taught(it.line.lesson, :change(it.change)) }
   claim every change: ChangeId, _ in course.grammar.changes.names {
-    every user in users {
-      course.is_taught(user.0, :change(change)) or result.has((change, user.0, user.1))
+    every line in lines {
+      course.is_taught(line.lesson, :change(change)) or result.has(UntaughtChange { change, line })
     }
   }
 
-  var untaught = List<(ChangeId, Size, Place)>()
+  var untaught = List<UntaughtChange>()
   for change: ChangeId, _ in course.grammar.changes.names {
-    for (lesson, place) in users {
-      if not syllabus.is_taught(lesson, :change(change)) { untaught.push((change, lesson, place)) }
+    for line in lines {
+      if not syllabus.is_taught(line.lesson, :change(change)) {
+        untaught.push(UntaughtChange { change, line })
+      }
     }
   }
 

@@ -9,11 +9,11 @@ spec fn Findings.build_on(self, earlier: Findings, course: Course) -> Bool {
 }
 
 spec fn is_listed(
-  uses_of: Map<Exercise, List<(Size, Place)>>,
+  lines_of: Map<Exercise, List<ExerciseLine>>,
   exercise: Exercise,
   lesson: Size,
 ) -> Bool {
-  uses_of.get(exercise) is some(users) and any user in users { user.0 == lesson }
+  lines_of.get(exercise) is some(lines) and any line in lines { line.lesson == lesson }
 }
 
 spec fn Findings.account_for_head(self, grammar: Grammar, exercise: Exercise) -> Bool {
@@ -21,9 +21,9 @@ spec fn Findings.account_for_head(self, grammar: Grammar, exercise: Exercise) ->
     and (template.agrees.is_empty() or @by_fault.has(:unlinked_exercise(exercise.template)))
 }
 
-spec fn Findings.settle(self, course: Course, exercise: Exercise, users: [(Size, Place)]) -> Bool {
+spec fn Findings.settle(self, course: Course, exercise: Exercise, lines: [ExerciseLine]) -> Bool {
   @account_for_head(course.grammar, exercise)
-    and every user in users { @cover(course, user.0, exercise) }
+    and every line in lines { @cover(course, line.lesson, exercise) }
 }
 
 proof fn spelled_if_its_words_are(grammar: Grammar, fill: Fill) {
@@ -57,22 +57,22 @@ proof fn passes(course: Course, findings: Findings, lesson: Size, exercise: Exer
 proof fn stay_settled(course: Course, before: Findings, after: Findings) {
   require after.build_on(before, course)
   claim every exercise: Exercise {
-    every users: List<(Size, Place)> {
-      if before.settle(course, exercise, users) { after.settle(course, exercise, users) }
+    every lines: List<ExerciseLine> {
+      if before.settle(course, exercise, lines) { after.settle(course, exercise, lines) }
     }
   } by {
-    prove every user in users { after.cover(course, user.0, exercise) }
+    prove every line in lines { after.cover(course, line.lesson, exercise) }
   }
 }
 
 proof fn settled_course_is_sound(
   course: Course,
   findings: Findings,
-  uses_of: Map<Exercise, List<(Size, Place)>>,
+  lines_of: Map<Exercise, List<ExerciseLine>>,
 ) {
-  require every exercise, users in uses_of { findings.settle(course, exercise, users) }
+  require every exercise, lines in lines_of { findings.settle(course, exercise, lines) }
   require every at, lesson in course.lessons {
-    every assignment in lesson.assignments { is_listed(uses_of, assignment.exercise, at) }
+    every assignment in lesson.assignments { is_listed(lines_of, assignment.exercise, at) }
   }
 
   require if findings.by_fault.is_empty() { is_all_linked(course.grammar) }
