@@ -29,7 +29,11 @@ pub type Fault =
 // The example is none if it's too long to show.
 pub data Witness { template: TemplateId, cost: Cost, example: Example? }
 
-pub data Finding { place: Place, witness: Witness? }
+pub data Finding {
+  place: Place,
+  witness: Witness?,
+  found_at: Size,  // how many other faults had been found when this one first was
+}
 
 // An `exercise` line, and the lesson that it's in.
 data ExerciseLine { lesson: Size, place: Place }
@@ -145,6 +149,7 @@ pub fn check(course: Course) -> Findings {
   // What's reported as missing, untaught or without a route really is.
   claim result.are_true(course)
 
+  // The order of these checks shows in the report, among the problems on one line.
   var findings = Findings {}
   findings.check_links(course)
   findings.check_routes(course)
@@ -440,12 +445,14 @@ fn witness(
   Witness { template: exercise.template, cost, example }
 }
 
-fn Findings.add(edit self, fault: Fault, place: Place) {
-  @by_fault[fault] = Finding { place, witness: none }
+// A fault that's found again takes the new place and example.
+fn Findings.add(edit self, fault: Fault, place: Place, take witness: Witness? = none) {
+  found_at = @by_fault.get(fault)?.found_at else @by_fault.size
+  @by_fault[fault] = Finding { place, witness, found_at }
 }
 
 // Records the fault, unless it already has an example that costs no more.
 fn Findings.offer(edit self, fault: Fault, place: Place, cost: Cost, build: fn() -> Witness) {
   if @by_fault.get(fault)?.witness is some(known) and known.cost <= cost { return }
-  @by_fault[fault] = Finding { place, witness: build() }
+  @add(fault, place, build())
 }

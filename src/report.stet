@@ -1,21 +1,21 @@
 // Words the findings for the person who wrote the course.
 import ./course { Course }
 import ./features { Feature }
-import ./findings { Fault, Finding, Findings, Witness }
+import ./findings { Fault, Findings, Witness }
 import ./forest { Site }
-import ./grammar { Grammar, TemplateId }
-import ./outline { Place }
+import ./grammar { Grammar }
+import ./report_order { in_order }
 
 // Lists the findings, and then sums them up.
 pub fn render(course: Course, found: Findings) -> Text {
   var text = "", reasons = Map<(Size, List<Size>), Text>()
-  for entry in in_order(found) {
-    text.add("{entry.value.place}: {headline(course, entry.key)}\n")
-    if entry.value.witness is some(witness) {
+  for problem in in_order(found) {
+    text.add("{problem.finding.place}: {headline(course, problem.fault)}\n")
+    if problem.finding.witness is some(witness) {
       text.add("  {witness_line(course.grammar, witness)}\n")
     }
 
-    if entry.key is :untaught(lesson, material) {
+    if problem.fault is :untaught(lesson, material) {
       // A lesson often lacks much that's taught together, and its route is only found once for
       // that.
       teachers = course.teachers(material)
@@ -26,27 +26,6 @@ pub fn render(course: Course, found: Findings) -> Text {
   }
 
   text + summary(course, found)
-}
-
-// Findings go by file and line, and then as they were first found. That may have been at another
-// exercise, so a change is held back until its own exercise's words and earlier changes are listed.
-fn in_order(found: Findings) -> List<MapEntry<Fault, Finding>> {
-  entries = found.by_fault.entry_list()
-  positions: List<Size> = List.filled_by(entries.size, at => at)
-  changes_last = positions.sorted_by(at => {
-    if entries[at].key is :untaught(_, :change(id)) { Int(id) } else { -1 }
-  })
-
-  var turns = copy positions, latest = Map<(Place, TemplateId), Size>()
-  for at in changes_last {
-    finding = entries[at].value
-    if entries[at].key is not :untaught(_, _) { continue }
-    edit turn = latest.get_or_insert((finding.place, finding.witness?.template else continue), at)
-    turn = max(turn, at)
-    turns[at] = turn
-  }
-
-  changes_last.sorted_by(at => (entries[at].value.place, turns[at])).map(at => entries[at])
 }
 
 fn headline(course: Course, fault: Fault) -> Text {
