@@ -1,4 +1,4 @@
-// The order in which to fill a template's slots. Slots are known here only by their positions.
+// The two orders in which to fill a template's slots. Slots are known here only by their positions.
 import graph
 
 // Puts each slot after its origins. An origin's values have to be remembered until its last
@@ -38,4 +38,28 @@ fn depth_first_order(origins: [List<Int>]) -> List<Size> {
     graph.Graph.of_lists(neighbors).postorder(List.filled_by(origins.size, slot => slot))
   starts = depth_first.reversed().map(slot => Int(slot))
   graph.Graph.of_lists(origins).postorder(starts).map(slot => Size(slot))
+}
+
+// Finishes each group of linked slots before the next, from left to right. In a group that only
+// links slots side by side, the filled ones are in at most two pieces. Any other group keeps its
+// usual order, since its text's might have far more to remember.
+pub fn text_order(leaders: [List<Int>], usual_order: [Size]) -> List<Size> {
+  var linked = graph.UnionFind.new(), far_followers = List<Size>()
+  for slot, its_leaders in leaders {
+    for leader in its_leaders {
+      _ = linked.union(slot, leader)
+      if (slot - leader).abs() > 1 { far_followers.push(slot) }
+    }
+  }
+
+  tangled = Set.of(far_followers.map(slot => linked.find(slot)))
+  usual = usual_order.group_by(slot => linked.find(slot))
+  leaders_first =
+    graph.Graph.of_lists(leaders).postorder(List.filled_by(leaders.size, slot => slot))
+  var order = List<Size>()
+  for group, slots in leaders_first.map(slot => Size(slot)).group_by(slot => linked.find(slot)) {
+    order.extend(if tangled.has(group) { usual[group] } else { slots })
+  }
+
+  order
 }

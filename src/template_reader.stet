@@ -48,7 +48,8 @@ pub fn Template.read(grammar: Grammar, declaration: Declaration) -> Template {
     if line.keyword == "agree" { template.read_agreement(grammar, line) }
   }
 
-  template.resolve_origins(declaration.line)
+  template.link_to_origins(declaration.line)
+  template.order = filling_order(template.origins_by_slot())
 
   for at, line in declaration.details {
     // No line undoes an earlier one.
@@ -91,7 +92,6 @@ fn Template.find_slots(self, line: Line, names: [Text]) -> List<Size> {
   names.map(name => @find_slot(line, name))
 }
 
-// Until `resolve_origins` has run, each link names the slot's direct leader.
 fn Template.read_agreement(edit self, grammar: Grammar, line: Line) {
   count = line.names.size
   if count < 3 or line.names[count - 2] != "with" or line.rest == "" {
@@ -109,33 +109,28 @@ fn Template.read_agreement(edit self, grammar: Grammar, line: Line) {
 
     grammar.check_all_have(line, @slots[follower].fillers + @slots[leader].fillers, features)
     for feature in features {
-      if @leader(follower, feature) is not none {
+      if @slots[follower].leaders.any(known => known.feature == feature) {
         fail line.mistake("`{name}` already follows a slot in {grammar.features.name(feature)}")
       }
 
       @rules.agreements.push(Agreement { follower, leader, feature })
-      @slots[follower].follows.push(Link { feature, origin: leader })
+      @slots[follower].leaders.push(Leader { feature, slot: leader })
     }
   }
 }
 
-fn Template.leaders(self) -> List<List<Int>> {
-  @slots.map(slot => slot.follows.map(link => Int(link.origin)))
-}
-
-fn Template.resolve_origins(edit self, line: Line) {
-  leaders_first = graph.Graph.of_lists(@leaders()).reverse_toposort() catch cycle {
+// Links each follower to its origins. Leaders go first, so that theirs are known.
+fn Template.link_to_origins(edit self, line: Line) {
+  leaders_first = graph.Graph.of_lists(@leaders_by_slot()).reverse_toposort() catch cycle {
     names = cycle.nodes.map(slot => @slots[slot].name).join(", ")
     fail line.mistake("these slots follow each other in a circle: {names}")
   }
 
   for slot in leaders_first {
-    @slots[slot].follows = @slots[slot].follows.map(link => {
-      Link { ..link, origin: @origin(link.origin, link.feature) }
+    @slots[slot].follows = @slots[slot].leaders.map(leader => {
+      Link { feature: leader.feature, origin: @origin(leader.slot, leader.feature) }
     })
   }
-
-  @order = filling_order(@leaders())
 }
 
 fn Template.read_restriction(edit self, grammar: Grammar, line: Line) {

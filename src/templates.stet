@@ -11,7 +11,7 @@ import ./features { Feature, Pattern, Value }
 import ./grammar { Filler, Grammar }
 import ./outline { Declaration, Line, Place }
 import ./rules { Agreement, Gift, Restriction, Rules, value_at }
-import ./slot_orders { filling_order }
+import ./slot_orders { filling_order, text_order }
 import ./wording { Part, Wording }
 
 // The search and its examples recurse once for each level, so this keeps them within the stack.
@@ -20,13 +20,17 @@ const max_level = 10_000
 // A template is one level above the highest template among its fillers.
 pub type Level = Int where 1 <= it <= max_level
 
-// A feature's value comes from the slot at this position.
+// The slot that an `agree` line names, for a follower to take this feature from.
+pub data Leader { feature: Feature, slot: Size }
+
+// A feature's value is chosen by the slot at this position, which follows no other in it.
 pub data Link { feature: Feature, origin: Size }
 
 pub data Slot {
   name: Text,
   fillers: List<Filler>,
-  follows: List<Link> = [],
+  leaders: List<Leader> = [],
+  follows: List<Link> = [],       // the origin behind each of its leaders
   pattern: Pattern = Pattern {},  // only about features that this slot is the origin of
 }
 
@@ -44,6 +48,13 @@ pub type Template {
 }
   claim @exports.size == @rules.gifts.size
   claim every at, link in @exports { link.feature == @rules.gifts[at].feature }
+
+  // A slot only has the leaders that its lines give it.
+  claim every follower, slot in @slots {
+    every it in slot.leaders {
+      @rules.agreements.has(Agreement { follower, leader: it.slot, feature: it.feature })
+    }
+  }
 
   // Moving the constraints to their origins never rules out a filling that the lines allow.
   claim every filled: Filled {
@@ -170,36 +181,24 @@ fn Slot.agrees(self, grammar: Grammar) -> List<Feature> {
   Set.of(@fillers.flat_map(filler => grammar.agrees_in(filler))).into_list()
 }
 
-fn Template.leader(self, slot: Size, feature: Feature) -> Size? {
-  @slots[slot].follows.first_where(link => link.feature == feature)?.origin
-}
-
+// A slot that has no leader in the feature is its own origin.
 pub fn Template.origin(self, slot: Size, feature: Feature) -> Size {
-  @leader(slot, feature) else slot
+  @slots[slot].follows.first_where(link => link.feature == feature)?.origin else slot
 }
 
-// Returns the template with an order that finishes each group of linked slots before the next, from
-// left to right. In a group that only links slots side by side, the filled ones are in at most two
-// pieces. Any other group keeps its order, since its text's might have far more to remember.
+fn Template.leaders_by_slot(self) -> List<List<Int>> {
+  @slots.map(slot => slot.leaders.map(leader => Int(leader.slot)))
+}
+
+fn Template.origins_by_slot(self) -> List<List<Int>> {
+  @slots.map(slot => slot.follows.map(link => Int(link.origin)))
+}
+
+// Returns the same template, with its slots filled from left to right where they can be.
 pub fn Template.in_text_order(self) -> Template {
   claim result.is_ordered() and result.slots == @slots and result.level == @level
 
-  var leaders = List.filled(@slots.size, List<Int>()), linked = graph.UnionFind.new()
-  for it in @rules.agreements {
-    leaders[it.follower].push(it.leader)
-    _ = linked.union(it.follower, it.leader)
-  }
-
-  far_links = @rules.agreements.filter(it => (it.follower - it.leader).abs() > 1)
-  tangled = Set.of(far_links.map(it => linked.find(it.leader)))
-  usual = @order.group_by(slot => linked.find(slot))
-  leaders_first = graph.Graph.of_lists(leaders).postorder(List.filled_by(@slots.size, slot => slot))
-  var order = List<Size>()
-  for group, slots in leaders_first.map(slot => Size(slot)).group_by(slot => linked.find(slot)) {
-    order.extend(if tangled.has(group) { usual[group] } else { slots })
-  }
-
-  template = Template { ..self, order }
+  template = Template { ..self, order: text_order(@leaders_by_slot(), @order) }
   if not template.is_ordered() { panic("a slot is filled before its origin") }
   template
 }

@@ -17,6 +17,7 @@ test "a restriction on a follower moves to the origin" {
     "  agree el with gato",
   ])
   expect t.order[0] == 2
+  expect t.leaders_by_slot() == [[1, 1], [2, 2], []]
   expect t.slots.map(slot => slot.follows.map(link => link.origin)) == [[2, 2], [2, 2], []]
   expect t.slots.map(slot => slot.pattern.values.size) == [0, 0, 1]
 }
