@@ -1,7 +1,7 @@
 // The blocks of sentences that `--samples` prints, for a designer to proofread.
 import ./course { Course, Exercise }
 import ./drafts { is_sentence }
-import ./grammar { Grammar, TemplateId }
+import ./grammar { Grammar }
 import ./listing { list_sentences }
 import ./mixing { draw_sentences }
 import ./propagation { expand }
@@ -32,8 +32,8 @@ fn sample_lines(grammar: Grammar, exercise: Exercise, count: SampleCount) -> Lis
   // No line has a gap, or is a sentence that the exercise can't yield.
   claim every line in result { is_sentence(grammar, exercise, line) }
 
-  var reached = Set<TemplateId>(), selection = Selection.new(grammar, exercise, count)
-  expansion = expand(grammar, exercise, edit reached)
+  var selection = Selection.new(grammar, exercise, count)
+  expansion = expand(grammar, exercise)
 
   // Drawing gives the better mix, but only listing can find the last few sentences.
   draw_sentences(expansion, edit selection)

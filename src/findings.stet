@@ -200,7 +200,8 @@ fn Findings.check_exercise(
   template = course.grammar.templates[exercise.template]
   if not template.agrees.is_empty() { @add(:unlinked_exercise(exercise.template), template.place) }
 
-  expansion = expand(course.grammar, exercise, edit reached)
+  expansion = expand(course.grammar, exercise)
+  reached.add_all(expansion.templates())
   @way_count = sum(@way_count, expansion.way_count())
   @check_fillers(course, exercise, expansion)
   @check_taught(course, edit syllabus, exercise, expansion, lines)
@@ -216,7 +217,9 @@ fn Findings.check_unused(edit self, course: Course, edit reached: Set<TemplateId
   for at in reverse 0..grammar.templates.size {
     exercise = Exercise { template: TemplateId.at(grammar.templates, at), demand: Pattern {} }
     if reached.has(exercise.template) { continue }
-    @check_fillers(course, exercise, expand(grammar, exercise, edit reached))
+    expansion = expand(grammar, exercise)
+    reached.add_all(expansion.templates())
+    @check_fillers(course, exercise, expansion)
   }
 }
 

@@ -162,6 +162,16 @@ fn offer(edit best: Context?, parent: NodeId, cost: Cost) {
 // Returns how many ways there are to fill the exercise, or none if that's more than an Int holds.
 pub fn Expansion.way_count(self) -> Int? { @forest.nodes[@root].way_count }
 
+// Returns the exercise's template, and each nested one that it can use.
+pub fn Expansion.templates(self) -> Set<TemplateId> {
+  var templates = Set<TemplateId>()
+  for node in @forest.nodes {
+    if node.shape is :phrase(template, _) { templates.add(template) }
+  }
+
+  templates
+}
+
 pub spec fn Expansion.has(self, leaf: Leaf) -> Bool { @forest.has(leaf) }
 
 // Says that each leaf is in some way of filling the exercise.

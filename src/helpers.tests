@@ -2,7 +2,6 @@
 import ./course { Course, Exercise }
 import ./drafts { Draft }
 import ./forest { Expansion }
-import ./grammar { TemplateId }
 import ./outline { Mistake, Outline }
 import ./propagation { expand }
 
@@ -73,10 +72,7 @@ pub fn OneExercise.new(lines: [Str]) -> OneExercise {
   OneExercise { course, exercise }
 }
 
-pub fn OneExercise.expand(self) -> Expansion {
-  var reached = Set<TemplateId>()
-  expand(@course.grammar, @exercise, edit reached)
-}
+pub fn OneExercise.expand(self) -> Expansion { expand(@course.grammar, @exercise) }
 
 // Returns the draft as a report shows it, with or without gaps.
 pub fn OneExercise.example(self, draft: Draft) -> Text {

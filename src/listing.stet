@@ -35,8 +35,7 @@ pub fn list_sentences(grammar: Grammar, expansion: Expansion, edit selection: Se
 
   // The usual order of filling keeps the forest small, but may leave any slot open. The text's
   // order only has that many divisions where slots agree across others.
-  var reached = Set<TemplateId>()
-  in_text_order = expand(grammar.in_text_order(), selection.exercise, edit reached)
+  in_text_order = expand(grammar.in_text_order(), selection.exercise)
   _ = list_from(grammar, in_text_order, edit selection, may_skip: true)
 }
 

@@ -195,11 +195,10 @@ test "enough sentences are listed where many ways are spelled alike" (seed: u64)
   generated = RandomCourse.spelled_alike(seed +% u64(each(0..4)))
   grammar = Course.read(outline_of(generated.text)).grammar
   for id: TemplateId, template in grammar.templates {
-    var reached = Set<TemplateId>()
     at = Size(try template.name[1..].to_int())
     all = model.shown_by_written(generated, random_courses.Exercise { template: at, demand: [] })
     exercise = Exercise { template: id, demand: Pattern {} }
-    expansion = expand(grammar, exercise, edit reached)
+    expansion = expand(grammar, exercise)
     for wanted in [1, 2, 3, all.size - 1, all.size, all.size + 1] {
       count = wanted.clamp(1, 100)
       var selection = Selection.new(grammar, exercise, count)

@@ -100,11 +100,11 @@ test "just the changes that apply in nested templates are found, with their best
   generated = RandomCourse.deeply_nested(seed +% u64(each(0..4)))
   grammar = Course.read(outline_of(generated.text)).grammar
   for id: TemplateId, template in grammar.templates {
-    var reached = Set<Size>(), expanded = Set<TemplateId>()
+    var reached = Set<Size>()
     at = Size(try template.name[1..].to_int())
     fillings = model.whole_attempts(generated, at, [], edit reached)
     exercise = Exercise { template: id, demand: Pattern {} }
-    found = find_applied_changes(grammar, expand(grammar, exercise, edit expanded))
+    found = find_applied_changes(grammar, expand(grammar, exercise))
     for change: ChangeId, name in grammar.changes.names {
       examples = fillings.filter(it => it.changes.has(name)).map(it => it.text)
       expect found.cost_with(change).map(it => (it.gaps, it.words))

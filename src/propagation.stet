@@ -39,8 +39,7 @@ type Search {
   fitting: Map<(TemplateId, Pattern), Bool> = Map(),
 }
 
-// Adds the exercise's template to `reached`, with each nested one that it can use.
-pub fn expand(grammar: Grammar, exercise: Exercise, edit reached: Set<TemplateId>) -> Expansion {
+pub fn expand(grammar: Grammar, exercise: Exercise) -> Expansion {
   // The search misses no word or form of any way to fill the exercise.
   claim result.uses_every_leaf()
   claim every fill: Fill {
@@ -56,7 +55,6 @@ pub fn expand(grammar: Grammar, exercise: Exercise, edit reached: Set<TemplateId
   var search = Search {}
   outcomes = search.fill_template(grammar, exercise.template, exercise.demand)
   root = search.forest.either(outcomes.map(outcome => outcome.node))
-  for (template, _), _ in search.phrases { reached.add(template) }
   expansion = (take search.forest).finish(root)
   if not expansion.uses_every_leaf() { panic("a word that was found is in no sentence") }
   expansion

@@ -47,6 +47,15 @@ test "a template that can't meet a demand is passed over" {
   expect examples([both, `template t: {x: both} {ser}`, "  agree ser with x"]) == ["gato y pez son"]
 }
 
+test "a nested template is only reached if it can meet its demand" {
+  t = OneExercise([
+    `template t: {x: used passed_over}` + "\n  only x: sg",
+    `template used: {gato}` + "\n  head gato",
+    `template passed_over: {gato}` + "\n  is pl",
+  ])
+  expect t.expand().templates().map(id => t.course.grammar.templates[id].name) == ["used", "t"]
+}
+
 test "independent choices multiply the ways, but not the work" {
   // Filling the 30 nouns before the articles would take 4^30 states.
   nouns = List.filled_by(30, n => "\{n{n}: gato casa}").join(" ")
