@@ -8,7 +8,6 @@ import ./forest { Cost, Expansion, Forest, NodeId, Site }
 import ./grammar { Grammar, TemplateId }
 import ./propagation { expand }
 import ./selection { Selection }
-import ./templates { Template }
 
 // For each text of a node, a node for the way to have it in the fewest words. A way is left out if
 // it has a gap, or only makes sentences that are too long to show.
@@ -142,17 +141,5 @@ fn Listing.is_wanted(self, id: NodeId, cost: Cost, known: NodeId?) -> Bool {
 // Returns the template's own text before this slot, or after the last.
 fn Listing.margin(edit self, id: TemplateId, slot: Size) -> Fingerprint {
   template = @grammar.templates[id]
-  @margins.get_or_insert_by(id, () => margins_of(template))[slot]
-}
-
-fn margins_of(template: Template) -> List<Fingerprint> {
-  var margins: List<Fingerprint> = [Fingerprint.of("")]
-  for part in template.parts {
-    match part {
-      :text(text) => margins[margins.size - 1] = Fingerprint.of(text)
-      :slot(_) => margins.push(Fingerprint.of(""))
-    }
-  }
-
-  margins
+  @margins.get_or_insert_by(id, () => template.margins().map(text => Fingerprint.of(text)))[slot]
 }

@@ -68,16 +68,9 @@ data Layout {
 }
 
 fn Layout.new(template: Template) -> Layout {
-  var is_parted: List<Bool> = [false], turns = List.filled(template.slots.size, Size(0))
-  for part in template.parts {
-    match part {
-      :text(text) => is_parted[is_parted.size - 1] = not is_space(text)
-      :slot(_) => is_parted.push(false)
-    }
-  }
-
+  var turns = List.filled(template.slots.size, Size(0))
   for turn, slot in template.order { turns[slot] = turn }
-  Layout { is_parted, turns }
+  Layout { is_parted: template.margins().map(text => not is_space(text)), turns }
 }
 
 // Puts a filler's part of a window in the slot. Returns none if it can't reach the middle place.

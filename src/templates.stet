@@ -88,6 +88,19 @@ pub fn Template.features(self) -> List<Feature> {
   @rules.own.map(value => value.feature) + @exports.map(link => link.feature)
 }
 
+// Returns the template's own text before each slot, and after the last.
+pub fn Template.margins(self) -> List<Str> {
+  var margins: List<Str> = [""]
+  for part in @parts {
+    match part {
+      :text(text) => margins[margins.size - 1] = text
+      :slot(_) => margins.push("")
+    }
+  }
+
+  margins
+}
+
 pub spec fn all_allow(patterns: [Pattern], rows: [List<Value>]) -> Bool {
   every at, pattern in patterns {
     every value in rows.get(at) else [] { pattern.allows(value) }

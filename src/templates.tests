@@ -22,6 +22,10 @@ test "a restriction on a follower moves to the origin" {
   expect t.slots.map(slot => slot.pattern.values.size) == [0, 0, 1]
 }
 
+test "there's a margin on each side of every slot, even an empty one" {
+  expect template([`template t: ¿{el}{gato}, {y}`]).margins() == ["¿", "", ", ", ""]
+}
+
 test "constraints that can't be met are refused" {
   expect refusal("  agree rojo with y") == "3: `y` has no gender"
   expect refusal("  only y: sg") == "3: `y` has no number"
