@@ -110,16 +110,6 @@ pub fn Forest.phrase(edit self, template: TemplateId, steps: NodeId) -> NodeId {
   })
 }
 
-// Returns the last node that has each node as a child.
-pub fn Forest.last_parents(self) -> SideTable<NodeId, NodeId?> {
-  var last_parents = SideTable<NodeId, NodeId?>.filled(@nodes, none)
-  for id: NodeId, node in @nodes {
-    for child in node.shape.children() { last_parents[child] = id }
-  }
-
-  last_parents
-}
-
 // The cheapest way to complete a node into a whole exercise: what that adds, and its next node up.
 data Context { cost: Cost, parent: NodeId? }
 

@@ -8,6 +8,7 @@ import ./forest { Cost, Expansion, Forest, NodeId, Site }
 import ./grammar { Grammar, TemplateId }
 import ./propagation { expand }
 import ./selection { Selection }
+import ./walk { Walk }
 
 // For each text of a node, a node for the way to have it in the fewest words. A way is left out if
 // it has a gap, or only makes sentences that are too long to show.
@@ -22,7 +23,7 @@ type Listing {
   grammar: read Grammar,
   expansion: read Expansion,
   forest: Forest,  // a copy of the expansion's, with the ways added
-  found: SideTable<NodeId, Texts> = SideTable.new(),
+  walk: Walk<Texts>,
   margins: Map<TemplateId, List<Fingerprint>> = Map(),
 }
 
@@ -45,13 +46,14 @@ fn list_from(
   edit selection: Selection,
   may_skip: Bool,
 ) -> Bool {
-  var listing = Listing { grammar, expansion, forest: copy expansion.forest }
-  last_parents = expansion.forest.last_parents()
-  for id: NodeId, node in expansion.forest.nodes {
+  forest = expansion.forest
+  var listing = Listing { grammar, expansion, forest: copy forest, walk: Walk<Texts>.new(forest) }
+  while listing.walk.current() is some(id) {
     var texts = listing.texts_of(id)
 
     // Putting ways in an example is slow, and only a node that has grown is worth it.
-    has_grown = node.shape.children().all(child => listing.found[child].size < texts.size)
+    has_grown =
+      forest.nodes[id].shape.children().all(child => listing.walk.table_of(child).size < texts.size)
     if (has_grown and texts.size >= selection.count) or id == expansion.root {
       path = expansion.path_to(id)
       var kept = Texts(), divisions = Map<Text, Int>()
@@ -69,10 +71,7 @@ fn list_from(
       texts = kept
     }
 
-    listing.found.push(texts)
-    for child in node.shape.children() {
-      if last_parents[child] == id { listing.found[child] = Texts() }
-    }
+    listing.walk.advance(texts)
   }
 
   true
@@ -90,14 +89,14 @@ fn Listing.texts_of(edit self, id: NodeId) -> Texts {
       texts[Patchwork.of(Fingerprint.of(spelling))] = id
     }
     :either(choices) => for choice in choices {
-      for text, way in @found[choice] {
+      for text, way in @walk.table_of(choice) {
         if @is_wanted(id, @forest.cost(way), texts.get(text)) { texts[text] = way }
       }
     }
     :step(before, site, fill) => texts = @texts_of_step(id, before, site, fill)
     :phrase(template, steps) => {
       opening = @margin(template, 0)
-      for text, way in @found[steps] {
+      for text, way in @walk.table_of(steps) {
         texts[Patchwork.of(opening.then(text.whole()))] = @forest.phrase(template, way)
       }
     }
@@ -114,13 +113,13 @@ fn Listing.texts_of_step(
   fill: NodeId,
 ) -> Texts {
   starts: List<(Patchwork, NodeId?)> = match before {
-    some(earlier) => @found[earlier].map((text, way) => (text, some(way)))
+    some(earlier) => @walk.table_of(earlier).map((text, way) => (text, some(way)))
     none => [(Patchwork.empty(), none)]
   }
 
   closing = @margin(site.template, site.slot + 1)
   var texts = Texts()
-  for fill_text, fill_way in @found[fill] {
+  for fill_text, fill_way in @walk.table_of(fill) {
     print = fill_text.whole().then(closing)
     for (start, start_way) in starts {
       text = start.with_slot(site.slot, print)

@@ -10,6 +10,7 @@ import ./forest { Cost, Expansion, Forest, Leaf, NodeId, Site }
 import ./grammar { Grammar, TemplateId }
 import ./pieces { is_space }
 import ./templates { Template }
+import ./walk { Walk }
 
 // Three places in a row. A place is none while it's still to be filled, from just beside the
 // others. The first word is never second in a merge, and the middle one is never first in a merge.
@@ -157,10 +158,10 @@ fn mark_leaf(grammar: Grammar, id: NodeId, leaf: Leaf) -> Marks {
   Map.of(windows_of(grammar, word), window => (Mark.open(window, 0), id))
 }
 
-fn mark_either(forest: Forest, found: SideTable<NodeId, Marks>, choices: [NodeId]) -> Marks {
+fn mark_either(forest: Forest, walk: Walk<Marks>, choices: [NodeId]) -> Marks {
   var marks = Marks()
   for choice in choices {
-    for mark, way in found[choice] { offer(forest, edit marks, mark, way) }
+    for mark, way in walk.table_of(choice) { offer(forest, edit marks, mark, way) }
   }
 
   marks
@@ -172,14 +173,14 @@ data Step { before: NodeId?, site: Site, fill: NodeId }
 fn mark_step(
   edit forest: Forest,
   grammar: Grammar,
-  found: SideTable<NodeId, Marks>,
+  walk: Walk<Marks>,
   layout: Layout,
   step: Step,
 ) -> Marks {
   at = step.site.slot
   var marks = Marks(), earlier = Map<(Int, Places), List<(Window, NodeId)>>()
   if step.before is some(before) {
-    for mark, way in found[before] {
+    for mark, way in walk.table_of(before) {
       if layout.can_finish(mark, at) {
         offer_step(edit forest, edit marks, mark, Step { ..step, before: way })
       }
@@ -190,7 +191,7 @@ fn mark_step(
     }
   }
 
-  for its_mark, fill in found[step.fill] {
+  for its_mark, fill in walk.table_of(step.fill) {
     :open(inner, _) = its_mark else {
       offer_step(edit forest, edit marks, its_mark, Step { ..step, fill })
       continue
@@ -217,13 +218,13 @@ fn mark_step(
 // The windows that are still open reach out of the template.
 fn mark_phrase(
   edit forest: Forest,
-  found: SideTable<NodeId, Marks>,
+  walk: Walk<Marks>,
   layout: Layout,
   template: TemplateId,
   steps: NodeId,
 ) -> Marks {
   var marks = Marks()
-  for mark, way in found[steps] {
+  for mark, way in walk.table_of(steps) {
     outer = if mark is :open(window, _) { Mark.open(window, 0) } else { mark }
     phrase = forest.phrase(template, way)
     offer(forest, edit marks, outer, phrase)
@@ -242,32 +243,25 @@ pub type AppliedChanges { forest: Forest, by_change: Map<ChangeId, NodeId> }
 pub fn find_applied_changes(grammar: Grammar, expansion: Expansion) -> AppliedChanges {
   // The marked ways are added to a copy of the forest.
   var forest = copy expansion.forest
-  var found = SideTable<NodeId, Marks>.new(), layouts = Map<TemplateId, Layout>()
-
-  // A node's marks take much more memory than the node, so they're dropped after their last use.
-  last_parents = expansion.forest.last_parents()
-  for id: NodeId, node in expansion.forest.nodes {
-    marks = match node.shape {
+  var walk = Walk<Marks>.new(expansion.forest), layouts = Map<TemplateId, Layout>()
+  while walk.current() is some(id) {
+    marks = match expansion.forest.nodes[id].shape {
       :leaf(leaf) => mark_leaf(grammar, id, leaf)
-      :either(choices) => mark_either(forest, found, choices)
+      :either(choices) => mark_either(forest, walk, choices)
       :step(before, site, fill) => {
         template = grammar.templates[site.template]
         layout = layouts.get_or_insert_by(site.template, () => Layout.new(template))
-        mark_step(edit forest, grammar, found, layout, Step { before, site, fill })
+        mark_step(edit forest, grammar, walk, layout, Step { before, site, fill })
       }
-      :phrase(template, steps) =>
-        mark_phrase(edit forest, found, layouts[template], template, steps)
+      :phrase(template, steps) => mark_phrase(edit forest, walk, layouts[template], template, steps)
     }
 
-    found.push(marks)
-    for child in node.shape.children() {
-      if last_parents[child] == id { found[child] = Marks() }
-    }
+    walk.advance(marks)
   }
 
   // There's nobody beyond the ends of the sentence.
   var marks = Marks()
-  for mark, way in found[expansion.root] {
+  for mark, way in walk.table_of(expansion.root) {
     :open(window, _) = mark else {
       offer(forest, edit marks, mark, way)
       continue
