@@ -1,6 +1,7 @@
 import random
 import ./course { Course, Exercise }
 import ./features { Pattern }
+import ./grammar { TemplateId }
 import ./helpers { OneExercise, outline_of, plain_words }
 import ./model
 import ./random_courses { RandomCourse }
