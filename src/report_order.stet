@@ -9,9 +9,9 @@ import ./findings { Fault, Finding, Findings }
 import ./grammar { TemplateId }
 import ./outline { Place }
 
-// Keys are compared field by field. A change that has waited comes just after what it waited for.
+// Orders the problems on one line. Keys are compared field by field, so a change that has waited
+// comes just after what it waited for.
 data SortKey {
-  place: Place,
   ready_at: Size,  // when the problem had been found, and so had all that it waits for
   is_change: Bool = false,
   declared_at: Int = 0,  // a change's position among the changes
@@ -19,39 +19,43 @@ data SortKey {
 
 SortKey is Ordered
 
-pub type Problem { pub readonly fault: Fault, pub readonly finding: Finding, key: SortKey }
+pub type Problem {
+  pub readonly fault: read Fault,
+  pub readonly finding: read Finding,
+  key: SortKey,
+}
 
 pub fn in_order(found: Findings) -> List<Problem> {
   ready_at = when_changes_are_ready(found)
-  var problems = found.by_fault.map((fault, finding) => {
-    place = finding.place
+  var by_place = Map<Place, List<Problem>>()
+  for fault, finding in found.by_fault {
     key = if fault is :untaught(_, :change(change)) {
-      SortKey { place, ready_at: ready_at[fault], is_change: true, declared_at: Int(change) }
+      SortKey { ready_at: ready_at[fault], is_change: true, declared_at: Int(change) }
     } else {
-      SortKey { place, ready_at: finding.found_at }
+      SortKey { ready_at: finding.found_at }
     }
 
-    Problem { fault, finding, key }
-  })
+    by_place.get_or_insert(finding.place, []).push(Problem { fault, finding, key })
+  }
 
-  problems.sort_with((a, b) => a.key < b.key)
-  problems
+  by_place.keys().sorted().flat_map(place => by_place[place].sorted_by(problem => problem.key))
 }
+
+data FoundChange { id: ChangeId, found_at: Size, fault: Fault }
 
 // What's reported as untaught at one template of one `exercise` line.
 data Untaught {
   words_found_at: Size = 0,  // when the last of its words and forms was found
-  changes: Map<ChangeId, Fault> = Map(),
+  changes: List<FoundChange> = [],
 }
 
 fn when_changes_are_ready(found: Findings) -> Map<Fault, Size> {
   var ready_at = Map<Fault, Size>()
   for _, untaught in untaught_by_exercise(found) {
     var latest = untaught.words_found_at
-    for change in untaught.changes.keys().sorted() {
-      fault = untaught.changes[change]
-      latest = max(latest, found.by_fault[fault].found_at)
-      ready_at[fault] = latest
+    for change in untaught.changes.sorted_by(it => Int(it.id)) {
+      latest = max(latest, change.found_at)
+      ready_at[change.fault] = latest
     }
   }
 
@@ -67,7 +71,7 @@ fn untaught_by_exercise(found: Findings) -> Map<(Place, TemplateId), Untaught> {
     match material {
       :word(_) | :form(_, _) =>
         untaught.words_found_at = max(untaught.words_found_at, finding.found_at)
-      :change(change) => untaught.changes[change] = fault
+      :change(id) => untaught.changes.push(FoundChange { id, found_at: finding.found_at, fault })
     }
   }
 
