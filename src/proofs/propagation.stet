@@ -304,6 +304,8 @@ proof fn exports_read_back(grammar: Grammar, draft: Draft, chosen: Chosen) {
   }
 
   filled = Filled { rows: rows_of(grammar, draft.fills) }
+
+  // The draft meets its lines, so each export's origin has the same value as its head.
   prove template.is_ordered() and template.constraints_allow(filled.rows)
   prove every at, link in template.exports {
     chosen.get(link)
